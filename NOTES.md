@@ -1,0 +1,14 @@
+# Notes
+
+## Open questions about the spec
+- **What does "can't stall one another" allow in a cycle?** Here it means that the sources take turns. One still waits for tasks that were waiting before it had a key, since their answers may fill its batch, but never for later ones. The other reading, that a cycle's sources never wait for each other, would send emptier requests.
+- **Does the maximum delay include the request itself?** Here it doesn't. It runs from when a key is queued until the key is sent, and the fetch function sets its own time limit.
+- **Should answers be remembered?** The spec doesn't ask for a cache, so there is none. A key that's asked for again after its answer has arrived is fetched again.
+
+## Rules that must always hold
+1. My task resumes exactly once for each wait, and not before all of its answers have arrived, unless it's canceled.
+2. I get an answer or a failure for every key, in the order that I asked, and never another key's.
+3. No key is held past its source's maximum delay.
+4. No request is empty, or larger than its source's limit.
+5. A request that isn't full waits while upstream work could still add to it.
+6. Sources that feed each other in a cycle can't stall one another, even with no maximum delay.
