@@ -1,0 +1,87 @@
+// The sources that a user declares, and what follows from their links: which sources feed which,
+// and the order in which they should be served.
+
+import graph
+
+pub type BatchLimit = Int where it >= 1
+pub type Delay = Duration where it >= 0s
+
+// Something that answers many keys in one request, such as a table or a service.
+//
+// - `name`: how tasks and the fetch function refer to it. It's usually a case of your own variant.
+// - `max_delay`: the longest that a key may be held before it's sent. It may be `forever`.
+// - `max_batch`: the most keys that one request may have. By default there's no limit.
+// - `leads_to`: the sources that tasks tend to ask next, once they have this one's answers. It may
+//   include this source itself.
+pub data Source<S> {
+  name: S,
+  max_delay: Delay,
+  max_batch: BatchLimit = Int.max_value(),
+  leads_to: List<S> = [],
+}
+
+// Why a list of sources was refused. An `undeclared` name is in a `leads_to`, but isn't a source.
+pub type PlanError<S> = declared_twice(S) | undeclared(S)
+
+pub PlanError<S: Shown> is Shown {
+  fn text(self) -> Text {
+    match self {
+      :declared_twice(name) => "the source {name} is declared twice"
+      :undeclared(name) => "a source leads to {name}, which isn't declared"
+    }
+  }
+}
+
+// How one source is scheduled. Inside the package, a source is known by its position in the plan.
+//
+// - `stage`: greater than that of every source upstream. Two sources share a stage only if they're
+//   on a cycle together.
+// - `feeders`: the sources that lead to this one, directly or through others. A source on a cycle
+//   is one of its own feeders.
+internal data Rules { max_delay: Delay, max_batch: BatchLimit, stage: Size, feeders: List<Size> }
+
+// A checked list of sources. One plan can serve any number of runs.
+pub type Plan<S: Key + Copy + Owned> {
+  positions: Map<S, Size>,
+  internal readonly names: List<S>,
+  internal readonly rules: List<Rules>,
+}
+
+pub fn Plan.new(sources: [Source<S>]) -> Plan<S> fails PlanError<S> {
+  var positions = Map<S, Size>()
+  for position, source in sources {
+    if positions.has(source.name) { fail :declared_twice(source.name) }
+    positions[source.name] = position
+  }
+
+  var direct_feeders = List.filled(sources.size, List<Int>())
+  for position, source in sources {
+    for name in source.leads_to {
+      target = positions.get(name) else fail :undeclared(name)
+      direct_feeders[target].push(position)
+    }
+  }
+
+  // The edges point upstream, so the components are numbered from upstream to downstream.
+  upstream = graph.Graph.of_lists(direct_feeders)
+  stages = upstream.strongly_connected_components().labels
+  rules = List.filled_by(sources.size, position => Rules {
+    max_delay: sources[position].max_delay,
+    max_batch: sources[position].max_batch,
+    stage: stages[position],
+    feeders: flagged_positions(upstream.reached(direct_feeders[position])),
+  })
+
+  Plan { positions, names: sources.map(source => source.name), rules }
+}
+
+internal fn Plan.position_of(self, name: S) -> Size? { @positions.get(name) }
+
+fn flagged_positions(flags: [Bool]) -> List<Size> {
+  var positions = List<Size>()
+  for position, is_flagged in flags {
+    if is_flagged { positions.push(position) }
+  }
+
+  positions
+}
