@@ -1,0 +1,189 @@
+// The state of one run: which keys are queued or sent, and which tasks are waiting for them. It
+// never waits or reads a clock. Its caller passes in the time, sends the batches and wakes the
+// tasks.
+
+import sorted { SortedMap, SortedSet }
+import ./answer { Answer }
+import ./plan { Plan, Rules }
+import ./policy { Backlog, Queued, Rank, Ticket }
+
+// Identifies a lookup by the slot that first asked for it. Ids aren't reused, and a queue is
+// sorted by them, so the most urgent key is at its front.
+data LookupId { due: MonotonicTime, ticket: Ticket, slot: Size }
+
+LookupId is Ordered
+
+// One key that's queued or sent. All the slots that want it in the meantime share it.
+type Lookup { waiters: List<(Ticket, Size)> }
+
+// One of the keys that a task asked for.
+type Slot<V, E> = pending | settled(Answer<V, E>)
+
+// A task's wait. `queued` has each source that it asked, with how many of its slots are unsent.
+type Wait<V, E> { slots: List<Slot<V, E>>, pending_count: Int, queued: Map<Size, Int> }
+
+// One source's share of the state. `open` has the keys that are queued or sent.
+type Line<K: Key + Copy + Owned> {
+  queue: SortedMap<LookupId, K>,
+  open: Map<K, LookupId>,
+  askers: SortedSet<Rank>,
+}
+
+// A request to make. Its keys are all different.
+pub type Batch<S, K> {
+  pub readonly name: S,
+  pub readonly keys: List<K>,
+  source: Size,
+  ids: List<LookupId>,
+} where ids.size == keys.size
+
+pub type Scheduler<S: Key + Copy + Owned, K: Key + Copy + Owned, V: Copy + Owned, E: Copy + Owned> {
+  plan: Plan<S>,
+  lines: List<Line<K>>,
+  lookups: Map<LookupId, Lookup> = Map(),
+  waits: Map<Ticket, Wait<V, E>> = Map(),
+  next_ticket: Ticket = 0,
+  blocked_count: Int = 0,  // the waits that have a pending slot
+}
+
+pub fn Scheduler.new(take plan: Plan<S>) -> Scheduler<S, K, V, E> {
+  lines =
+    plan.rules.map(_ => Line<K> { queue: SortedMap.new(), open: Map(), askers: SortedSet.new() })
+
+  Scheduler { plan, lines }
+}
+
+// Begins a wait for these keys. `now` must not go backward from one call to the next.
+pub fn Scheduler.ask(edit self, wanted: [(S, K)], now: MonotonicTime) -> Ticket {
+  ticket = @next_ticket
+  @next_ticket += 1
+
+  var wait = Wait<V, E> { slots: [], pending_count: 0, queued: Map() }
+  for slot, (name, key) in wanted {
+    source = @plan.position_of(name) else {
+      wait.slots.push(:settled(:failed(:undeclared_source)))
+      continue
+    }
+
+    edit line = @lines[source]
+    id = line.open_lookup(key, LookupId { due: now + @plan.rules[source].max_delay, ticket, slot })
+    @lookups.get_or_insert(id, Lookup { waiters: [] }).waiters.push((ticket, slot))
+    wait.queued.get_or_insert(source, 0) += if line.queue.has(id) { 1 } else { 0 }
+    wait.slots.push(:pending)
+    wait.pending_count += 1
+  }
+
+  if wait.pending_count > 0 { @blocked_count += 1 }
+  add_ranks(edit @lines, wait.ranks(ticket, @plan.rules))
+  @waits[ticket] = wait
+  ticket
+}
+
+// Takes a batch that should be sent now, if there is one. `task_count` is how many tasks are
+// either running or waiting here.
+pub fn Scheduler.next_batch(edit self, now: MonotonicTime, task_count: Int) -> Batch<S, K>? {
+  is_quiet = @blocked_count == task_count
+  source = try policy.choose(@plan.rules, @lines.map(line => line.backlog()), now, is_quiet)
+
+  var keys = List<K>(), ids = List<LookupId>()
+  while keys.size < @plan.rules[source].max_batch {
+    entry = @lines[source].queue.pop_first() else break
+    keys.push(entry.value)
+    ids.push(entry.key)
+  }
+
+  for id in ids { @note_sent(source, id) }
+  Batch { name: @plan.names[source], keys, source, ids }
+}
+
+// Returns the time at which `next_batch` will have a batch, even if nothing else happens.
+pub fn Scheduler.next_due(self) -> MonotonicTime? {
+  @lines.filter_map(line => line.backlog().queued?.due).min()
+}
+
+// Records an answer for each of a batch's keys, and returns the waits that are now complete.
+pub fn Scheduler.deliver(edit self, batch: Batch<S, K>, answers: [Answer<V, E>]) -> List<Ticket> {
+  require answers.size == batch.keys.size
+
+  var completed = List<Ticket>()
+  for at, id in batch.ids {
+    lookup = @lookups.swap_remove(id) else continue
+    @lines[batch.source].open.swap_remove(batch.keys[at])
+    for (ticket, slot) in lookup.waiters {
+      edit wait = @waits.get(ticket) else panic("a wait lasts until it's complete")
+      wait.slots[slot] = :settled(answers[at])
+      wait.pending_count -= 1
+      if wait.pending_count == 0 { completed.push(ticket) }
+    }
+  }
+
+  @blocked_count -= completed.size
+  completed
+}
+
+pub fn Scheduler.is_complete(self, ticket: Ticket) -> Bool {
+  @waits.get(ticket) is some(wait) and wait.pending_count == 0
+}
+
+// Ends a wait that's complete, and returns its answers in the order that they were asked for.
+// Returns none if it has already ended.
+pub fn Scheduler.collect(edit self, ticket: Ticket) -> List<Answer<V, E>>? {
+  wait = try @waits.swap_remove(ticket)
+  remove_ranks(edit @lines, wait.ranks(ticket, @plan.rules))
+  wait.slots.map(slot => match slot {
+    :settled(answer) => answer
+    :pending => panic("only a complete wait is collected")
+  })
+}
+
+// A lookup has left its queue, which may improve the ranks of the tasks that are waiting for it.
+fn Scheduler.note_sent(edit self, source: Size, id: LookupId) {
+  lookup = @lookups.get(id) else panic("a queued key has a lookup")
+  for (ticket, _) in lookup.waiters {
+    edit wait = @waits.get(ticket) else panic("a wait lasts until it's complete")
+    queued = wait.queued.get(source) else panic("a waiter has asked the lookup's source")
+    if queued > 1 {
+      wait.queued[source] = queued - 1
+    } else {
+      remove_ranks(edit @lines, wait.ranks(ticket, @plan.rules))
+      wait.queued[source] = 0
+      add_ranks(edit @lines, wait.ranks(ticket, @plan.rules))
+    }
+  }
+}
+
+// Returns the id of the key's lookup. If it has none, this queues one under `new_id`.
+fn Line.open_lookup(edit self, key: K, new_id: LookupId) -> LookupId {
+  if @open.get(key) is some(id) { return id }
+  @open[key] = new_id
+  _ = @queue.put(new_id, key)
+  new_id
+}
+
+fn Line.backlog(self) -> Backlog {
+  queued = @queue.first()
+    .map(oldest => Queued { size: @queue.size, ticket: oldest.key.ticket, due: oldest.key.due })
+
+  Backlog { queued, first_asker: @askers.first() }
+}
+
+// Returns each source that a wait has asked, with its rank among that source's askers. A task
+// can't resume until its own queued keys are sent, so it ranks no earlier than their stages.
+fn Wait.ranks(self, ticket: Ticket, rules: [Rules]) -> List<(Size, Rank)> {
+  var last_queued: Size = 0
+  for source, queued in @queued {
+    if queued > 0 { last_queued = max(last_queued, rules[source].stage) }
+  }
+
+  @queued.map(
+    (source, _) => (source, Rank { stage: max(rules[source].stage, last_queued), ticket })
+  )
+}
+
+fn add_ranks<K: Key + Copy + Owned>(edit lines: [Line<K>], ranks: [(Size, Rank)]) {
+  for (source, rank) in ranks { _ = lines[source].askers.add(rank) }
+}
+
+fn remove_ranks<K: Key + Copy + Owned>(edit lines: [Line<K>], ranks: [(Size, Rank)]) {
+  for (source, rank) in ranks { _ = lines[source].askers.remove(rank) }
+}
