@@ -13,11 +13,12 @@ data LookupId { due: MonotonicTime, ticket: Ticket, slot: Size }
 
 LookupId is Ordered
 
-// One key that's queued or sent. All the slots that want it in the meantime share it.
-type Lookup { waiters: List<(Ticket, Size)> }
+// One key that's queued or sent. All the slots that want it in the meantime share it. A wait that
+// ends early stays in `waiters`, to save a search, so `wanted_by` counts the slots that are left.
+type Lookup<K> { source: Size, key: K, waiters: List<(Ticket, Size)> = [], wanted_by: Int = 0 }
 
 // One of the keys that a task asked for.
-type Slot<V, E> = pending | settled(Answer<V, E>)
+type Slot<V, E> = pending(LookupId) | settled(Answer<V, E>)
 
 // A task's wait. `queued` has each source that it asked, with how many of its slots are unsent.
 type Wait<V, E> { slots: List<Slot<V, E>>, pending_count: Int, queued: Map<Size, Int> }
@@ -30,17 +31,13 @@ type Line<K: Key + Copy + Owned> {
 }
 
 // A request to make. Its keys are all different.
-pub type Batch<S, K> {
-  pub readonly name: S,
-  pub readonly keys: List<K>,
-  source: Size,
-  ids: List<LookupId>,
-} where ids.size == keys.size
+pub type Batch<S, K> { pub readonly name: S, pub readonly keys: List<K>, ids: List<LookupId> }
+  where ids.size == keys.size
 
 pub type Scheduler<S: Key + Copy + Owned, K: Key + Copy + Owned, V: Copy + Owned, E: Copy + Owned> {
   plan: Plan<S>,
   lines: List<Line<K>>,
-  lookups: Map<LookupId, Lookup> = Map(),
+  lookups: Map<LookupId, Lookup<K>> = Map(),
   waits: Map<Ticket, Wait<V, E>> = Map(),
   next_ticket: Ticket = 0,
   blocked_count: Int = 0,  // the waits that have a pending slot
@@ -67,9 +64,11 @@ pub fn Scheduler.ask(edit self, wanted: [(S, K)], now: MonotonicTime) -> Ticket 
 
     edit line = @lines[source]
     id = line.open_lookup(key, LookupId { due: now + @plan.rules[source].max_delay, ticket, slot })
-    @lookups.get_or_insert(id, Lookup { waiters: [] }).waiters.push((ticket, slot))
+    edit lookup = @lookups.get_or_insert_by(id, () => Lookup { source, key })
+    lookup.waiters.push((ticket, slot))
+    lookup.wanted_by += 1
     wait.queued.get_or_insert(source, 0) += if line.queue.has(id) { 1 } else { 0 }
-    wait.slots.push(:pending)
+    wait.slots.push(:pending(id))
     wait.pending_count += 1
   }
 
@@ -93,7 +92,7 @@ pub fn Scheduler.next_batch(edit self, now: MonotonicTime, task_count: Int) -> B
   }
 
   for id in ids { @note_sent(source, id) }
-  Batch { name: @plan.names[source], keys, source, ids }
+  Batch { name: @plan.names[source], keys, ids }
 }
 
 // Returns the time at which `next_batch` will have a batch, even if nothing else happens.
@@ -107,10 +106,9 @@ pub fn Scheduler.deliver(edit self, batch: Batch<S, K>, answers: [Answer<V, E>])
 
   var completed = List<Ticket>()
   for at, id in batch.ids {
-    lookup = @lookups.swap_remove(id) else continue
-    @lines[batch.source].open.swap_remove(batch.keys[at])
+    lookup = @close_lookup(id) else continue
     for (ticket, slot) in lookup.waiters {
-      edit wait = @waits.get(ticket) else panic("a wait lasts until it's complete")
+      edit wait = @waits.get(ticket) else continue
       wait.slots[slot] = :settled(answers[at])
       wait.pending_count -= 1
       if wait.pending_count == 0 { completed.push(ticket) }
@@ -125,22 +123,43 @@ pub fn Scheduler.is_complete(self, ticket: Ticket) -> Bool {
   @waits.get(ticket) is some(wait) and wait.pending_count == 0
 }
 
-// Ends a wait that's complete, and returns its answers in the order that they were asked for.
-// Returns none if it has already ended.
+// Ends a wait, and returns its answers in the order that they were asked for. Those that haven't
+// arrived are canceled. Returns none if the wait has already ended.
 pub fn Scheduler.collect(edit self, ticket: Ticket) -> List<Answer<V, E>>? {
   wait = try @waits.swap_remove(ticket)
   remove_ranks(edit @lines, wait.ranks(ticket, @plan.rules))
+  if wait.pending_count > 0 { @blocked_count -= 1 }
+  for slot in wait.slots {
+    if slot is :pending(id) { @withdraw(id) }
+  }
+
   wait.slots.map(slot => match slot {
     :settled(answer) => answer
-    :pending => panic("only a complete wait is collected")
+    :pending(_) => :failed(:canceled)
   })
+}
+
+// One slot no longer wants this lookup. If none does, it's forgotten even if it has been sent, so
+// that a task which tries again doesn't wait for the same slow request.
+fn Scheduler.withdraw(edit self, id: LookupId) {
+  edit lookup = @lookups.get(id) else panic("a pending slot has a lookup")
+  lookup.wanted_by -= 1
+  if lookup.wanted_by == 0 { _ = @close_lookup(id) }
+}
+
+fn Scheduler.close_lookup(edit self, id: LookupId) -> Lookup<K>? {
+  lookup = try @lookups.swap_remove(id)
+  edit line = @lines[lookup.source]
+  line.open.swap_remove(lookup.key)
+  _ = line.queue.remove(id)
+  lookup
 }
 
 // A lookup has left its queue, which may improve the ranks of the tasks that are waiting for it.
 fn Scheduler.note_sent(edit self, source: Size, id: LookupId) {
   lookup = @lookups.get(id) else panic("a queued key has a lookup")
   for (ticket, _) in lookup.waiters {
-    edit wait = @waits.get(ticket) else panic("a wait lasts until it's complete")
+    edit wait = @waits.get(ticket) else continue
     queued = wait.queued.get(source) else panic("a waiter has asked the lookup's source")
     if queued > 1 {
       wait.queued[source] = queued - 1

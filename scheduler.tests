@@ -103,3 +103,26 @@ test "a task that has its upstream answer still holds a source while it waits fo
   _ = reply(edit blog, expect_batch(edit blog, :posts, [1]))
   expect send(edit blog) is none
 }
+
+test "a wait that ends early keeps what has arrived, and withdraws what only it wanted" {
+  var blog = new_blog()
+  leaver = blog.ask([(:posts, 1), (:posts, 2), (:posts, 3), (:users, 1), (:users, 2)], start)
+  stayer = blog.ask([(:users, 2)], start)
+  _ = reply(edit blog, expect_batch(edit blog, :posts, [1, 2, 3]))
+
+  answers = blog.collect(leaver) else panic("the wait hasn't ended")
+  expect answers[2..] == [:found("posts 3"), :failed(:canceled), :failed(:canceled)]
+  expect reply(edit blog, expect_batch(edit blog, :users, [2])) == [stayer]
+}
+
+test "a retry doesn't wait for a request that everyone has given up on" {
+  var blog = new_blog()
+  first_try = blog.ask([(:ads, 1)], start)
+  slow = expect_batch(edit blog, :ads, [1])
+  _ = blog.collect(first_try)
+
+  second_try = blog.ask([(:ads, 1)], start)
+  fresh = expect_batch(edit blog, :ads, [1])
+  expect reply(edit blog, slow).is_empty()
+  expect reply(edit blog, fresh) == [second_try]
+}
