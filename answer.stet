@@ -20,3 +20,27 @@ pub Failure<E: Shown> is Shown {
 }
 
 pub type Answer<V, E> = found(V) | failed(Failure<E>)
+
+// Returns the value, or fails with the reason that there is none.
+pub fn Answer.value<V, E: Owned>(take self) -> V fails Failure<E> {
+  match take self {
+    :found(value) => value
+    :failed(failure) => fail failure
+  }
+}
+
+// What a fetch function returns for one request. A key that a Map leaves out is `:missing`, and one
+// that wasn't asked for is ignored.
+//
+// - `found`: the values that the source has.
+// - `failed`: the whole request failed, so each of its keys gets this error.
+// - `mixed`: an answer for each key, for a source whose keys can fail separately.
+pub type Reply<K: Key, V, E> = found(Map<K, V>) | failed(E) | mixed(Map<K, Answer<V, E>>)
+
+internal fn Reply.answer_for<K: Key, V: Copy, E: Copy>(self, key: K) -> Answer<V, E> {
+  match self {
+    :found(values) => if values.get(key) is some(value) { :found(value) } else { :failed(:missing) }
+    :failed(error) => :failed(:reported(error))
+    :mixed(answers) => answers.get(key) else :failed(:missing)
+  }
+}

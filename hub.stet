@@ -1,0 +1,84 @@
+// Shares a run's scheduler among its tasks, and sends the batches that the scheduler releases.
+
+import tasks
+import ./answer { Answer, Reply }
+import ./plan { Plan }
+import ./policy { Ticket }
+import ./scheduler { Batch, Scheduler }
+
+pub port Hub<S: Key + Copy + Owned, K: Key + Copy + Owned, V: Copy + Owned, E: Copy + Owned> {
+  ask(wanted: [(S, K)], resumed: tasks.Notify) -> Ticket
+  is_complete(ticket: Ticket) -> Bool
+  collect(ticket: Ticket) -> List<Answer<V, E>>?
+  poll() -> Poll<S, K>
+  deliver(batch: Batch<S, K>, answers: [Answer<V, E>])
+}
+
+// What the sender should do next. It waits until `changed` is woken, or the time is up.
+pub type Poll<S, K> = send(Batch<S, K>) | wait(tasks.Notify, Duration)
+
+pub shared type RunState<S: Key + Copy + Owned, K: Key + Copy + Owned, V: Copy + Owned, E: Copy + Owned> {
+  scheduler: Scheduler<S, K, V, E>,
+  resumed: Map<Ticket, tasks.Notify> = Map(),  // how to wake each waiting task
+  changed: tasks.Notify,                       // woken whenever a batch may have become ready
+}
+
+pub fn RunState.new(plan: Plan<S>) -> RunState<S, K, V, E> {
+  RunState { scheduler: Scheduler.new(plan), changed: tasks.Notify.new() }
+}
+
+pub RunState<S, K, V, E> is Hub<S, K, V, E> {
+  fn ask(edit self, wanted: [(S, K)], resumed: tasks.Notify) -> Ticket {
+    ticket = @scheduler.ask(wanted, Clock.monotonic())
+    @resumed[ticket] = resumed
+    @changed.wake_all()
+    ticket
+  }
+
+  fn is_complete(self, ticket: Ticket) -> Bool { @scheduler.is_complete(ticket) }
+
+  // The task is running again after this, so it can't make a batch ready.
+  fn collect(edit self, ticket: Ticket) -> List<Answer<V, E>>? {
+    @resumed.swap_remove(ticket)
+    @scheduler.collect(ticket)
+  }
+
+  fn poll(edit self) -> Poll<S, K> {
+    now = Clock.monotonic()
+    if @scheduler.next_batch(now, task_count: 1) is some(batch) { return :send(batch) }
+    :wait(@changed, if @scheduler.next_due() is some(due) { due - now } else { forever })
+  }
+
+  // A task holds the sources downstream until it resumes, so this can't make a batch ready either.
+  fn deliver(edit self, batch: Batch<S, K>, answers: [Answer<V, E>]) {
+    for ticket in @scheduler.deliver(batch, answers) {
+      (@resumed.get(ticket) else panic("each wait has a task")).wake_all()
+    }
+  }
+}
+
+// Sends each batch as soon as it's ready, until it's canceled. A limit on the requests in progress
+// could hold a key past its delay, so there is none.
+pub fn send_batches<S: Key + Copy + Owned, K: Key + Copy + Owned, V: Copy + Owned, E: Copy + Owned>(
+  fetch: concurrent fn(S, [K]) -> Reply<K, V, E>,
+) {
+  tasks.workers(
+    max_tasks: tasks.unlimited,
+    () => wait_for_batch<S, K, V, E>(),
+    batch => {
+      reply = fetch(batch.name, batch.keys)
+      Hub<S, K, V, E>.deliver(batch, batch.keys.map(key => reply.answer_for(key)))
+    },
+  )
+}
+
+fn wait_for_batch<S: Key + Copy + Owned, K: Key + Copy + Owned, V: Copy + Owned, E: Copy + Owned>() -> tasks.Next<Batch<S, K>> {
+  while not tasks.is_canceled() {
+    match take Hub<S, K, V, E>.poll() {
+      :send(batch) => return :ok(batch)
+      :wait(changed, time) => _ = changed.wait(time)
+    }
+  }
+
+  :done
+}
