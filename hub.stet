@@ -2,6 +2,7 @@
 
 import tasks
 import ./answer { Answer, Reply }
+import ./census { Census, Event }
 import ./plan { Plan }
 import ./policy { Ticket }
 import ./scheduler { Batch, Scheduler }
@@ -10,6 +11,7 @@ pub port Hub<S: Key + Copy + Owned, K: Key + Copy + Owned, V: Copy + Owned, E: C
   ask(wanted: [(S, K)], resumed: tasks.Notify) -> Ticket
   is_complete(ticket: Ticket) -> Bool
   collect(ticket: Ticket) -> List<Answer<V, E>>?
+  record(event: Event)
   poll() -> Poll<S, K>
   deliver(batch: Batch<S, K>, answers: [Answer<V, E>])
 }
@@ -19,6 +21,7 @@ pub type Poll<S, K> = send(Batch<S, K>) | wait(tasks.Notify, Duration)
 
 pub shared type RunState<S: Key + Copy + Owned, K: Key + Copy + Owned, V: Copy + Owned, E: Copy + Owned> {
   scheduler: Scheduler<S, K, V, E>,
+  census: Census = Census.new(),
   resumed: Map<Ticket, tasks.Notify> = Map(),  // how to wake each waiting task
   changed: tasks.Notify,                       // woken whenever a batch may have become ready
 }
@@ -43,9 +46,15 @@ pub RunState<S, K, V, E> is Hub<S, K, V, E> {
     @scheduler.collect(ticket)
   }
 
+  fn record(edit self, event: Event) {
+    before = @census.task_count
+    @census.record(event)
+    if @census.task_count < before { @changed.wake_all() }
+  }
+
   fn poll(edit self) -> Poll<S, K> {
     now = Clock.monotonic()
-    if @scheduler.next_batch(now, task_count: 1) is some(batch) { return :send(batch) }
+    if @scheduler.next_batch(now, @census.task_count) is some(batch) { return :send(batch) }
     :wait(@changed, if @scheduler.next_due() is some(due) { due - now } else { forever })
   }
 

@@ -9,6 +9,7 @@ pub module
 import runs
 import tasks
 import ./answer as answers
+import ./census { Event, Group }
 import ./hub { Hub, RunState }
 import ./plan as plans
 import ./policy { Ticket }
@@ -22,7 +23,8 @@ pub type Reply<K: Key, V, E> = answers.Reply<K, V, E>
 pub type Answer<V, E> = answers.Answer<V, E>
 pub type Failure<E> = answers.Failure<E>
 
-// One task's way to look things up. Its methods edit it, so two tasks can't share one.
+// One task's way to look things up. Its methods edit it, so two tasks can't share one. To
+// start more, call `map` or `all`, which give each new task its own.
 pub unique type Task<S: Key + Copy + Owned, K: Key + Copy + Owned, V: Copy + Owned, E: Copy + Owned> {
   link: Link<S, K, V, E>,
   resumed: tasks.Notify,
@@ -34,6 +36,7 @@ type Link<S: Key + Copy + Owned, K: Key + Copy + Owned, V: Copy + Owned, E: Copy
   ask: later nonblocking fn([(S, K)], tasks.Notify) -> Ticket,
   is_complete: later nonblocking fn(Ticket) -> Bool,
   collect: later nonblocking fn(Ticket) -> List<Answer<V, E>>?,
+  record: later nonblocking fn(Event),
 }
 
 // Calls `body` with a first task, and returns its result or fails with its failure.
@@ -52,6 +55,7 @@ pub fn run<S: Key + Copy + Owned, K: Key + Copy + Owned, V: Copy + Owned, E: Cop
           ask: (wanted, resumed) => Hub<S, K, V, E>.ask(wanted, resumed),
           is_complete: ticket => Hub<S, K, V, E>.is_complete(ticket),
           collect: ticket => Hub<S, K, V, E>.collect(ticket),
+          record: event => Hub<S, K, V, E>.record(event),
         })
 
         body(edit task)
@@ -81,4 +85,65 @@ pub fn Task.load_many(edit self, source: S, keys: [K]) -> List<Answer<V, E>> use
 // Waits for one key's value, and fails if there is none.
 pub fn Task.load(edit self, source: S, key: K) -> V fails Failure<E> uses tasks {
   (@load_all([(source, key)]).pop() else panic("each key has an answer")).value()
+}
+
+// Calls `work` on each item in a task of its own, and returns the results in the same order. Their
+// lookups share requests with those of every other task in the run, however deeply they're nested.
+//
+// As in `tasks.map`, at most `max_tasks` run at once, and the first failure cancels the others.
+pub fn Task.map<S: Key + Copy + Owned, K: Key + Copy + Owned, V: Copy + Owned, E: Copy + Owned, X, R: Owned, F>(
+  edit self,
+  items: [X],
+  max_tasks: Int = tasks.unlimited,
+  work: concurrent fn(edit Task<S, K, V, E>, X) -> R fails F,
+) -> List<R> fails F uses tasks {
+  @split(
+    Group { unfinished: items.size, max_tasks },
+    () => tasks.map(items, max_tasks, item => @run_child(child => work(edit child, item))),
+  )
+}
+
+// Calls two different functions, each in a task of its own, and returns both results. If one fails,
+// the other is canceled.
+pub fn Task.all<S: Key + Copy + Owned, K: Key + Copy + Owned, V: Copy + Owned, E: Copy + Owned, A: Owned, B: Owned, F>(
+  edit self,
+  first: fn(edit Task<S, K, V, E>) -> A fails F,
+  second: concurrent fn(edit Task<S, K, V, E>) -> B fails F,
+) -> (A, B) fails F uses tasks {
+  @split(
+    Group { unfinished: 2, max_tasks: 2 },
+    () => tasks.all(() => @run_child(first), () => @run_child(second)),
+  )
+}
+
+fn Task.split<S: Key + Copy + Owned, K: Key + Copy + Owned, V: Copy + Owned, E: Copy + Owned, R, F>(
+  self,
+  group: Group,
+  run_children: fn() -> R fails F,
+) -> R fails F {
+  @link.record(:split(@resumed, group))
+  @record_after(:joined(@resumed), run_children)
+}
+
+fn Task.run_child<S: Key + Copy + Owned, K: Key + Copy + Owned, V: Copy + Owned, E: Copy + Owned, R, F>(
+  self,
+  work: fn(edit Task<S, K, V, E>) -> R fails F,
+) -> R fails F {
+  var child = Task.new(@link)
+  @record_after(:child_ended(@resumed), () => work(edit child))
+}
+
+// Records the event once `work` has returned or failed. A panic would end the whole run.
+fn Task.record_after<S: Key + Copy + Owned, K: Key + Copy + Owned, V: Copy + Owned, E: Copy + Owned, R, F>(
+  self,
+  event: Event,
+  work: fn() -> R fails F,
+) -> R fails F {
+  result = work() catch failure {
+    @link.record(event)
+    fail failure
+  }
+
+  @link.record(event)
+  result
 }

@@ -1,0 +1,179 @@
+// How the lookups of many tasks are collected into rounds. Each request takes 10 ms.
+
+import rounds { Plan, Source }
+import sim
+import tasks
+import ./backend { Backend, Name, Problem, Recorder, Task, blog, fetch, timeline }
+
+with Backend = Recorder.new()
+
+// Post n is by user n, and has the comments 10n and 10n + 1. Comment n is by user n too.
+fn show_post(edit task: Task, id: Int) -> Text {
+  post = task.load(:posts, id)
+  (author, comments) = task.all(
+    child => child.load(:users, id),
+    child => child.map([id * 10, id * 10 + 1], (each, comment) => {
+      "{each.load(:comments, comment)} by {each.load(:users, comment)}"
+    }),
+  )
+
+  "{post} by {author}: {comments.join(", ")}"
+}
+
+test "nested tasks make one request to each source, in whatever order they run" {
+  sim.set_max_delay(0ms)
+  page = simulate(only: [], () => {
+    rounds.run(blog(), fetch, task => task.map([2, 1], (child, id) => show_post(edit child, id)))
+  })
+
+  expect page == [
+    "posts 2 by users 2: comments 20 by users 20, comments 21 by users 21",
+    "posts 1 by users 1: comments 10 by users 10, comments 11 by users 11",
+  ]
+
+  expect timeline()
+    == ["0ms posts [1, 2]", "10ms comments [10, 11, 20, 21]", "20ms users [1, 2, 10, 11, 20, 21]"]
+}
+
+test "a source is sent at its maximum delay, while upstream work goes on" {
+  sim.set_max_delay(0ms)
+  _ = rounds.run(blog(max_delay: 4ms), fetch, task => show_post(edit task, 1))
+  expect timeline()
+    == ["0ms posts [1]", "10ms comments [10, 11]", "14ms users [1]", "20ms users [10, 11]"]
+}
+
+test "a task that's busy with something else is waited for, but only until the delay is up" {
+  sim.set_max_delay(0ms)
+  _ = rounds.run(blog(max_delay: 50ms), fetch, task => task.map([0, 30, 500], (child, pause) => {
+    _ = tasks.sleep(1ms * pause)
+    child.load(:users, pause)
+  }))
+
+  expect timeline() == ["50ms users [0, 30]", "500ms users [500]"]
+}
+
+test "a source is released when the last running task ends without asking for anything" {
+  sim.set_max_delay(0ms)
+  _ = rounds.run(
+    blog(),
+    fetch,
+    task => task.all(child => child.load(:users, 1), _ => tasks.sleep(5ms)),
+  )
+  expect timeline() == ["5ms users [1]"]
+}
+
+test "a parent that's about to resume joins the same round" {
+  sim.set_max_delay(0ms)
+  _ = simulate(
+    only: [],
+    () => rounds.run(blog(), fetch, task => task.map([0, 1, 2], (child, id) => {
+      _ = child.map(List.filled(id, 0), (_, _) => tasks.sleep(0ms))
+      child.load(:users, id)
+    })),
+  )
+
+  expect timeline() == ["0ms users [0, 1, 2]"]
+}
+
+test "tasks that are waiting for their turn don't hold a source" {
+  sim.set_max_delay(0ms)
+  _ = simulate(only: [], () => rounds.run(blog(max_delay: forever), fetch, task => {
+    task.map([1, 2, 3, 4, 5], max_tasks: 2, (child, id) => child.load(:users, id))
+  }))
+
+  expect timeline() == ["0ms users [1, 2]", "10ms users [3, 4]", "20ms users [5]"]
+}
+
+test "a failure cancels its siblings, and the run goes on without them" {
+  sim.set_max_delay(0ms)
+  user = rounds.run(blog(max_delay: forever), fetch, task => {
+    _ = task.map([1, 2, 3, 4, 5], max_tasks: 3, (child, id) => {
+      if id == 2 {
+        _ = tasks.sleep(5ms)
+        fail Problem.forbidden
+      }
+
+      child.load(:posts, id)
+    }) catch Problem(_) {
+      []
+    }
+
+    task.load(:users, 9)
+  })
+
+  expect user == "users 9" and timeline() == ["5ms users [9]"]
+}
+
+fn cycle() -> Plan<Name> {
+  Plan.new([
+    Source { name: Name.posts, max_delay: forever, leads_to: [:users] },
+    Source { name: Name.users, max_delay: forever, leads_to: [:posts] },
+  ])
+}
+
+// Loads the same key from each source in turn.
+fn follow(edit task: Task, key: Int, names: [Name]) {
+  for name in names { _ = task.load(name, key) }
+}
+
+test "sources on a cycle take turns, and fill each other's requests" {
+  sim.set_max_delay(0ms)
+  _ = rounds.run(
+    cycle(),
+    fetch,
+    task => task.all(
+      child => {
+        _ = tasks.sleep(1ms)
+        follow(edit child, 1, [:posts, :users])
+      },
+      child => follow(edit child, 2, [:users, :posts, :users]),
+    ),
+  )
+
+  expect timeline() == ["1ms users [2]", "11ms posts [1, 2]", "21ms users [1, 2]"]
+}
+
+test "a source on a cycle isn't starved by one that's always busy" {
+  sim.set_max_delay(0ms)
+  _ = rounds.run(
+    cycle(),
+    fetch,
+    task => task.all(
+      child => {
+        _ = tasks.sleep(1ms)
+        follow(edit child, 1, [:users])
+      },
+      child => follow(edit child, 2, List.filled(100, :posts)),
+    ),
+  )
+
+  expect timeline()[..2] == ["1ms posts [2]", "11ms users [1]"]
+}
+
+test "a source that leads to itself is loaded a level at a time" {
+  sim.set_max_delay(0ms)
+  plan = Plan.new([Source { name: Name.comments, max_delay: forever, leads_to: [:comments] }])
+  _ = rounds.run(plan, fetch, task => load_thread(edit task, 1))
+  expect timeline() == ["0ms comments [1]", "10ms comments [2, 3]", "20ms comments [4, 5, 6, 7]"]
+}
+
+fn load_thread(edit task: Task, id: Int) -> Int {
+  _ = task.load(:comments, id)
+  replies = [id * 2, id * 2 + 1].filter(reply => reply < 8)
+  1 + task.map(replies, (child, reply) => load_thread(edit child, reply)).sum()
+}
+
+// Each task needs the source that the other one is upstream of, though the plan has no cycle.
+test "tasks that hold each other's sources don't deadlock" {
+  sim.set_max_delay(0ms)
+  _ = rounds.run(
+    blog(max_delay: forever),
+    fetch,
+    task => task.all(
+      child => child.load_all([(:posts, 1), (:users, 1)]),
+      child => child.load(:comments, 1),
+    ),
+  )
+
+  expect timeline().sorted() == ["0ms comments [1]", "0ms posts [1]", "10ms users [1]"]
+}
