@@ -4,15 +4,18 @@
 //
 // - `missing`: the source replied, but left this key out.
 // - `reported`: the fetch function reported this error, for the key or for its whole request.
-// - `canceled`: the task was canceled, or passed its deadline, before the answer arrived.
+// - `crashed`: the fetch function panicked, or ran out of memory or CPU time.
+// - `canceled`: the task or the request was canceled, or passed its deadline, before the answer
+//   arrived.
 // - `undeclared_source`: the source isn't in the plan, so nothing was sent.
-pub type Failure<E> = missing | reported(E) | canceled | undeclared_source
+pub type Failure<E> = missing | reported(E) | crashed | canceled | undeclared_source
 
 pub Failure<E: Shown> is Shown {
   fn text(self) -> Text {
     match self {
       :missing => "the source has no such key"
       :reported(error) => "{error}"
+      :crashed => "the request to the source crashed"
       :canceled => "the lookup was canceled"
       :undeclared_source => "the source isn't in the plan"
     }

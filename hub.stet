@@ -1,7 +1,7 @@
 // Shares a run's scheduler among its tasks, and sends the batches that the scheduler releases.
 
 import tasks
-import ./answer { Answer, Reply }
+import ./answer { Answer, Failure, Reply }
 import ./census { Census, Event }
 import ./plan { Plan }
 import ./policy { Ticket }
@@ -75,10 +75,32 @@ pub fn send_batches<S: Key + Copy + Owned, K: Key + Copy + Owned, V: Copy + Owne
     max_tasks: tasks.unlimited,
     () => wait_for_batch<S, K, V, E>(),
     batch => {
-      reply = fetch(batch.name, batch.keys)
-      Hub<S, K, V, E>.deliver(batch, batch.keys.map(key => reply.answer_for(key)))
+      tasks.isolated(() => send(batch, fetch)) catch stop {
+        fail_batch<S, K, V, E>(batch, if stop.reason is :canceled { :canceled } else { :crashed })
+      }
     },
   )
+}
+
+fn send<S: Key + Copy + Owned, K: Key + Copy + Owned, V: Copy + Owned, E: Copy + Owned>(
+  batch: Batch<S, K>,
+  fetch: concurrent fn(S, [K]) -> Reply<K, V, E>,
+) {
+  reply = fetch(batch.name, batch.keys)
+
+  // A fetch that was cut short may have left out keys that the source does have.
+  if tasks.is_canceled() {
+    fail_batch<S, K, V, E>(batch, :canceled)
+  } else {
+    Hub<S, K, V, E>.deliver(batch, batch.keys.map(key => reply.answer_for(key)))
+  }
+}
+
+fn fail_batch<S: Key + Copy + Owned, K: Key + Copy + Owned, V: Copy + Owned, E: Copy + Owned>(
+  batch: Batch<S, K>,
+  failure: Failure<E>,
+) {
+  Hub<S, K, V, E>.deliver(batch, batch.keys.map(_ => :failed(failure)))
 }
 
 fn wait_for_batch<S: Key + Copy + Owned, K: Key + Copy + Owned, V: Copy + Owned, E: Copy + Owned>() -> tasks.Next<Batch<S, K>> {

@@ -42,7 +42,8 @@ type Link<S: Key + Copy + Owned, K: Key + Copy + Owned, V: Copy + Owned, E: Copy
 // Calls `body` with a first task, and returns its result or fails with its failure.
 //
 // Meanwhile it calls `fetch` for each batch, with a source's name and some keys, which are all
-// different. Any number of those calls may be in progress at once, each in a task of its own.
+// different. Any number of those calls may be in progress at once, each in a task of its own. One
+// that panics only fails its own keys. Those still in progress when `body` ends are canceled.
 pub fn run<S: Key + Copy + Owned, K: Key + Copy + Owned, V: Copy + Owned, E: Copy + Owned, R: Owned, F>(
   plan: Plan<S>,
   fetch: concurrent fn(S, [K]) -> Reply<K, V, E>,
@@ -71,7 +72,10 @@ fn Task.new(take link: Link<S, K, V, E>) -> Task<S, K, V, E> {
 
 // Registers these keys, each with its source, and waits until all of them have been answered.
 // Returns an answer for each, in the same order. A key may be given more than once.
+//
+// A cancel or a deadline ends the wait early, and the answers that haven't arrived are `:canceled`.
 pub fn Task.load_all(edit self, wanted: [(S, K)]) -> List<Answer<V, E>> uses tasks {
+  if not tasks.may_wait() { return wanted.map(_ => :failed(:canceled)) }
   ticket = @link.ask(wanted, @resumed)
   _ = @resumed.wait_until(() => @link.is_complete(ticket))
   @link.collect(ticket) else panic("only this call ends its wait")
