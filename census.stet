@@ -10,7 +10,12 @@ import tasks
 pub type TaskId = tasks.Notify
 
 // The events of a group name its parent.
-pub type Event = split(TaskId, Group) | child_ended(TaskId) | joined(TaskId)
+pub type Event =
+  | split(TaskId, Group)
+  | child_ended(TaskId)
+  | joined(TaskId)
+  | stepped_aside
+  | returned
 
 pub data Group { unfinished: Int, max_tasks: Int }
 
@@ -35,6 +40,8 @@ pub fn Census.record(edit self, event: Event) {
       group = @groups.swap_remove(parent) else panic("a group is joined once")
       @task_count -= group.extra_tasks()
     }
+    :stepped_aside => @task_count -= 1
+    :returned => @task_count += 1
   }
 }
 

@@ -120,6 +120,17 @@ pub fn Task.all<S: Key + Copy + Owned, K: Key + Copy + Owned, V: Copy + Owned, E
   )
 }
 
+// Calls `work` without holding any source back for this task. Otherwise a task that's waiting for
+// something else, such as a timer, a lock or another task, holds each request that isn't full until
+// its `max_delay`, in case the task is about to add to it.
+pub fn Task.step_aside<S: Key + Copy + Owned, K: Key + Copy + Owned, V: Copy + Owned, E: Copy + Owned, R: Owned, F>(
+  edit self,
+  work: fn() -> R fails F,
+) -> R fails F uses tasks {
+  @link.record(:stepped_aside)
+  @record_after(:returned, work)
+}
+
 fn Task.split<S: Key + Copy + Owned, K: Key + Copy + Owned, V: Copy + Owned, E: Copy + Owned, R, F>(
   self,
   group: Group,

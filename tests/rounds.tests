@@ -62,6 +62,24 @@ test "a source is released when the last running task ends without asking for an
   expect timeline() == ["5ms users [1]"]
 }
 
+test "a task that steps aside holds nothing, until it comes back" {
+  sim.set_max_delay(0ms)
+  _ = rounds.run(
+    blog(),
+    fetch,
+    task => task.all(
+      child => follow(edit child, 1, [:users, :users]),
+      child => {
+        _ = child.step_aside(() => tasks.sleep(5ms))
+        _ = tasks.sleep(20ms)
+        child.load(:users, 2)
+      },
+    ),
+  )
+
+  expect timeline() == ["0ms users [1]", "25ms users [1, 2]"]
+}
+
 test "a parent that's about to resume joins the same round" {
   sim.set_max_delay(0ms)
   _ = simulate(
