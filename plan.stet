@@ -69,6 +69,7 @@ pub fn Plan.new(sources: [Source<S>]) -> Plan<S> fails PlanError<S> {
     max_delay: sources[position].max_delay,
     max_batch: sources[position].max_batch,
     stage: stages[position],
+    // allow(slow-guard): it reads each link once, which the search does anyway.
     feeders: flagged_positions(upstream.reached(direct_feeders[position])),
   })
 

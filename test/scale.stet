@@ -1,0 +1,71 @@
+// Runs large loads on the real clock and scheduler, checks how they were batched, and prints how
+// long each took.
+
+import rounds { Plan, Reply, Source }
+import tasks
+
+type Name = posts | users
+data Down {}
+type Task = rounds.Task<Name, Int, Int, Down>
+data WrongResult { load: Text, requests: Int }
+
+shared port Requests = Counter { add, total }
+
+type Counter { count: Int = 0 }
+
+fn Counter.add(edit self) { @count += 1 }
+
+fn Counter.total(self) -> Int { @count }
+
+fn fetch(_name: Name, keys: [Int]) -> Reply<Int, Int, Down> {
+  Requests.add()
+  _ = tasks.sleep(1ms)
+  :found(Map.of(keys, key => (key, key + 1)))
+}
+
+// `load` returns whether its answers were right.
+fn measure(
+  title: Str,
+  max_batch: Int,
+  expected_requests: Int,
+  load: fn(edit Task) -> Bool fails rounds.Failure<Down>,
+) {
+  plan = Plan<Name>.new([
+    Source { name: :posts, max_delay: forever, max_batch, leads_to: [:users] },
+    Source { name: :users, max_delay: forever, max_batch },
+  ])
+
+  start = Clock.monotonic()
+  (is_right, requests) = with Requests = Counter {} {
+    (rounds.run(plan, fetch, load), Requests.total())
+  }
+
+  Console.print("{title}: {requests} requests in {(Clock.monotonic() - start).ms()} ms")
+  if not is_right or requests != expected_requests { fail WrongResult { load: title, requests } }
+}
+
+fn numbers(count: Size) -> List<Int> { List.filled_by(count, n => n) }
+
+fn load_list(edit task: Task, count: Size) -> Bool {
+  task.load_many(:users, numbers(count)).map(answer => answer.value())
+    == numbers(count).map(key => key + 1)
+}
+
+fn main() {
+  measure("1,000,000 keys in one task", 1000, 1000, task => load_list(edit task, 1_000_000))
+  measure("10,000 requests at once", 1, 10_000, task => load_list(edit task, 10_000))
+
+  measure("20,000 tasks, two rounds", 1000, 40, task => {
+    authors = task.map(numbers(20_000), (child, id) => child.load(:users, child.load(:posts, id)))
+    authors == numbers(20_000).map(id => id + 2)
+  })
+
+  measure("20,000 tasks, one key", 1000, 1, task => {
+    task.map(numbers(20_000), (child, _) => child.load(:users, 7)).all(value => value == 8)
+  })
+
+  measure("1,000,000 tasks, 1,000 at a time", 1000, 1000, task => {
+    values = task.map(numbers(1_000_000), max_tasks: 1000, (child, id) => child.load(:users, id))
+    values == numbers(1_000_000).map(id => id + 1)
+  })
+}
