@@ -33,6 +33,25 @@ internal fn choose(
 ) -> Size? {
   require backlogs.size == rules.size
 
+  // Only a source with keys is chosen, and one that's neither full nor due goes only when nothing
+  // could add to it.
+  claim if result is some(source) {
+    source < rules.size
+      and backlogs[source].queued is some(queued)
+      and (is_full_or_due(rules[source], queued, now)
+        or (is_quiet and not may_grow(rules[source], queued, backlogs)))
+  }
+
+  // A source is never held once it's full or due, or for no reason.
+  claim if result is none {
+    every source, backlog in backlogs {
+      if backlog.queued is some(queued) {
+        not is_full_or_due(rules[source], queued, now)
+          and (not is_quiet or may_grow(rules[source], queued, backlogs))
+      }
+    }
+  }
+
   for source, backlog in backlogs {
     if backlog.queued is some(queued) and must_send(rules[source], queued, now) { return source }
   }
@@ -58,4 +77,74 @@ fn must_send(rules: Rules, queued: Queued, now: MonotonicTime) -> Bool {
 fn is_held(rules: Rules, queued: Queued, backlogs: [Backlog]) -> Bool {
   rank = Rank { stage: rules.stage, ticket: queued.ticket }
   rules.feeders.any(feeder => backlogs[feeder].first_asker is some(asker) and asker < rank)
+}
+
+spec fn is_full_or_due(rules: Rules, queued: Queued, now: MonotonicTime) -> Bool {
+  not (queued.size < rules.max_batch and now < queued.due)
+}
+
+// Whether a task that has asked one of this source's feeders ranks before its queue.
+spec fn may_grow(rules: Rules, queued: Queued, backlogs: [Backlog]) -> Bool {
+  any feeder in rules.feeders {
+    feeder < backlogs.size
+      and backlogs[feeder].first_asker is some(asker)
+      and ranks_before(asker, rules.stage, queued.ticket)
+  }
+}
+
+spec fn ranks_before(asker: Rank, stage: Int, ticket: Int) -> Bool {
+  asker.stage < stage or (asker.stage == stage and asker.ticket < ticket)
+}
+
+// There's no deadlock, whatever the feeders are. If every task is waiting, and each one ranks no
+// earlier than some queue, as it does if it has a key there, then a request is sent.
+internal proof fn never_deadlocks(
+  rules: [Rules],
+  backlogs: [Backlog],
+  now: MonotonicTime,
+  source: Size,
+) {
+  require backlogs.size == rules.size, source < rules.size, backlogs[source].queued is not none
+  require every backlog in backlogs {
+    if backlog.first_asker is some(asker) {
+      any other in 0..rules.size {
+        backlogs[other].queued is some(queued)
+          and not ranks_before(asker, rules[other].stage, queued.ticket)
+      }
+    }
+  }
+
+  claim if choose(rules, backlogs, now, true) returns chosen { chosen is not none }
+
+  // Nothing can hold the queue that ranks first.
+  first = first_queue(rules, backlogs, rules.size)
+  prove backlogs[first].queued is some(queued) and not may_grow(rules[first], queued, backlogs)
+}
+
+// The source whose queue ranks first among the first `count`, or -1 if none of them has keys.
+spec fn first_queue(rules: [Rules], backlogs: [Backlog], count: Int) -> Int {
+  require 0 <= count <= rules.size, backlogs.size == rules.size
+  claim result == -1 or (0 <= result < count and backlogs[result].queued is not none)
+  claim every other in 0..count {
+    if backlogs[other].queued is not none {
+      result >= 0 and not queue_ranks_before(rules, backlogs, other, result)
+    }
+  }
+
+  if count == 0 { return -1 }
+  (earlier, last) = (first_queue(rules, backlogs, count - 1), count - 1)
+  if backlogs[last].queued is none { return earlier }
+  if earlier == -1 or queue_ranks_before(rules, backlogs, last, earlier) { last } else { earlier }
+}
+
+spec fn queue_ranks_before(rules: [Rules], backlogs: [Backlog], a: Int, b: Int) -> Bool {
+  require 0 <= a < rules.size, 0 <= b < rules.size, backlogs.size == rules.size
+
+  backlogs[a].queued is some(first)
+    and backlogs[b].queued is some(second)
+    and ranks_before(
+      Rank { stage: rules[a].stage, ticket: first.ticket },
+      rules[b].stage,
+      second.ticket,
+    )
 }
