@@ -48,6 +48,17 @@ pub type Plan<S: Key + Copy + Owned> {
 }
 
 pub fn Plan.new(sources: [Source<S>]) -> Plan<S> fails PlanError<S> {
+  // Each source keeps the limits that it was declared with.
+  claim if succeeds {
+    result.names.size == sources.size
+      and result.rules.size == sources.size
+      and every position, source in sources {
+        result.names[position] == source.name
+          and result.rules[position].max_batch == source.max_batch
+          and result.rules[position].max_delay == source.max_delay
+      }
+  }
+
   var positions = Map<S, Size>()
   for position, source in sources {
     if positions.has(source.name) { fail :declared_twice(source.name) }

@@ -4,7 +4,7 @@
 
 import sorted { SortedMap, SortedSet }
 import ./answer { Answer }
-import ./plan { Plan, Rules }
+import ./plan { BatchLimit, Plan, Rules }
 import ./policy { Backlog, Queued, Rank, Ticket }
 
 // Identifies a lookup by the slot that first asked for it. Ids aren't reused, and a queue is
@@ -29,6 +29,7 @@ type Line<K: Key + Copy + Owned> {
   open: Map<K, LookupId>,
   askers: SortedSet<Rank>,
 }
+  claim @queue.is_valid()
 
 // A request to make. Its keys are all different.
 pub type Batch<S, K> { pub readonly name: S, pub readonly keys: List<K>, ids: List<LookupId> }
@@ -52,6 +53,8 @@ pub fn Scheduler.new(take plan: Plan<S>) -> Scheduler<S, K, V, E> {
 
 // Begins a wait for these keys. `now` must not go backward from one call to the next.
 pub fn Scheduler.ask(edit self, wanted: [(S, K)], now: MonotonicTime) -> Ticket {
+  claim @waits.get(result) is some(wait) and wait.slots.size == wanted.size
+
   ticket = @next_ticket
   @next_ticket += 1
 
@@ -81,22 +84,34 @@ pub fn Scheduler.ask(edit self, wanted: [(S, K)], now: MonotonicTime) -> Ticket 
 // Takes a batch that should be sent now, if there is one. `task_count` is how many tasks are
 // either running or waiting here.
 pub fn Scheduler.next_batch(edit self, now: MonotonicTime, task_count: Int) -> Batch<S, K>? {
-  is_quiet = @blocked_count == task_count
-  source = try policy.choose(@plan.rules, @lines.map(line => line.backlog()), now, is_quiet)
-
-  var keys = List<K>(), ids = List<LookupId>()
-  while keys.size < @plan.rules[source].max_batch {
-    entry = @lines[source].queue.pop_first() else break
-    keys.push(entry.value)
-    ids.push(entry.key)
+  // No request is empty, or larger than its source's limit.
+  claim if result is some(batch) {
+    any source in 0..min(@plan.names.size, @plan.rules.size) {
+      @plan.names[source] == batch.name and 1 <= batch.keys.size <= @plan.rules[source].max_batch
+    }
   }
 
-  for id in ids { @note_sent(source, id) }
-  Batch { name: @plan.names[source], keys, ids }
+  // No key is left in a queue once it's due, wherever it is in that queue.
+  claim if result is none {
+    every line in @lines {
+      every entry in line.queue.entries() { now < entry.key.due }
+    }
+  }
+
+  is_quiet = @blocked_count == task_count
+  source = try policy.choose(@plan.rules, @lines.map(line => line.backlog()), now, is_quiet)
+  batch = @lines[source].take_batch(@plan.names[source], @plan.rules[source].max_batch)
+  for id in batch.ids { @note_sent(source, id) }
+  batch
 }
 
 // Returns the time at which `next_batch` will have a batch, even if nothing else happens.
 pub fn Scheduler.next_due(self) -> MonotonicTime? {
+  // A caller that sleeps until then doesn't miss any key's time.
+  claim every line in @lines {
+    every entry in line.queue.entries() { result is some(time) and time <= entry.key.due }
+  }
+
   @lines.filter_map(line => line.backlog().queued?.due).min()
 }
 
@@ -126,6 +141,22 @@ pub fn Scheduler.is_complete(self, ticket: Ticket) -> Bool {
 // Ends a wait, and returns its answers in the order that they were asked for. Those that haven't
 // arrived are canceled. Returns none if the wait has already ended.
 pub fn Scheduler.collect(edit self, ticket: Ticket) -> List<Answer<V, E>>? {
+  // A wait ends once, and ending it leaves the others as they were.
+  claim (result is not none) == (old @waits).has(ticket) and not @waits.has(ticket)
+  claim every other: Ticket {
+    other == ticket or identical(@waits.get(other), (old @waits).get(other))
+  }
+
+  // There's one answer for each slot, in order, and none that has arrived is lost.
+  claim if result is some(answers) and (old @waits).get(ticket) is some(wait) {
+    answers.size == wait.slots.size and every at, slot in wait.slots {
+      match slot {
+        :settled(answer) => identical(answers[at], answer)
+        :pending(_) => answers[at] is :failed(:canceled)
+      }
+    }
+  }
+
   wait = try @waits.swap_remove(ticket)
   remove_ranks(edit @lines, wait.ranks(ticket, @plan.rules))
   if wait.pending_count > 0 { @blocked_count -= 1 }
@@ -177,6 +208,26 @@ fn Line.open_lookup(edit self, key: K, new_id: LookupId) -> LookupId {
   @open[key] = new_id
   _ = @queue.put(new_id, key)
   new_id
+}
+
+// Takes the oldest keys out of the queue.
+fn Line.take_batch<K: Key + Copy + Owned, S>(
+  edit self,
+  take name: S,
+  limit: BatchLimit,
+) -> Batch<S, K> {
+  claim result.keys.size == min(old @queue.size, limit) and identical(result.name, old name)
+
+  var keys = List<K>(), ids = List<LookupId>()
+  while keys.size < limit {
+    invariant keys.size <= limit and keys.size + @queue.size == old @queue.size
+
+    entry = @queue.pop_first() else break
+    keys.push(entry.value)
+    ids.push(entry.key)
+  }
+
+  Batch { name, keys, ids }
 }
 
 fn Line.backlog(self) -> Backlog {
