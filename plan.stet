@@ -59,8 +59,15 @@ pub fn Plan.new(sources: [Source<S>]) -> Plan<S> fails PlanError<S> {
       }
   }
 
+  // No two of them have the same name.
+  claim if succeeds {
+    every position, source in sources { result.positions.get(source.name) == position }
+  }
+
   var positions = Map<S, Size>()
   for position, source in sources {
+    invariant every earlier in 0..position { positions.get(sources[earlier].name) == earlier }
+
     if positions.has(source.name) { fail :declared_twice(source.name) }
     positions[source.name] = position
   }

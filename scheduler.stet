@@ -43,6 +43,14 @@ pub type Scheduler<S: Key + Copy + Owned, K: Key + Copy + Owned, V: Copy + Owned
   next_ticket: Ticket = 0,
   blocked_count: Int = 0,  // the waits that have a pending slot
 }
+  // A wait that has ended never comes back, and one that goes on keeps its number of slots.
+  claim every pub method {
+    @next_ticket >= old @next_ticket and every ticket: Ticket {
+      if ticket < old @next_ticket and @waits.get(ticket) is some(wait) {
+        (old @waits).get(ticket) is some(before) and before.slots.size == wait.slots.size
+      }
+    }
+  }
 
 pub fn Scheduler.new(take plan: Plan<S>) -> Scheduler<S, K, V, E> {
   lines =
@@ -53,6 +61,7 @@ pub fn Scheduler.new(take plan: Plan<S>) -> Scheduler<S, K, V, E> {
 
 // Begins a wait for these keys. `now` must not go backward from one call to the next.
 pub fn Scheduler.ask(edit self, wanted: [(S, K)], now: MonotonicTime) -> Ticket {
+  claim old @next_ticket <= result < @next_ticket
   claim @waits.get(result) is some(wait) and wait.slots.size == wanted.size
 
   ticket = @next_ticket
