@@ -129,3 +129,15 @@ test "each failure has a message" {
     "the source isn't in the plan",
   ]
 }
+
+// The simulator can cancel a fetch without canceling the task that's waiting for it.
+test "a request that's canceled by itself still resumes its task" {
+  answers = simulate(() => {
+    rounds.run(blog(max_batch: 1), fetch, task => task.load_many(:users, [1, 2]))
+  })
+
+  expect answers.size == 2
+  for at, answer in answers {
+    expect answer == :found("users {at + 1}") or answer == :failed(:canceled)
+  }
+}
