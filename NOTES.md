@@ -1,7 +1,7 @@
 # Notes
 
 ## Open questions about the spec
-- **What does "can't stall one another" allow in a cycle?** Here it means that the sources take turns. One still waits for tasks that were waiting before it had a key, since their answers may fill its batch, but never for later ones. The other reading, that a cycle's sources never wait for each other, would send emptier requests.
+- **What does "can't stall one another" allow in a cycle?** Here it means that the sources take turns. One still waits for tasks that were waiting before it had a key, since their answers may fill its batch, but never for later ones. So a slow request can hold the next source on its cycle, up to that source's maximum delay. The other reading, that a cycle's sources never wait for each other, would send emptier requests.
 - **Does the maximum delay include the request itself?** Here it doesn't. It runs from when a key is queued until the key is sent, and the fetch function sets its own time limit.
 - **Should answers be remembered?** The spec doesn't ask for a cache, so there is none. A key that's asked for again after its answer has arrived is fetched again.
 
@@ -12,3 +12,13 @@
 4. No request is empty, or larger than its source's limit.
 5. A request that isn't full waits while upstream work could still add to it.
 6. Sources that feed each other in a cycle can't stall one another, even with no maximum delay.
+
+## Other rules
+- A key that's already queued or sent isn't requested again. A later task shares that answer, so it may come from a request that began before the task asked.
+- A key that every task has given up on leaves its queue. If it has been sent, the request goes on, but a new lookup of that key gets a new request.
+- A task that's canceled keeps the answers that had arrived, and the rest are `:canceled`. One that's already canceled asks for nothing.
+- If a fetch is canceled, all of its keys are `:canceled`, whatever it returns.
+- A request that fails isn't retried, and only fails its own keys.
+- Keys in a reply that weren't in its request are ignored.
+- There's no limit on how many requests are in progress, since waiting for one to end could break rule 3. A fetch function can use a semaphore.
+- When a run's body ends, the requests still in progress are canceled, and the run returns once they've ended.
