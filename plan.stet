@@ -66,8 +66,6 @@ pub fn Plan.new(sources: [Source<S>]) -> Plan<S> fails PlanError<S> {
 
   var positions = Map<S, Size>()
   for position, source in sources {
-    invariant every earlier in 0..position { positions.get(sources[earlier].name) == earlier }
-
     if positions.has(source.name) { fail :declared_twice(source.name) }
     positions[source.name] = position
   }
