@@ -130,14 +130,16 @@ test "each failure has a message" {
   ]
 }
 
-// The simulator can cancel a fetch without canceling the task that's waiting for it.
-test "a request that's canceled by itself still resumes its task" {
-  answers = simulate(() => {
+// The simulator can cancel a fetch, or end it as a panic would, without touching the waiting task.
+test "a request that's stopped by itself still resumes its task, and says why" {
+  is_panic = each(false, true)
+  answers = simulate(except: [if is_panic { :cancel } else { :task_panic }], () => {
     rounds.run(blog(max_batch: 1), fetch, task => task.load_many(:users, [1, 2]))
   })
 
+  stopped: Answer = :failed(if is_panic { :crashed } else { :canceled })
   expect answers.size == 2
   for at, answer in answers {
-    expect answer == :found("users {at + 1}") or answer == :failed(:canceled)
+    expect answer == :found("users {at + 1}") or answer == stopped
   }
 }
