@@ -51,7 +51,36 @@ fn load_list(edit task: Task, count: Size) -> Bool {
     == numbers(count).map(key => key + 1)
 }
 
+// Answers no request until `count` have been made.
+fn fetch_together(keys: [Int], count: Size, all_sent: tasks.Notify) -> Reply<Int, Int, Down> {
+  Requests.add()
+  if Requests.total() == count { all_sent.wake_all() }
+  _ = all_sent.wait_until(() => Requests.total() == count)
+  :found(Map.of(keys, key => (key, key + 1)))
+}
+
+// A limit on the requests in progress would leave some keys in their queue until the deadline.
+fn send_all_at_once(count: Size) {
+  plan = Plan<Name>.new([Source { name: :users, max_delay: 0s, max_batch: 1 }])
+  all_sent = tasks.Notify.new()
+  with Requests = Counter {} {
+    answers = rounds.run(
+      plan,
+      (_, keys) => fetch_together(keys, count, all_sent),
+      (edit task: Task) => tasks.limit_waits(60s, () => task.load_many(:users, numbers(count))),
+    )
+
+    title = "{count.with_commas()} requests in progress"
+    Console.print("{title}: {Requests.total()} sent")
+    if not answers.all(answer => answer is :found(_)) {
+      fail WrongResult { load: title, requests: Requests.total() }
+    }
+  }
+}
+
 fn main() {
+  send_all_at_once(20_000)
+  measure("1,000,000 keys in one request", 1_000_000, 1, task => load_list(edit task, 1_000_000))
   measure("1,000,000 keys in one task", 1000, 1000, task => load_list(edit task, 1_000_000))
   measure("10,000 requests at once", 1, 10_000, task => load_list(edit task, 10_000))
 

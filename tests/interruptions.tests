@@ -1,6 +1,6 @@
 // Deadlines, cancels and panics.
 
-import rounds { Reply }
+import rounds { Plan, Reply, Source }
 import sim
 import tasks
 import ./backend { Answer, Backend, Name, Problem, Recorder, blog, fetch, timeline }
@@ -82,6 +82,25 @@ test "a request that hangs doesn't hold up later ones past their delay" {
   )
 
   expect timeline() == ["20ms users [13]", "100ms users [1]"]
+}
+
+test "a key is sent when it's due, while many slow requests are out" {
+  sim.set_max_delay(0ms)
+  plan = Plan.new([
+    Source { name: Name.posts, max_delay: 1s, max_batch: 1 },
+    Source { name: Name.users, max_delay: 4ms },
+  ])
+
+  _ = rounds.run(
+    plan,
+    fetch,
+    task => task.all(
+      child => child.load_many(:posts, List.filled_by(1100, id => id)),
+      child => child.all(reader => reader.load(:users, 1), _ => tasks.sleep(1h)),
+    ),
+  )
+
+  expect timeline() == List.filled_by(1100, id => "0ms posts [{id}]") + ["4ms users [1]"]
 }
 
 fn buggy(name: Name, keys: [Int]) -> Reply<Int, Text, Problem> {

@@ -1,6 +1,6 @@
 // One task's lookups, from the call to the answers.
 
-import rounds { Reply }
+import rounds { Plan, Reply, Source }
 import sim
 import ./backend { Backend, Name, Problem, Recorder, blog, fetch, timeline }
 
@@ -22,6 +22,15 @@ test "a long list is split at the limit, and its parts are sent together" {
   answers = rounds.run(blog(max_batch: 2), fetch, task => task.load_many(:users, [5, 4, 3, 2, 1]))
   expect answers.map(answer => answer.value()) == [5, 4, 3, 2, 1].map(key => "users {key}")
   expect timeline() == ["0ms users [4, 5]", "0ms users [2, 3]", "0ms users [1]"]
+}
+
+test "by default a source has no limit on its batches" {
+  source = Source { name: Name.users, max_delay: 1s }
+  expect source.max_batch == Int.max_value()
+
+  keys = List.filled_by(5000, key => key)
+  _ = rounds.run(Plan.new([source]), fetch, task => task.load_many(:users, keys))
+  expect Backend.requests().map(request => request.keys) == [keys]
 }
 
 test "asking for nothing sends nothing" {

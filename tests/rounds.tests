@@ -62,6 +62,25 @@ test "a source is released when the last running task ends without asking for an
   expect timeline() == ["5ms users [1]"]
 }
 
+test "a source is released when the last running task leaves, however many are waiting" {
+  sim.set_max_delay(0ms)
+  ids = List.filled_by(each(1, 2, 3, 4, 70, 1100), id => id)
+  steps_aside = each(false, true)
+  _ = rounds.run(
+    blog(max_delay: each(1s, forever), max_batch: 2000),
+    fetch,
+    task => task.all(
+      child => child.map(ids, (reader, id) => reader.load(:users, id)),
+      child => {
+        _ = tasks.sleep(5ms)
+        if steps_aside { _ = child.step_aside(() => tasks.sleep(1h)) }
+      },
+    ),
+  )
+
+  expect timeline() == ["5ms users {ids}"]
+}
+
 test "a task that steps aside holds nothing, until it comes back" {
   sim.set_max_delay(0ms)
   _ = rounds.run(
@@ -78,6 +97,29 @@ test "a task that steps aside holds nothing, until it comes back" {
   )
 
   expect timeline() == ["0ms users [1]", "25ms users [1, 2]"]
+}
+
+test "a task counts again once it has caught a failure of the work that it stepped aside for" {
+  sim.set_max_delay(0ms)
+  _ = rounds.run(
+    blog(),
+    fetch,
+    task => task.all(
+      child => follow(edit child, 1, [:users, :users]),
+      child => {
+        child.step_aside(() => give_up_after(5ms)) catch Problem(_) {}
+        _ = tasks.sleep(20ms)
+        child.load(:users, 2)
+      },
+    ),
+  )
+
+  expect timeline() == ["0ms users [1]", "25ms users [1, 2]"]
+}
+
+fn give_up_after(time: Duration) {
+  _ = tasks.sleep(time)
+  fail Problem.forbidden
 }
 
 test "a parent that's about to resume joins the same round" {
