@@ -12,12 +12,14 @@ pub type TaskId = tasks.Notify
 // The events of a group name its parent.
 pub type Event =
   | split(TaskId, Group)
+  | child_started(TaskId)
+  | child_failed(TaskId)
   | child_ended(TaskId)
   | joined(TaskId)
   | stepped_aside
   | returned
 
-pub data Group { unfinished: Int, max_tasks: Int }
+pub data Group { unstarted: Int, running: Int = 0, max_tasks: Int }
 
 pub type Census { pub readonly task_count: Int, groups: Map<TaskId, Group> }
 
@@ -29,13 +31,14 @@ pub fn Census.record(edit self, event: Event) {
       @task_count += group.extra_tasks()
       @groups[parent] = group
     }
-    :child_ended(parent) => {
-      edit group = @groups.get(parent) else panic("a child ends before its group")
-      before = group.extra_tasks()
-      group.unfinished -= 1
-      @task_count -= before - group.extra_tasks()
-    }
-    // Some children may still be unfinished, since a failure skips those that haven't started.
+    :child_started(parent) => @change_group(parent, (edit group) => {
+      group.unstarted = max(group.unstarted - 1, 0)
+      group.running += 1
+    })
+    // A failure skips the children that haven't started. One whose task had been made may still
+    // start, and counts again if it does.
+    :child_failed(parent) => @change_group(parent, (edit group) => group.unstarted = 0)
+    :child_ended(parent) => @change_group(parent, (edit group) => group.running -= 1)
     :joined(parent) => {
       group = @groups.swap_remove(parent) else panic("a group is joined once")
       @task_count -= group.extra_tasks()
@@ -45,6 +48,13 @@ pub fn Census.record(edit self, event: Event) {
   }
 }
 
+fn Census.change_group(edit self, parent: TaskId, change: fn(edit Group)) {
+  edit group = @groups.get(parent) else panic("a child runs before its group is joined")
+  before = group.extra_tasks()
+  change(edit group)
+  @task_count += group.extra_tasks() - before
+}
+
 // How many more tasks a group counts for than its parent did. A child that's waiting for its turn
 // under `max_tasks` doesn't count, since it can't start until another ends.
-fn Group.extra_tasks(self) -> Int { max(min(@unfinished, @max_tasks), 1) - 1 }
+fn Group.extra_tasks(self) -> Int { max(min(@unstarted + @running, @max_tasks), 1) - 1 }

@@ -107,7 +107,9 @@ fn wait_for_batch<S: Key + Copy + Owned, K: Key + Copy + Owned, V: Copy + Owned,
   while not tasks.is_canceled() {
     match take Hub<S, K, V, E>.poll() {
       :send(batch) => return :ok(batch)
-      :wait(changed, time) => _ = changed.wait(time)
+      // A task that fails wakes the sender just before its siblings are canceled. Letting them run
+      // first saves a request for keys that they're about to give up on.
+      :wait(changed, time) => if changed.wait(time) is :woke { _ = tasks.sleep(0s) }
     }
   }
 

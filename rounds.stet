@@ -102,7 +102,7 @@ pub fn Task.map<S: Key + Copy + Owned, K: Key + Copy + Owned, V: Copy + Owned, E
   work: concurrent fn(edit Task<S, K, V, E>, X) -> R fails F,
 ) -> List<R> fails F uses tasks {
   @split(
-    Group { unfinished: items.size, max_tasks },
+    Group { unstarted: items.size, max_tasks },
     () => tasks.map(items, max_tasks, item => @run_child(child => work(edit child, item))),
   )
 }
@@ -115,7 +115,7 @@ pub fn Task.all<S: Key + Copy + Owned, K: Key + Copy + Owned, V: Copy + Owned, E
   second: concurrent fn(edit Task<S, K, V, E>) -> B fails F,
 ) -> (A, B) fails F uses tasks {
   @split(
-    Group { unfinished: 2, max_tasks: 2 },
+    Group { unstarted: 2, max_tasks: 2 },
     () => tasks.all(() => @run_child(first), () => @run_child(second)),
   )
 }
@@ -145,7 +145,11 @@ fn Task.run_child<S: Key + Copy + Owned, K: Key + Copy + Owned, V: Copy + Owned,
   work: fn(edit Task<S, K, V, E>) -> R fails F,
 ) -> R fails F {
   var child = Task.new(@link)
-  @record_after(:child_ended(@resumed), () => work(edit child))
+  @link.record(:child_started(@resumed))
+  @record_after(:child_ended(@resumed), () => work(edit child) catch failure {
+    @link.record(:child_failed(@resumed))
+    fail failure
+  })
 }
 
 // Records the event once `work` has returned or failed. A panic would end the whole run.

@@ -146,8 +146,9 @@ test "tasks that are waiting for their turn don't hold a source" {
 
 test "a failure cancels its siblings, and the run goes on without them" {
   sim.set_max_delay(0ms)
+  max_tasks = each(3, tasks.unlimited)
   user = rounds.run(blog(max_delay: forever), fetch, task => {
-    _ = task.map([1, 2, 3, 4, 5], max_tasks: 3, (child, id) => {
+    _ = task.map([1, 2, 3, 4, 5], max_tasks, (child, id) => {
       if id == 2 {
         _ = tasks.sleep(5ms)
         fail Problem.forbidden
@@ -162,6 +163,22 @@ test "a failure cancels its siblings, and the run goes on without them" {
   })
 
   expect user == "users 9" and timeline() == ["5ms users [9]"]
+}
+
+test "tasks that a failure has skipped don't hold a source" {
+  sim.set_max_delay(0ms)
+  max_tasks = each(2, 3)
+  simulate(only: [], () => rounds.run(blog(), fetch, task => {
+    _ = task.map([1, 2, 3, 4, 5], max_tasks, (child, id) => {
+      if id == 1 { give_up_after(5ms) }
+      _ = tasks.sleep(1h)
+      as_cleanup(() => child.load_many(:users, [id]))
+    }) catch Problem(_) {
+      []
+    }
+  }))
+
+  expect timeline() == ["5ms users {[2, 3][..max_tasks - 1]}"]
 }
 
 fn cycle() -> Plan<Name> {
