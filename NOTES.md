@@ -17,6 +17,7 @@
 - A key that's already queued or sent isn't requested again. A later task shares that answer, so it may come from a request that began before the task asked.
 - A key that every task has given up on leaves its queue. If it has been sent, the request goes on, but a new lookup of that key gets a new request.
 - A task that's canceled keeps the answers that had arrived, and the rest are `:canceled`. One that's already canceled asks for nothing.
+- Once a run is canceled, it sends no more requests. A lookup that outlasts the cancel, as one in a cleanup does, gets `:canceled` as soon as the requests in progress have ended.
 - If a fetch is canceled, all of its keys are `:canceled`, whatever it returns.
 - A request that fails isn't retried, and only fails its own keys.
 - Keys in a reply that weren't in its request are ignored.

@@ -14,6 +14,7 @@ pub port Hub<S: Key + Copy + Owned, K: Key + Copy + Owned, V: Copy + Owned, E: C
   record(event: Event)
   poll() -> Poll<S, K>
   deliver(batch: Batch<S, K>, answers: [Answer<V, E>])
+  close()
 }
 
 // What the sender should do next. It waits until `changed` is woken, or the time is up.
@@ -24,6 +25,7 @@ pub shared type RunState<S: Key + Copy + Owned, K: Key + Copy + Owned, V: Copy +
   census: Census = Census.new(),
   resumed: Map<Ticket, tasks.Notify> = Map(),  // how to wake each waiting task
   changed: tasks.Notify,                       // woken whenever a batch may have become ready
+  is_closed: Bool = false,                     // whether the sender has stopped
 }
 
 pub fn RunState.new(plan: Plan<S>) -> RunState<S, K, V, E> {
@@ -38,7 +40,7 @@ pub RunState<S, K, V, E> is Hub<S, K, V, E> {
     ticket
   }
 
-  fn is_complete(self, ticket: Ticket) -> Bool { @scheduler.is_complete(ticket) }
+  fn is_complete(self, ticket: Ticket) -> Bool { @is_closed or @scheduler.is_complete(ticket) }
 
   // The task is running again after this, so it can't make a batch ready.
   fn collect(edit self, ticket: Ticket) -> List<Answer<V, E>>? {
@@ -64,6 +66,13 @@ pub RunState<S, K, V, E> is Hub<S, K, V, E> {
       (@resumed.get(ticket) else panic("each wait has a task")).wake_all()
     }
   }
+
+  // No more answers will come. Most waits were canceled along with the sender, but one in a cleanup
+  // wasn't.
+  fn close(edit self) {
+    @is_closed = true
+    for _, resumed in @resumed { resumed.wake_all() }
+  }
 }
 
 // Sends each batch as soon as it's ready, until it's canceled. A limit on the requests in progress
@@ -80,6 +89,8 @@ pub fn send_batches<S: Key + Copy + Owned, K: Key + Copy + Owned, V: Copy + Owne
       }
     },
   )
+
+  Hub<S, K, V, E>.close()
 }
 
 fn send<S: Key + Copy + Owned, K: Key + Copy + Owned, V: Copy + Owned, E: Copy + Owned>(

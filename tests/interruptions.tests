@@ -54,6 +54,21 @@ test "a request that's cut short doesn't report its keys as missing" {
   expect outcome == :cut_short([:failed(:canceled)])
 }
 
+test "once a run is canceled, a lookup that outlasts the cancel fails at once" {
+  sim.set_max_delay(0ms)
+  (deadline, pause) = (each(0ms, 5ms), each(0ms, 50ms))
+  answers = simulate(only: [], () => tasks.limit_waits(deadline, () => {
+    rounds.run(blog(max_delay: forever), fetch, task => task.map([1, 2], (child, id) => {
+      // Without a pause, the first key is queued when the cancel comes, held by the second task.
+      _ = tasks.sleep(if id == 1 { pause } else { 1h })
+      tasks.uncanceled(forever, () => child.load_many(:users, [id]))
+    }))
+  }))
+
+  expect answers == [[:failed(:canceled)], [:failed(:canceled)]]
+  expect Backend.elapsed() == deadline
+}
+
 test "a run that nothing interrupts is whole" {
   outcome = tasks.within(1s, () => rounds.run(blog(), fetch, task => task.load(:users, 1)))
   expect outcome == :whole("users 1")
