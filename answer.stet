@@ -41,6 +41,19 @@ pub fn Answer.value<V, E: Owned>(take self) -> V fails Failure<E> {
 pub type Reply<K: Key, V, E> = found(Map<K, V>) | failed(E) | mixed(Map<K, Answer<V, E>>)
 
 internal fn Reply.answer_for<K: Key, V: Copy, E: Copy>(self, key: K) -> Answer<V, E> {
+  // A key only gets what the reply has for that key, and is only missing if it was left out.
+  claim if self is :found(values) {
+    match result {
+      :found(value) => values.get(key) is some(own) and identical(value, own)
+      :failed(failure) => failure is :missing and not values.has(key)
+    }
+  }
+
+  claim if self is :failed(error) { result is :failed(:reported(own)) and identical(own, error) }
+  claim if self is :mixed(answers) {
+    if answers.get(key) is some(own) { identical(result, own) } else { result is :failed(:missing) }
+  }
+
   match self {
     :found(values) => if values.get(key) is some(value) { :found(value) } else { :failed(:missing) }
     :failed(error) => :failed(:reported(error))

@@ -46,6 +46,7 @@ pub type Plan<S: Key + Copy + Owned> {
   internal readonly names: List<S>,
   internal readonly rules: List<Rules>,
 }
+  claim every name, position in @positions { @names.get(position) == name }
 
 pub fn Plan.new(sources: [Source<S>]) -> Plan<S> fails PlanError<S> {
   // Each source keeps the limits that it was declared with.
@@ -64,8 +65,31 @@ pub fn Plan.new(sources: [Source<S>]) -> Plan<S> fails PlanError<S> {
     every position, source in sources { result.positions.get(source.name) == position }
   }
 
+  // Each link leads to one of them.
+  claim if succeeds {
+    every source in sources {
+      every name in source.leads_to { result.positions.has(name) }
+    }
+  }
+
+  // It's only refused for a real mistake, which the failure names.
+  claim if fails :declared_twice(name) {
+    any second in 0..sources.size {
+      any first in 0..second { sources[first].name == name and sources[second].name == name }
+    }
+  }
+
+  claim if fails :undeclared(name) {
+    sources.any(source => source.leads_to.has(name))
+      and not sources.any(source => source.name == name)
+  }
+
   var positions = Map<S, Size>()
   for position, source in sources {
+    invariant every name, earlier in positions {
+      earlier < position and sources[earlier].name == name
+    }
+
     if positions.has(source.name) { fail :declared_twice(source.name) }
     positions[source.name] = position
   }
