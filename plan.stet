@@ -46,6 +46,7 @@ pub type Plan<S: Key + Copy + Owned> {
   internal readonly names: List<S>,
   internal readonly rules: List<Rules>,
 }
+  claim @names.size == @rules.size
   claim every name, position in @positions { @names.get(position) == name }
 
 pub fn Plan.new(sources: [Source<S>]) -> Plan<S> fails PlanError<S> {

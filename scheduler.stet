@@ -41,8 +41,36 @@ pub type Scheduler<S: Key + Copy + Owned, K: Key + Copy + Owned, V: Copy + Owned
   lookups: Map<LookupId, Lookup<K>> = Map(),
   waits: Map<Ticket, Wait<V, E>> = Map(),
   next_ticket: Ticket = 0,
-  blocked_count: Int = 0,  // the waits that have a pending slot
+  blocked_count: Int = 0,                                 // the waits that have a pending slot
+  asked: ProofOnly<List<List<(S, K)>>> = proof_only([]),  // what each ticket asked for
 }
+  claim @lines.size == @plan.names.size and @asked.size == @next_ticket
+
+  // A lookup's id stands for the source and key that its first slot asked for. It's only filed
+  // under those, and only joined by slots that asked for the same.
+  claim every source, line in @lines {
+    every key, id in line.open { stands_for(@asked, id, @plan.names[source], key) }
+  }
+
+  claim every source, line in @lines {
+    every entry in line.queue.entries() {
+      stands_for(@asked, entry.key, @plan.names[source], entry.value)
+    }
+  }
+
+  claim every id, lookup in @lookups {
+    lookup.source < @lines.size
+      and stands_for(@asked, id, @plan.names[lookup.source], lookup.key)
+      and every waiter in lookup.waiters {
+        has_asked(@asked, waiter.0, waiter.1, @plan.names[lookup.source], lookup.key)
+      }
+  }
+
+  // What was asked is never rewritten, so a batch stands for the same keys when its reply comes.
+  claim every pub method {
+    @asked.size >= (old @asked).size and @asked[..(old @asked).size] == old @asked
+  }
+
   // A wait that has ended never comes back, and one that goes on keeps its number of slots.
   claim every pub method {
     @next_ticket >= old @next_ticket and every ticket: Ticket {
@@ -63,9 +91,24 @@ pub fn Scheduler.new(take plan: Plan<S>) -> Scheduler<S, K, V, E> {
 pub fn Scheduler.ask(edit self, wanted: [(S, K)], now: MonotonicTime) -> Ticket {
   claim old @next_ticket <= result < @next_ticket
   claim @waits.get(result) is some(wait) and wait.slots.size == wanted.size
+  claim @asked == old @asked + [wanted] and result == (old @asked).size
+
+  // Each key waits for an answer, unless its source is undeclared. No other wait is touched.
+  claim @waits.get(result) is some(wait) and every at, slot in wait.slots {
+    if @plan.position_of(wanted[at].0) is none {
+      slot is :settled(:failed(:undeclared_source))
+    } else {
+      slot is :pending(_)
+    }
+  }
+
+  claim every other: Ticket {
+    other == result or identical(@waits.get(other), (old @waits).get(other))
+  }
 
   ticket = @next_ticket
   @next_ticket += 1
+  @asked = proof_only(@asked + [wanted])
 
   var wait = Wait<V, E> { slots: [], pending_count: 0, queued: Map() }
   for slot, (name, key) in wanted {
@@ -107,6 +150,12 @@ pub fn Scheduler.next_batch(edit self, now: MonotonicTime, task_count: Int) -> B
     }
   }
 
+  // Its keys are ones that were asked of its source, and taking it answers nothing.
+  claim if result is some(batch) { @has_issued(batch) }
+  claim every ticket: Ticket {
+    identical(@waits.get(ticket)?.slots, (old @waits).get(ticket)?.slots)
+  }
+
   is_quiet = @blocked_count == task_count
   source = try policy.choose(@plan.rules, @lines.map(line => line.backlog()), now, is_quiet)
   batch = @lines[source].take_batch(@plan.names[source], @plan.rules[source].max_batch)
@@ -127,6 +176,19 @@ pub fn Scheduler.next_due(self) -> MonotonicTime? {
 // Records an answer for each of a batch's keys, and returns the waits that are now complete.
 pub fn Scheduler.deliver(edit self, batch: Batch<S, K>, answers: [Answer<V, E>]) -> List<Ticket> {
   require answers.size == batch.keys.size
+
+  // A slot is only ever given the answer for the source and key that it asked for.
+  claim if (old self).has_issued(batch) {
+    every ticket, wait in @waits {
+      (old @waits).get(ticket) is some(before) and every slot, now in wait.slots {
+        identical(before.slots.get(slot), now) or any at, key in batch.keys {
+          has_asked(@asked, ticket, slot, batch.name, key)
+            and now is :settled(answer)
+            and identical(answer, answers[at])
+        }
+      }
+    }
+  }
 
   var completed = List<Ticket>()
   for at, id in batch.ids {
@@ -265,4 +327,30 @@ fn add_ranks<K: Key + Copy + Owned>(edit lines: [Line<K>], ranks: [(Size, Rank)]
 
 fn remove_ranks<K: Key + Copy + Owned>(edit lines: [Line<K>], ranks: [(Size, Rank)]) {
   for (source, rank) in ranks { _ = lines[source].askers.remove(rank) }
+}
+
+// Whether each of a batch's ids stands for the key beside it.
+spec fn Scheduler.has_issued(self, batch: Batch<S, K>) -> Bool {
+  every at, id in batch.ids { stands_for(@asked, id, batch.name, batch.keys[at]) }
+}
+
+spec fn has_asked<S: Exact, K: Exact>(
+  asked: [List<(S, K)>],
+  ticket: Int,
+  slot: Int,
+  name: S,
+  key: K,
+) -> Bool {
+  0 <= ticket < asked.size
+    and 0 <= slot < asked[ticket].size
+    and identical(asked[ticket][slot], (name, key))
+}
+
+spec fn stands_for<S: Exact, K: Exact>(
+  asked: [List<(S, K)>],
+  id: LookupId,
+  name: S,
+  key: K,
+) -> Bool {
+  has_asked(asked, id.ticket, id.slot, name, key)
 }
