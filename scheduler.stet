@@ -66,6 +66,24 @@ pub type Scheduler<S: Key + Copy + Owned, K: Key + Copy + Owned, V: Copy + Owned
       }
   }
 
+  // The counts are exact.
+  claim every _, wait in @waits {
+    wait.pending_count == wait.slots.count(slot => slot is :pending(_))
+  }
+  claim @blocked_count == @waits.values().count(wait => wait.pending_count > 0)
+
+  // A lookup lists a slot only once, and only one that's waiting for it, so none is answered twice.
+  claim every ticket, _ in @waits { ticket < @next_ticket }
+  claim every id, lookup in @lookups {
+    every waiter in lookup.waiters { @awaits(waiter.0, waiter.1, id) }
+  }
+
+  claim every _, lookup in @lookups {
+    every second in 0..lookup.waiters.size {
+      every first in 0..second { lookup.waiters[first] != lookup.waiters[second] }
+    }
+  }
+
   // What was asked is never rewritten, so a batch stands for the same keys when its reply comes.
   claim every pub method {
     @asked.size >= (old @asked).size and @asked[..(old @asked).size] == old @asked
@@ -112,6 +130,13 @@ pub fn Scheduler.ask(edit self, wanted: [(S, K)], now: MonotonicTime) -> Ticket 
 
   var wait = Wait<V, E> { slots: [], pending_count: 0, queued: Map() }
   for slot, (name, key) in wanted {
+    invariant wait.slots.size == slot
+    invariant every id, lookup in @lookups {
+      every waiter in lookup.waiters {
+        if waiter.0 == ticket { wait.is_waiting_for(id, waiter.1) }
+      }
+    }
+
     source = @plan.position_of(name) else {
       wait.slots.push(:settled(:failed(:undeclared_source)))
       continue
@@ -177,35 +202,67 @@ pub fn Scheduler.next_due(self) -> MonotonicTime? {
 pub fn Scheduler.deliver(edit self, batch: Batch<S, K>, answers: [Answer<V, E>]) -> List<Ticket> {
   require answers.size == batch.keys.size
 
-  // A slot is only ever given the answer for the source and key that it asked for.
-  claim if (old self).has_issued(batch) {
-    every ticket, wait in @waits {
-      (old @waits).get(ticket) is some(before) and every slot, now in wait.slots {
-        identical(before.slots.get(slot), now) or any at, key in batch.keys {
-          has_asked(@asked, ticket, slot, batch.name, key)
-            and now is :settled(answer)
-            and identical(answer, answers[at])
-        }
-      }
-    }
-  }
+  // A slot is only given the answer for the source and key that it asked for, and only if it had
+  // none.
+  claim if (old self).has_issued(batch) { @has_only_own_answers(old self, batch, answers) }
+
+  // It returns just the waits whose last answer this was.
+  claim @has_just_completed(old self, result)
 
   var completed = List<Ticket>()
   for at, id in batch.ids {
+    invariant if (old self).has_issued(batch) { @has_only_own_answers(old self, batch, answers) }
+    invariant @has_just_completed(old self, completed)
+
     lookup = @close_lookup(id) else continue
-    for (ticket, slot) in lookup.waiters {
-      edit wait = @waits.get(ticket) else continue
-      wait.slots[slot] = :settled(answers[at])
-      wait.pending_count -= 1
-      if wait.pending_count == 0 { completed.push(ticket) }
+    for done, (ticket, slot) in lookup.waiters {
+      invariant if (old self).has_issued(batch) { @has_only_own_answers(old self, batch, answers) }
+      invariant @has_just_completed(old self, completed)
+      invariant every later in done..lookup.waiters.size {
+        @awaits(lookup.waiters[later].0, lookup.waiters[later].1, id)
+      }
+
+      if @settle(ticket, slot, id, answers[at]) { completed.push(ticket) }
     }
   }
 
-  @blocked_count -= completed.size
   completed
 }
 
+// Gives a slot the answer to its lookup, which has been closed. Returns whether that completes its
+// wait.
+fn Scheduler.settle(
+  edit self,
+  ticket: Ticket,
+  slot: Size,
+  id: LookupId,
+  answer: Answer<V, E>,
+) -> Bool {
+  proved require @awaits(ticket, slot, id) and not @lookups.has(id)
+  claim every other: Ticket, other_slot: Size {
+    if other == ticket and other_slot == slot and (old @waits).has(ticket) {
+      @slot(other, other_slot) is some(:settled(given)) and identical(given, answer)
+    } else {
+      identical(@slot(other, other_slot), (old self).slot(other, other_slot))
+    }
+  }
+
+  claim every other: Ticket { @waits.has(other) == (old @waits).has(other) }
+  claim every other: Ticket {
+    @has_all_answers(other) == ((old self).has_all_answers(other) or (result and other == ticket))
+  }
+
+  edit wait = @waits.get(ticket) else return false
+  wait.slots[slot] = :settled(answer)
+  wait.pending_count -= 1
+  if wait.pending_count > 0 { return false }
+  @blocked_count -= 1
+  true
+}
+
 pub fn Scheduler.is_complete(self, ticket: Ticket) -> Bool {
+  claim result == @has_all_answers(ticket)
+
   @waits.get(ticket) is some(wait) and wait.pending_count == 0
 }
 
@@ -327,6 +384,57 @@ fn add_ranks<K: Key + Copy + Owned>(edit lines: [Line<K>], ranks: [(Size, Rank)]
 
 fn remove_ranks<K: Key + Copy + Owned>(edit lines: [Line<K>], ranks: [(Size, Rank)]) {
   for (source, rank) in ranks { _ = lines[source].askers.remove(rank) }
+}
+
+spec fn Scheduler.has_all_answers(self, ticket: Int) -> Bool {
+  @waits.get(ticket) is some(wait) and wait.slots.count(slot => slot is :pending(_)) == 0
+}
+
+// Whether `tickets` has the waits that have all their answers, and didn't before.
+spec fn Scheduler.has_just_completed(
+  self,
+  before: Scheduler<S, K, V, E>,
+  tickets: [Ticket],
+) -> Bool {
+  every ticket: Ticket {
+    if before.has_all_answers(ticket) {
+      @has_all_answers(ticket) and not tickets.has(ticket)
+    } else {
+      @has_all_answers(ticket) == tickets.has(ticket)
+    }
+  }
+}
+
+// Whether each slot that has changed was pending, and now holds the batch's answer for the source
+// and key that it asked for.
+spec fn Scheduler.has_only_own_answers(
+  self,
+  before: Scheduler<S, K, V, E>,
+  batch: Batch<S, K>,
+  answers: [Answer<V, E>],
+) -> Bool {
+  every ticket: Ticket, slot: Size {
+    identical(@slot(ticket, slot), before.slot(ticket, slot))
+      or any at in 0..min(batch.keys.size, answers.size) {
+        has_asked(@asked, ticket, slot, batch.name, batch.keys[at])
+          and before.slot(ticket, slot) is some(:pending(_))
+          and @slot(ticket, slot) is some(:settled(answer))
+          and identical(answer, answers[at])
+      }
+  }
+}
+
+spec fn Scheduler.slot(self, ticket: Int, slot: Int) -> Slot<V, E>? {
+  (try @waits.get(ticket)).slots.get(slot)
+}
+
+// Whether a slot is waiting for this lookup, unless its wait has ended.
+spec fn Scheduler.awaits(self, ticket: Int, slot: Int, id: LookupId) -> Bool {
+  if @waits.get(ticket) is some(wait) { wait.is_waiting_for(id, slot) } else { true }
+}
+
+spec fn Wait.is_waiting_for(self, id: LookupId, slot: Int) -> Bool {
+  0 <= slot < @slots.size and @slots[slot] is :pending(own) and own == id
 }
 
 // Whether each of a batch's ids stands for the key beside it.
