@@ -124,6 +124,14 @@ pub fn Scheduler.ask(edit self, wanted: [(S, K)], now: MonotonicTime) -> Ticket 
     other == result or identical(@waits.get(other), (old @waits).get(other))
   }
 
+  // A key that it queues is due after its own source's delay.
+  claim every source, line in @lines {
+    every entry in line.queue.entries() {
+      (old @lines)[source].queue.has(entry.key)
+        or entry.key.due == now + @plan.rules[source].max_delay
+    }
+  }
+
   ticket = @next_ticket
   @next_ticket += 1
   @asked = proof_only(@asked + [wanted])
@@ -131,6 +139,14 @@ pub fn Scheduler.ask(edit self, wanted: [(S, K)], now: MonotonicTime) -> Ticket 
   var wait = Wait<V, E> { slots: [], pending_count: 0, queued: Map() }
   for slot, (name, key) in wanted {
     invariant wait.slots.size == slot
+    invariant @lines.size == (old @lines).size
+    invariant every source, line in @lines {
+      every entry in line.queue.entries() {
+        (old @lines)[source].queue.has(entry.key)
+          or entry.key.due == now + @plan.rules[source].max_delay
+      }
+    }
+
     invariant every id, lookup in @lookups {
       every waiter in lookup.waiters {
         if waiter.0 == ticket { wait.is_waiting_for(id, waiter.1) }
@@ -175,6 +191,13 @@ pub fn Scheduler.next_batch(edit self, now: MonotonicTime, task_count: Int) -> B
     }
   }
 
+  // While any task is running, a request is only sent if it's full or has a key that's due.
+  claim if result is some(batch) and old @blocked_count != task_count {
+    batch.ids.any(id => id.due <= now) or any source in 0..@plan.names.size {
+      @plan.names[source] == batch.name and batch.keys.size == @plan.rules[source].max_batch
+    }
+  }
+
   // Its keys are ones that were asked of its source, and taking it answers nothing.
   claim if result is some(batch) { @has_issued(batch) }
   claim every ticket: Ticket {
@@ -193,6 +216,13 @@ pub fn Scheduler.next_due(self) -> MonotonicTime? {
   // A caller that sleeps until then doesn't miss any key's time.
   claim every line in @lines {
     every entry in line.queue.entries() { result is some(time) and time <= entry.key.due }
+  }
+
+  // And it doesn't wake before some key is due.
+  claim if result is some(time) {
+    any line in @lines {
+      line.queue.first() is some(oldest) and oldest.key.due == time
+    }
   }
 
   @lines.filter_map(line => line.backlog().queued?.due).min()
@@ -345,10 +375,12 @@ fn Line.take_batch<K: Key + Copy + Owned, S>(
   limit: BatchLimit,
 ) -> Batch<S, K> {
   claim result.keys.size == min(old @queue.size, limit) and identical(result.name, old name)
+  claim if (old @queue).first() is some(oldest) { result.ids.first() == oldest.key }
 
   var keys = List<K>(), ids = List<LookupId>()
   while keys.size < limit {
     invariant keys.size <= limit and keys.size + @queue.size == old @queue.size
+    invariant (ids.first() else @queue.first()?.key) == (old @queue).first()?.key
 
     entry = @queue.pop_first() else break
     keys.push(entry.value)
@@ -379,6 +411,8 @@ fn Wait.ranks(self, ticket: Ticket, rules: [Rules]) -> List<(Size, Rank)> {
 }
 
 fn add_ranks<K: Key + Copy + Owned>(edit lines: [Line<K>], ranks: [(Size, Rank)]) {
+  claim every source, line in lines { identical(line.queue, (old lines)[source].queue) }
+
   for (source, rank) in ranks { _ = lines[source].askers.add(rank) }
 }
 
