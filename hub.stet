@@ -34,9 +34,12 @@ pub fn RunState.new(plan: Plan<S>) -> RunState<S, K, V, E> {
 
 pub RunState<S, K, V, E> is Hub<S, K, V, E> {
   fn ask(edit self, wanted: [(S, K)], resumed: tasks.Notify) -> Ticket {
+    claim wake(@changed) called
+    claim @resumed.get(result) == resumed
+
     ticket = @scheduler.ask(wanted, Clock.monotonic())
     @resumed[ticket] = resumed
-    @changed.wake_all()
+    wake(@changed)
     ticket
   }
 
@@ -49,12 +52,20 @@ pub RunState<S, K, V, E> is Hub<S, K, V, E> {
   }
 
   fn record(edit self, event: Event) {
+    // However many tasks are left, the one that's gone may have been the last one running.
+    claim if @census.task_count < old @census.task_count { wake(@changed) called }
+
     before = @census.task_count
     @census.record(event)
-    if @census.task_count < before { @changed.wake_all() }
+    if @census.task_count < before { wake(@changed) }
   }
 
   fn poll(edit self) -> Poll<S, K> {
+    // The sender never waits past the time when a key is due.
+    claim if result is :wait(changed, time) {
+      changed == @changed and last Clock.monotonic returned now and @scheduler.can_wait(now, time)
+    }
+
     now = Clock.monotonic()
     if @scheduler.next_batch(now, @census.task_count) is some(batch) { return :send(batch) }
     :wait(@changed, if @scheduler.next_due() is some(due) { due - now } else { forever })
@@ -62,8 +73,15 @@ pub RunState<S, K, V, E> is Hub<S, K, V, E> {
 
   // A task holds the sources downstream until it resumes, so this can't make a batch ready either.
   fn deliver(edit self, batch: Batch<S, K>, answers: [Answer<V, E>]) {
+    // Each task whose last answer this was is woken.
+    claim every ticket: Ticket {
+      if @scheduler.has_all_answers(ticket) and not (old @scheduler).has_all_answers(ticket) {
+        @resumed.get(ticket) is some(resumed) and wake(resumed) called
+      }
+    }
+
     for ticket in @scheduler.deliver(batch, answers) {
-      (@resumed.get(ticket) else panic("each wait has a task")).wake_all()
+      wake(@resumed.get(ticket) else panic("each wait has a task"))
     }
   }
 
@@ -71,9 +89,12 @@ pub RunState<S, K, V, E> is Hub<S, K, V, E> {
   // wasn't.
   fn close(edit self) {
     @is_closed = true
-    for _, resumed in @resumed { resumed.wake_all() }
+    for _, resumed in @resumed { wake(resumed) }
   }
 }
+
+// Claims can name this function, but not `wake_all`.
+fn wake(signal: tasks.Notify) { signal.wake_all() }
 
 // Sends each batch as soon as it's ready, until it's canceled. A limit on the requests in progress
 // could hold a key past its delay, so there is none.

@@ -420,7 +420,14 @@ fn remove_ranks<K: Key + Copy + Owned>(edit lines: [Line<K>], ranks: [(Size, Ran
   for (source, rank) in ranks { _ = lines[source].askers.remove(rank) }
 }
 
-spec fn Scheduler.has_all_answers(self, ticket: Int) -> Bool {
+// Whether no queued key is due until `time` has passed.
+pub spec fn Scheduler.can_wait(self, now: MonotonicTime, time: Duration) -> Bool {
+  every line in @lines {
+    every entry in line.queue.entries() { time <= entry.key.due - now }
+  }
+}
+
+pub spec fn Scheduler.has_all_answers(self, ticket: Int) -> Bool {
   @waits.get(ticket) is some(wait) and wait.slots.count(slot => slot is :pending(_)) == 0
 }
 
