@@ -26,6 +26,23 @@ pub type Census { pub readonly task_count: Int, groups: Map<TaskId, Group> }
 pub fn Census.new() -> Census { Census { task_count: 1, groups: Map() } }
 
 pub fn Census.record(edit self, event: Event) {
+  // The count never drifts. Apart from what the groups add, only stepping aside changes it.
+  claim match event {
+    :stepped_aside => @base_count() == (old self).base_count() - 1
+    :returned => @base_count() == (old self).base_count() + 1
+    :split(parent, _) => (old @groups).has(parent) or @base_count() == (old self).base_count()
+    else => @base_count() == (old self).base_count()
+  }
+
+  // A group is kept from its split until it's joined.
+  claim every task: TaskId {
+    @groups.has(task) == match event {
+      :split(parent, _) => task == parent or (old @groups).has(task)
+      :joined(parent) => task != parent and (old @groups).has(task)
+      else => (old @groups).has(task)
+    }
+  }
+
   match event {
     :split(parent, group) => {
       @task_count += group.extra_tasks()
@@ -58,3 +75,20 @@ fn Census.change_group(edit self, parent: TaskId, change: fn(edit Group)) {
 // How many more tasks a group counts for than its parent did. A child that's waiting for its turn
 // under `max_tasks` doesn't count, since it can't start until another ends.
 fn Group.extra_tasks(self) -> Int { max(min(@unstarted + @running, @max_tasks), 1) - 1 }
+
+// What the count would be if no task had any children.
+spec fn Census.base_count(self) -> Int {
+  @task_count - @groups.values().sum(group => spare_places(group))
+}
+
+// The children that could be running at once, less the one that has their parent's place.
+spec fn spare_places(group: Group) -> Int {
+  left = group.unstarted + group.running
+  if left <= 1 or group.max_tasks <= 1 {
+    0
+  } else if left <= group.max_tasks {
+    left - 1
+  } else {
+    group.max_tasks - 1
+  }
+}
