@@ -47,6 +47,8 @@ pub RunState<S, K, V, E> is Hub<S, K, V, E> {
 
   // The task is running again after this, so it can't make a batch ready.
   fn collect(edit self, ticket: Ticket) -> List<Answer<V, E>>? {
+    claim not @resumed.has(ticket)
+
     @resumed.swap_remove(ticket)
     @scheduler.collect(ticket)
   }

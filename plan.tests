@@ -50,3 +50,16 @@ test "feeders and stages follow the paths between sources" (links: List<(Name, N
     }
   }
 }
+
+test "in a long chain, each source is fed by all those before it" {
+  size = 200
+  plan = Plan.new(List.filled_by(size, name => Source {
+    name,
+    max_delay: 1s,
+    leads_to: if name + 1 < size { [name + 1] } else { [] },
+  }))
+
+  for position, rules in plan.rules {
+    expect rules.stage == position and rules.feeders == List.filled_by(position, at => Size(at))
+  }
+}

@@ -165,10 +165,13 @@ fn Pair.collect(edit self, at: Size) {
   expect @scheduler.collect(ticket) is none
 }
 
-fn Pair.take_step(edit self, edit rng: random.Rng) {
+fn Pair.take_step(edit self, edit rng: random.Rng, most_asked: Int, key_count: Int) {
   match rng.below(12) {
     0..=2 => {
-      asked = List.filled_by(rng.below(4), _ => (Name.all[rng.below(4)], rng.below(5)))
+      asked = List.filled_by(
+        rng.below(most_asked + 1),
+        _ => (Name.all[rng.below(4)], rng.below(key_count)),
+      )
       @model.ask(@scheduler.ask(asked, @model.now), asked)
     }
     3..=5 => @send_all()
@@ -194,19 +197,30 @@ fn random_sources(edit rng: random.Rng) -> List<Source<Name>> {
   })
 }
 
+fn follow_model(edit rng: random.Rng, steps: Int, most_asked: Int, key_count: Int) {
+  sources = random_sources(edit rng)
+  var pair = Pair { scheduler: Scheduler.new(Plan.new(sources)), model: Model { sources } }
+  for _ in 0..steps {
+    pair.take_step(edit rng, most_asked, key_count)
+    model = pair.model
+    unsent = model.wanted.filter(each => each.request is none)
+    expect pair.scheduler.next_due() == unsent.map(each => model.due(each)).min()
+    for waiter in model.waiters {
+      expect pair.scheduler.is_complete(waiter.ticket) == waiter.is_complete()
+    }
+  }
+}
+
 test "the scheduler follows the rules, whatever the sources and the order of events" (seed: u64) {
   var rng = random.new(seed)
   for _ in 0..5 {
-    sources = random_sources(edit rng)
-    var pair = Pair { scheduler: Scheduler.new(Plan.new(sources)), model: Model { sources } }
-    for _ in 0..80 {
-      pair.take_step(edit rng)
-      model = pair.model
-      unsent = model.wanted.filter(each => each.request is none)
-      expect pair.scheduler.next_due() == unsent.map(each => model.due(each)).min()
-      for waiter in model.waiters {
-        expect pair.scheduler.is_complete(waiter.ticket) == waiter.is_complete()
-      }
-    }
+    follow_model(edit rng, steps: 80, most_asked: 3, key_count: 5)
+  }
+}
+
+test "it also follows them when many slots share a key, or a request has many keys" (seed: u64) {
+  var rng = random.new(seed)
+  for key_count in [2, 50] {
+    follow_model(edit rng, steps: 25, most_asked: 120, key_count)
   }
 }

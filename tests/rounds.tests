@@ -35,6 +35,15 @@ test "nested tasks make one request to each source, in whatever order they run" 
     == ["0ms posts [1, 2]", "10ms comments [10, 11, 20, 21]", "20ms users [1, 2, 10, 11, 20, 21]"]
 }
 
+test "both halves of `all` share a request, whichever starts first" {
+  sim.set_max_delay(0ms)
+  _ = simulate(only: [], () => rounds.run(blog(), fetch, task => {
+    task.all(child => child.load(:users, 1), child => child.load(:users, 2))
+  }))
+
+  expect timeline() == ["0ms users [1, 2]"]
+}
+
 test "a source is sent at its maximum delay, while upstream work goes on" {
   sim.set_max_delay(0ms)
   _ = rounds.run(blog(max_delay: 4ms), fetch, task => show_post(edit task, 1))
