@@ -64,18 +64,24 @@ A task that's sleeping or doing other I/O might be about to ask for anything, so
 Tasks share one core, so one that computes without waiting makes a due request late, as it would any timer.
 
 ## What's proved
-These are about the scheduler, which does no I/O.
-- No batch is empty, or larger than its source's limit.
-- When it has nothing to send, no queued key is due, and the time that it gives for the next look is no later than any key's. Working out when each key is due, and waking up then, are only tested.
-- A source that's neither full nor due is chosen only when every task is waiting and none upstream ranks before it, and then some source always is. If each waiting task ranks no earlier than some queue, a source is chosen whatever the links, so cycles can't deadlock. Counting the tasks, ranking them and finding what's upstream are only tested.
-- Once a wait's answers have been collected, they can't be collected again. There are as many as it had keys, and each that was recorded for it comes back in its place. Matching a reply to the right places, and waking the task, are only tested.
+The proofs are about the plan, the scheduler, the count of tasks and the state that a run's tasks share. They stop at the code that starts tasks, waits and calls `fetch`, which is only tested. They cover calls that return, and are checked for `Int` and for the types that the demo and the script use.
 
-The proofs are checked for the demo's types.
+- **Plans.** A plan is refused just when a name is declared twice, or is led to but not declared, and the failure names it. Each source keeps its limits. Finding what's upstream of each is only tested.
+- **Sizes.** No batch is empty, or larger than its source's limit. That its keys are all different is only tested.
+- **Never another key's answer.** A key gets only what the reply has for it, and is `:missing` only if the reply left it out or said so. When a batch's answers are recorded, each goes only to places that asked that source for that key, and never replaces an earlier answer. Passing the answers from the reply to the scheduler, and that they reach every place that's waiting, are only tested.
+- **Resuming once.** A wait is complete just when each of its keys has an answer, and recording the last one wakes its task. Its answers can be collected once. There are as many as it had keys, each in its place, and those that haven't come are `:canceled`. That the task keeps waiting until then is only tested.
+- **Delays.** A key that's put in a queue is due after its source's delay. When the scheduler has nothing to send, no queued key is due, and the time that the sender is told to wait ends no later than any key's. That each key is put in its queue, and that the sender then sends on time, are only tested.
+- **Holding back.** While any task is counted as running, a request is sent only if it's full or has a key that's due. The count of waiting tasks is exact, and the count of all tasks doesn't drift as groups of children come and go. The sender is woken whenever a task asks, or that count falls. That tasks report when they start, end and step aside is only tested.
+- **Taking turns.** Once every task is waiting, a source that's neither full nor due is chosen only if no task upstream ranks before it, and then some source always is. If each waiting task ranks no earlier than some queue, a source is chosen whatever the links, so cycles can't deadlock. Ranking the tasks is only tested.
+
+"Wakes" here means that the hub calls its one-line `wake` with the right signal. That the waiter then runs is only tested.
 
 ## What's only tested
-- The scheduler follows a plain model of the rules in [NOTES.md](NOTES.md), through random plans and events (tests/model.tests).
+- The scheduler follows a plain model of the rules in [NOTES.md](NOTES.md), through random plans and events, with small waits and large ones (tests/model.tests).
 - Random trees of tasks, run in many orders with failures and deadlines, all finish, and get their own answers from requests that keep to their limits (tests/simulation.tests).
-- The exact rounds for chains and cycles, and what follows a cancel or a panic (the rest of tests/).
-- A million keys in one wait, and 20,000 tasks at once, on the real clock (test/scale.stet).
+- In such trees, no key waits without a reason, no request goes while a task is running or only waiting for replies from upstream, unless it's full or due, and each task resumes when its last answer comes. Times are checked to the millisecond, on a simulated clock (tests/timing.tests).
+- The exact rounds for chains and cycles, a due key among many slow requests, and what follows a cancel or a panic (the rest of tests/).
+- A million keys in one request, 20,000 tasks at once and 20,000 requests at once, on the real clock (test/scale.stet).
 
-The scheduler's own indexes and counts are checked at run time, and a bug in them would end the process.
+## What's checked at run time
+That each waiting place still has its lookup, each wait its task, and each child its group, and that indexes and counts are in range. A bug in those would end the process.
