@@ -79,7 +79,7 @@ The proofs are about the plan, the scheduler, the count of tasks and the state t
 ## What's only tested
 - The scheduler follows a plain model of the rules in [NOTES.md](NOTES.md), through random plans and events, with small waits and large ones (tests/model.tests).
 - Random trees of tasks, run in many orders with failures and deadlines, all finish, and get their own answers from requests that keep to their limits (tests/simulation.tests).
-- In such trees, no key waits without a reason, no request goes while a task is running or only waiting for replies from upstream, unless it's full or due, and each task resumes when its last answer comes. Times are checked to the millisecond, on a simulated clock (tests/timing.tests).
+- In such trees, no key waits without a reason, and each task resumes when its last answer comes. A request that's neither full nor due isn't sent while a task is running, or is only waiting for replies, some of them from upstream and off its cycle. Times are checked to the millisecond, on a simulated clock (tests/timing.tests).
 - The exact rounds for chains and cycles, a due key among many slow requests, and what follows a cancel or a panic (the rest of tests/).
 - A million keys in one request, 20,000 tasks at once and 20,000 requests at once, on the real clock (test/scale.stet).
 

@@ -36,6 +36,12 @@ pub RunState<S, K, V, E> is Hub<S, K, V, E> {
   fn ask(edit self, wanted: [(S, K)], resumed: tasks.Notify) -> Ticket {
     claim wake(@changed) called
     claim @resumed.get(result) == resumed
+    claim every other: Ticket {
+      other == result or @resumed.get(other) == (old @resumed).get(other)
+    }
+
+    // The keys' delays run from now.
+    claim before Scheduler.ask(_, _, time) { last Clock.monotonic returned now and time == now }
 
     ticket = @scheduler.ask(wanted, Clock.monotonic())
     @resumed[ticket] = resumed
@@ -48,6 +54,9 @@ pub RunState<S, K, V, E> is Hub<S, K, V, E> {
   // The task is running again after this, so it can't make a batch ready.
   fn collect(edit self, ticket: Ticket) -> List<Answer<V, E>>? {
     claim not @resumed.has(ticket)
+    claim every other: Ticket {
+      other == ticket or @resumed.get(other) == (old @resumed).get(other)
+    }
 
     @resumed.swap_remove(ticket)
     @scheduler.collect(ticket)
@@ -63,6 +72,11 @@ pub RunState<S, K, V, E> is Hub<S, K, V, E> {
   }
 
   fn poll(edit self) -> Poll<S, K> {
+    // The scheduler decides by the real time and the real count.
+    claim before Scheduler.next_batch(_, time, task_count) {
+      last Clock.monotonic returned now and time == now and task_count == old @census.task_count
+    }
+
     // The sender never waits past the time when a key is due.
     claim if result is :wait(changed, time) {
       changed == @changed and last Clock.monotonic returned now and @scheduler.can_wait(now, time)
