@@ -31,8 +31,14 @@ pub fn timeline() -> List<Text> {
 
 // Takes 10 ms, and has every key that isn't negative.
 pub fn fetch(name: Name, keys: [Int]) -> Reply<Int, Text, Problem> {
-  Backend.record(name, keys)
+  reply = fetch_at_once(name, keys)
   _ = tasks.sleep(10ms)
+  reply
+}
+
+// The same, but it never waits, like a source that's in memory.
+pub fn fetch_at_once(name: Name, keys: [Int]) -> Reply<Int, Text, Problem> {
+  Backend.record(name, keys)
   :found(Map.of(keys.filter(key => key >= 0), key => (key, "{name} {key}")))
 }
 
