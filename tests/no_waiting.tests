@@ -1,12 +1,20 @@
 // Fetch functions that don't wait, as when a source is in memory or in a local file. Their replies
 // come, and time passes, between one request of a round and the next.
 
-import rounds { Plan, Source }
+import random
+import rounds { Plan, Reply, Source }
 import sim
 import tasks
-import ./backend { Backend, Name, Recorder, fetch_at_once, timeline }
+import ./backend { Backend, Name, Problem, Recorder, Task, fetch, fetch_at_once, timeline }
 
 with Backend = Recorder.new()
+
+// Keeps every other task from running for `time`.
+fn fetch_computing(name: Name, keys: [Int], time: Duration) -> Reply<Int, Text, Problem> {
+  reply = fetch_at_once(name, keys)
+  if time > 0s { sim.block_core(time) }
+  reply
+}
 
 test "a quick reply doesn't hold back the rest of its round" {
   sim.set_max_delay(0ms)
@@ -35,4 +43,88 @@ test "a source on a cycle isn't starved by one whose requests are full and quick
   )
 
   expect Backend.requests().find_where(request => request.name == :users) is some(at) and at <= 2
+}
+
+// Each task asks once and then sleeps. Returns each key that was sent before any time had passed.
+fn first_round(
+  plan: Plan<Name>,
+  waits: [List<(Name, Int)>],
+  quick_sources: [Name],
+) -> Set<(Name, Int)> {
+  with Backend = Recorder.new() {
+    _ = rounds.run(
+      plan,
+      (name, keys) => if quick_sources.has(name) {
+        fetch_at_once(name, keys)
+      } else {
+        fetch(name, keys)
+      },
+      (edit task: Task) => task.map(waits, (child, wanted) => {
+        _ = child.load_all(wanted)
+        tasks.sleep(1h)
+      }),
+    )
+
+    sent = Backend.requests().filter(request => request.at == 0s)
+    Set.of(sent.flat_map(request => request.keys.map(key => (request.name, key))))
+  }
+}
+
+test "a round has the same keys, however quickly its replies come" (seed: u32) {
+  sim.set_max_delay(0ms)
+  var rng = random.new(seed)
+  plan = Plan.new(Name.all.map(name => Source {
+    name,
+    max_delay: [0ms, 5ms, 1m, forever][rng.below(4)],
+    max_batch: [1, 2, 3, 100][rng.below(4)],
+    leads_to: Name.all.filter(_ => rng.below(4) == 0),
+  }))
+
+  waits = List.filled_by(1 + rng.below(6), _ => {
+    List.filled_by(1 + rng.below(3), _ => (Name.all[rng.below(3)], rng.below(8)))
+  })
+
+  quick_sources = Name.all.filter(_ => rng.below(3) > 0)
+  expect first_round(plan, waits, quick_sources) == first_round(plan, waits, [])
+}
+
+test "tasks that keep one source on a cycle busy never starve another" (seed: u32) {
+  sim.set_max_delay(0ms)
+  var rng = random.new(seed)
+  (busy, other) = if rng.below(2) == 0 {
+    (Name.posts, Name.users)
+  } else {
+    (Name.users, Name.posts)
+  }
+
+  plan = Plan.new([Name.posts, Name.users].map(name => Source {
+    name,
+    max_delay: if name == busy { [0ms, 5ms, forever][rng.below(3)] } else { forever },
+    max_batch: if name == busy { [1, 2, 100][rng.below(3)] } else { [1, 100][rng.below(2)] },
+    leads_to: [:posts, :users],
+  }))
+
+  (task_count, key_count, work) = (1 + rng.below(5), 1 + rng.below(3), 1ms * rng.below(3))
+  simulate(
+    only: [],
+    () => rounds.run(
+      plan,
+      (name, keys) => fetch_computing(name, keys, work),
+      (edit task: Task) => task.map(List.filled_by(task_count + 1, id => id), (child, id) => {
+        for round in 0..30 {
+          if id < task_count {
+            _ = child.load_many(busy, List.filled_by(key_count, at => id * 1000 + round * 10 + at))
+          } else if round == 0 {
+            _ = child.load(other, 1)
+          }
+        }
+      }),
+    ),
+  )
+
+  // No task got far before the other source had its turn.
+  for request in Backend.requests() {
+    if request.name == other { break }
+    expect request.keys.all(key => key % 1000 < 100)
+  }
 }
