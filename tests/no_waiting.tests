@@ -128,3 +128,22 @@ test "tasks that keep one source on a cycle busy never starve another" (seed: u3
     expect request.keys.all(key => key % 1000 < 100)
   }
 }
+
+test "a key that's due doesn't wait for another source's long list" {
+  sim.set_max_delay(0ms)
+  plan = Plan.new([
+    Source { name: Name.posts, max_delay: forever, max_batch: 1 },
+    Source { name: Name.users, max_delay: 6ms },
+  ])
+
+  _ = rounds.run(
+    plan,
+    (name, keys) => fetch_computing(name, keys, 2ms),
+    (edit task: Task) => task.all(
+      child => child.load_all(List.filled_by(500, id => (Name.posts, id)) + [(Name.users, 1)]),
+      _ => tasks.sleep(1h),
+    ),
+  )
+
+  expect timeline().filter(line => line.contains("users")) == ["6ms users [1]"]
+}
