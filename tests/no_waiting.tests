@@ -147,3 +147,32 @@ test "a key that's due doesn't wait for another source's long list" {
 
   expect timeline().filter(line => line.contains("users")) == ["6ms users [1]"]
 }
+
+test "once a key is due, two less urgent requests never go ahead of it in a row" (seed: u32) {
+  sim.set_max_delay(0ms)
+  var rng = random.new(seed)
+  sources = Name.all.map(name => Source {
+    name,
+    max_delay: [0ms, 5ms, 20ms, 1m, forever][rng.below(5)],
+    max_batch: [1, 2, 3, 100][rng.below(4)],
+    leads_to: Name.all.filter(_ => rng.below(4) == 0),
+  })
+
+  // All the keys are queued at the start, so each is due at its source's delay.
+  wanted = List.filled_by(rng.below(60), key => (Name.all[rng.below(3)], key))
+  (work, pause) = (1ms * (1 + rng.below(3)), 1ms * rng.below(30))
+  _ = rounds.run(
+    Plan.new(sources),
+    (name, keys) => fetch_computing(name, keys, work),
+    (edit task: Task) => task.all(child => child.load_all(wanted), _ => tasks.sleep(pause)),
+  )
+
+  requests = Backend.requests()
+  dues = requests.map(request => sources[Int(request.name)].max_delay)
+  for at, due in dues {
+    for second in 1..at {
+      first = second - 1
+      expect requests[first].at < due or min(dues[first], dues[second]) <= due
+    }
+  }
+}
