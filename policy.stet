@@ -1,4 +1,4 @@
-// Decides which source, if any, should send a request now.
+// Decides which sources should release their keys, and in what order they then send them.
 //
 // A source is held for the waiting tasks that have asked one of its feeders, since they may add to
 // its batch when they resume. But such a task may itself need a source that's held, so holding for
@@ -16,14 +16,15 @@ pub data Rank { stage: Size, ticket: Ticket }
 
 pub Rank is Ordered
 
-// A source's unsent keys. The oldest was queued by `ticket`, and has to be sent by `due`.
+// The keys that a source is holding. The oldest was queued by `ticket`, and has to be sent by
+// `due`.
 pub data Queued { size: Size, ticket: Ticket, due: MonotonicTime }
 
 // What's waiting on one source. `first_asker` is the first rank among the waiting tasks that have
 // asked it for something, whether or not that has been sent or answered.
 pub data Backlog { queued: Queued? = none, first_asker: Rank? = none }
 
-// Returns a source that should send a request now. `is_quiet` says that every task is waiting for
+// Returns a source that should release keys now. `is_quiet` says that every task is waiting for
 // answers. Until then, a task that's running could add to any source.
 internal fn choose(
   rules: [Rules],
@@ -58,7 +59,7 @@ internal fn choose(
 
   if not is_quiet { return none }
 
-  // The last stage goes first. Once a task's keys there are sent, its rank improves, and it may
+  // The last stage goes first. Once a task's keys there are released, its rank improves, and it may
   // then be worth holding an earlier source for.
   var chosen: Size? = none
   for source, backlog in backlogs {
@@ -68,6 +69,51 @@ internal fn choose(
   }
 
   chosen
+}
+
+// The oldest key that a source has released, and hasn't yet sent.
+pub data Ready { ticket: Ticket, due: MonotonicTime }
+
+// Starting a request takes time, so when several are ready, their order matters. The most urgent
+// goes first. But a source with no delay could always be the most urgent, so the request that has
+// waited longest isn't passed over twice in a row.
+pub data Turns { is_oldest_next: Bool = false }
+
+// Returns the source that should send next, given each one's first key that's ready.
+internal fn Turns.next(edit self, firsts: [Ready?]) -> Size? {
+  claim (result is none) == firsts.all(first => first is none)
+
+  // Either it's the most urgent or the next will be, and the same goes for the oldest.
+  claim if result is some(source) {
+    source < firsts.size and firsts[source] is some(chosen) and every first in firsts {
+      if first is some(other) {
+        (chosen.due <= other.due or (old @is_oldest_next and not @is_oldest_next))
+          and (chosen.ticket <= other.ticket or (not old @is_oldest_next and @is_oldest_next))
+      }
+    }
+  }
+
+  var chosen: Size? = none
+  for source, first in firsts {
+    ready = first else continue
+    if chosen is some(best) and firsts[best] is some(other) and not @prefers(ready, other) {
+      continue
+    }
+
+    chosen = source
+  }
+
+  ready = try firsts[try chosen]
+  @is_oldest_next = firsts.any(first => first is some(other) and other.ticket < ready.ticket)
+  chosen
+}
+
+fn Turns.prefers(self, a: Ready, b: Ready) -> Bool {
+  if @is_oldest_next {
+    a.ticket < b.ticket or (a.ticket == b.ticket and a.due < b.due)
+  } else {
+    a.due < b.due or (a.due == b.due and a.ticket < b.ticket)
+  }
 }
 
 fn must_send(rules: Rules, queued: Queued, now: MonotonicTime) -> Bool {

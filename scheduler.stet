@@ -5,7 +5,7 @@
 import sorted { SortedMap, SortedSet }
 import ./answer { Answer }
 import ./plan { BatchLimit, Plan, Rules }
-import ./policy { Backlog, Queued, Rank, Ticket }
+import ./policy { Backlog, Queued, Rank, Ready, Ticket, Turns }
 
 // Identifies a lookup by the slot that first asked for it. Ids aren't reused, and a queue is
 // sorted by them, so the most urgent key is at its front.
@@ -13,23 +13,25 @@ data LookupId { due: MonotonicTime, ticket: Ticket, slot: Size }
 
 LookupId is Ordered
 
-// One key that's queued or sent. All the slots that want it in the meantime share it. A wait that
+// One key that has no answer yet. All the slots that want it in the meantime share it. A wait that
 // ends early stays in `waiters`, to save a search, so `wanted_by` counts the slots that are left.
 type Lookup<K> { source: Size, key: K, waiters: List<(Ticket, Size)> = [], wanted_by: Int = 0 }
 
 // One of the keys that a task asked for.
 type Slot<V, E> = pending(LookupId) | settled(Answer<V, E>)
 
-// A task's wait. `queued` has each source that it asked, with how many of its slots are unsent.
+// A task's wait. `queued` has each source that it asked, with how many of its slots are queued.
 type Wait<V, E> { slots: List<Slot<V, E>>, pending_count: Int, queued: Map<Size, Int> }
 
-// One source's share of the state. `open` has the keys that are queued or sent.
+// One source's share of the state. A key is held in `queue` until it's released, and is then in
+// `ready` until the sender takes it. `open` has the keys in both, and those that have been sent.
 type Line<K: Key + Copy + Owned> {
   queue: SortedMap<LookupId, K>,
+  ready: SortedMap<LookupId, K>,
   open: Map<K, LookupId>,
   askers: SortedSet<Rank>,
 }
-  claim @queue.is_valid()
+  claim @queue.is_valid() and @ready.is_valid()
 
 // A request to make. Its keys are all different.
 pub type Batch<S, K> { pub readonly name: S, pub readonly keys: List<K>, ids: List<LookupId> }
@@ -41,6 +43,7 @@ pub type Scheduler<S: Key + Copy + Owned, K: Key + Copy + Owned, V: Copy + Owned
   lookups: Map<LookupId, Lookup<K>> = Map(),
   waits: Map<Ticket, Wait<V, E>> = Map(),
   next_ticket: Ticket = 0,
+  turns: Turns = Turns {},
   blocked_count: Int = 0,                                 // the waits that have a pending slot
   asked: ProofOnly<List<List<(S, K)>>> = proof_only([]),  // what each ticket asked for
 }
@@ -54,6 +57,12 @@ pub type Scheduler<S: Key + Copy + Owned, K: Key + Copy + Owned, V: Copy + Owned
 
   claim every source, line in @lines {
     every entry in line.queue.entries() {
+      stands_for(@asked, entry.key, @plan.names[source], entry.value)
+    }
+  }
+
+  claim every source, line in @lines {
+    every entry in line.ready.entries() {
       stands_for(@asked, entry.key, @plan.names[source], entry.value)
     }
   }
@@ -99,8 +108,12 @@ pub type Scheduler<S: Key + Copy + Owned, K: Key + Copy + Owned, V: Copy + Owned
   }
 
 pub fn Scheduler.new(take plan: Plan<S>) -> Scheduler<S, K, V, E> {
-  lines =
-    plan.rules.map(_ => Line<K> { queue: SortedMap.new(), open: Map(), askers: SortedSet.new() })
+  lines = plan.rules.map(_ => Line<K> {
+    queue: SortedMap.new(),
+    ready: SortedMap.new(),
+    open: Map(),
+    askers: SortedSet.new(),
+  })
 
   Scheduler { plan, lines }
 }
@@ -184,17 +197,10 @@ pub fn Scheduler.next_batch(edit self, now: MonotonicTime, task_count: Int) -> B
     }
   }
 
-  // No key is left in a queue once it's due, wherever it is in that queue.
+  // No key is left behind once it's released or due, wherever it is in its queue.
   claim if result is none {
     every line in @lines {
-      every entry in line.queue.entries() { now < entry.key.due }
-    }
-  }
-
-  // While any task is running, a request is only sent if it's full or has a key that's due.
-  claim if result is some(batch) and old @blocked_count != task_count {
-    batch.ids.any(id => id.due <= now) or any source in 0..@plan.names.size {
-      @plan.names[source] == batch.name and batch.keys.size == @plan.rules[source].max_batch
+      line.ready.is_empty() and every entry in line.queue.entries() { now < entry.key.due }
     }
   }
 
@@ -204,14 +210,43 @@ pub fn Scheduler.next_batch(edit self, now: MonotonicTime, task_count: Int) -> B
     identical(@waits.get(ticket)?.slots, (old @waits).get(ticket)?.slots)
   }
 
-  is_quiet = @blocked_count == task_count
-  source = try policy.choose(@plan.rules, @lines.map(line => line.backlog()), now, is_quiet)
-  batch = @lines[source].take_batch(@plan.names[source], @plan.rules[source].max_batch)
-  for id in batch.ids { @note_sent(source, id) }
-  batch
+  // The whole round is released before any of it is sent. Otherwise a reply that came at once would
+  // resume a task, which would hold the rest.
+  while @release_next(now, task_count) {}
+
+  source = try @turns.next(@lines.map(line => line.first_ready()))
+  @lines[source].take_batch(@plan.names[source], @plan.rules[source].max_batch)
 }
 
-// Returns the time at which `next_batch` will have a batch, even if nothing else happens.
+// Releases a request's worth of keys from a source that shouldn't be held any longer. Returns false
+// if there is none.
+fn Scheduler.release_next(edit self, now: MonotonicTime, task_count: Int) -> Bool {
+  // While any task is running, keys are only released if they fill a request or one of them is due.
+  claim if old @blocked_count != task_count {
+    every source, line in old @lines {
+      @lines[source].queue.size == line.queue.size
+        or @lines[source].queue.size == line.queue.size - @plan.rules[source].max_batch
+        or (line.queue.first() is some(oldest) and oldest.key.due <= now)
+    }
+  }
+
+  claim if not result {
+    every line in @lines {
+      every entry in line.queue.entries() { now < entry.key.due }
+    }
+  }
+
+  claim every ticket: Ticket {
+    identical(@waits.get(ticket)?.slots, (old @waits).get(ticket)?.slots)
+  }
+
+  (backlogs, is_quiet) = (@lines.map(line => line.backlog()), @blocked_count == task_count)
+  source = policy.choose(@plan.rules, backlogs, now, is_quiet) else return false
+  for id in @lines[source].release(@plan.rules[source].max_batch) { @note_released(source, id) }
+  true
+}
+
+// Returns the time at which a key will be released, even if nothing else happens.
 pub fn Scheduler.next_due(self) -> MonotonicTime? {
   // A caller that sleeps until then doesn't miss any key's time.
   claim every line in @lines {
@@ -341,11 +376,12 @@ fn Scheduler.close_lookup(edit self, id: LookupId) -> Lookup<K>? {
   edit line = @lines[lookup.source]
   line.open.swap_remove(lookup.key)
   _ = line.queue.remove(id)
+  _ = line.ready.remove(id)
   lookup
 }
 
 // A lookup has left its queue, which may improve the ranks of the tasks that are waiting for it.
-fn Scheduler.note_sent(edit self, source: Size, id: LookupId) {
+fn Scheduler.note_released(edit self, source: Size, id: LookupId) {
   lookup = @lookups.get(id) else panic("a queued key has a lookup")
   for (ticket, _) in lookup.waiters {
     edit wait = @waits.get(ticket) else continue
@@ -368,26 +404,44 @@ fn Line.open_lookup(edit self, key: K, new_id: LookupId) -> LookupId {
   new_id
 }
 
-// Takes the oldest keys out of the queue.
+// Makes the queue's oldest keys ready, and returns their ids.
+fn Line.release(edit self, limit: BatchLimit) -> List<LookupId> {
+  claim @queue.size == max(old @queue.size - limit, 0)
+
+  var ids = List<LookupId>()
+  while ids.size < limit {
+    invariant ids.size <= limit and ids.size + @queue.size == old @queue.size
+
+    entry = @queue.pop_first() else break
+    ids.push(entry.key)
+    _ = @ready.put(entry.key, entry.value)
+  }
+
+  ids
+}
+
+// Takes the oldest keys that are ready.
 fn Line.take_batch<K: Key + Copy + Owned, S>(
   edit self,
   take name: S,
   limit: BatchLimit,
 ) -> Batch<S, K> {
-  claim result.keys.size == min(old @queue.size, limit) and identical(result.name, old name)
-  claim if (old @queue).first() is some(oldest) { result.ids.first() == oldest.key }
+  claim result.keys.size == min(old @ready.size, limit) and identical(result.name, old name)
 
   var keys = List<K>(), ids = List<LookupId>()
   while keys.size < limit {
-    invariant keys.size <= limit and keys.size + @queue.size == old @queue.size
-    invariant (ids.first() else @queue.first()?.key) == (old @queue).first()?.key
+    invariant keys.size <= limit and keys.size + @ready.size == old @ready.size
 
-    entry = @queue.pop_first() else break
+    entry = @ready.pop_first() else break
     keys.push(entry.value)
     ids.push(entry.key)
   }
 
   Batch { name, keys, ids }
+}
+
+fn Line.first_ready(self) -> Ready? {
+  @ready.first().map(oldest => Ready { ticket: oldest.key.ticket, due: oldest.key.due })
 }
 
 fn Line.backlog(self) -> Backlog {
@@ -398,7 +452,7 @@ fn Line.backlog(self) -> Backlog {
 }
 
 // Returns each source that a wait has asked, with its rank among that source's askers. A task
-// can't resume until its own queued keys are sent, so it ranks no earlier than their stages.
+// can't resume until its own queued keys are released, so it ranks no earlier than their stages.
 fn Wait.ranks(self, ticket: Ticket, rules: [Rules]) -> List<(Size, Rank)> {
   var last_queued: Size = 0
   for source, queued in @queued {

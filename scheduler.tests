@@ -91,16 +91,16 @@ test "a source is held until the task upstream has resumed and asked again" {
 test "a source isn't held for a task that can't resume without it" {
   var blog = new_blog()
   _ = blog.ask([(:posts, 1), (:users, 1)], start)
-  _ = expect_batch(edit blog, :users, [1])
   _ = expect_batch(edit blog, :posts, [1])
+  _ = expect_batch(edit blog, :users, [1])
 }
 
 test "a task that has its upstream answer still holds a source while it waits for another" {
   var blog = new_blog()
   _ = blog.ask([(:users, 1)], start)
   _ = blog.ask([(:posts, 1), (:ads, 1)], start)
-  _ = expect_batch(edit blog, :ads, [1])
   _ = reply(edit blog, expect_batch(edit blog, :posts, [1]))
+  _ = expect_batch(edit blog, :ads, [1])
   expect send(edit blog) is none
 }
 
