@@ -14,4 +14,11 @@ load() {
   }
 }
 
-load 48 10 50000
+# Which step runs out first depends on the sizes and on timing, so this tries many.
+for megabytes in 48 64; do
+  for max_batch in 1 10 1000; do
+    for bytes_per_key in 5000 10000 20000; do
+      load $megabytes $max_batch $((max_batch * bytes_per_key))
+    done
+  done
+done
