@@ -1,7 +1,7 @@
 // Shares a run's scheduler among its tasks, and sends the batches that the scheduler releases.
 
 import tasks
-import ./answer { Answer, Failure, Reply }
+import ./answer { Answer, Reply }
 import ./census { Census, Event }
 import ./plan { Plan }
 import ./policy { Ticket }
@@ -12,20 +12,34 @@ pub port Hub<S: Key + Copy + Owned, K: Key + Copy + Owned, V: Copy + Owned, E: C
   is_complete(ticket: Ticket) -> Bool
   collect(ticket: Ticket) -> List<Answer<V, E>>?
   record(event: Event)
-  poll() -> Poll<S, K>
-  deliver(batch: Batch<S, K>, answers: [Answer<V, E>])
+  poll() -> Poll
+  contents(request: RequestId) -> (S, List<K>)?
+  deliver(request: RequestId, answers: [Answer<V, E>])
   close()
 }
 
+// This is apart from Hub because a cleanup can't name a type parameter.
+pub port Requests {
+  abandon(request: RequestId, was_canceled: Bool)
+}
+
+pub type RequestId = Int
+
 // What the sender should do next. It waits until `changed` is woken, or the time is up.
-pub type Poll<S, K> = send(Batch<S, K>) | wait(tasks.Notify, Duration)
+pub type Poll = send(RequestId) | wait(tasks.Notify, Duration)
+
+// The duty to answer a request. A sender that runs out of memory is stopped wherever it is, and
+// then only a cleanup runs. So the hub keeps the batch, and this needs no memory to give it up.
+unique type Request { id: RequestId } cleanup Requests.abandon(id, false)
 
 pub shared type RunState<S: Key + Copy + Owned, K: Key + Copy + Owned, V: Copy + Owned, E: Copy + Owned> {
   scheduler: Scheduler<S, K, V, E>,
   census: Census = Census.new(),
-  resumed: Map<Ticket, tasks.Notify> = Map(),  // how to wake each waiting task
-  changed: tasks.Notify,                       // woken whenever a batch may have become ready
-  is_closed: Bool = false,                     // whether the sender has stopped
+  resumed: Map<Ticket, tasks.Notify> = Map(),     // how to wake each waiting task
+  changed: tasks.Notify,                          // woken whenever a batch may have become ready
+  requests: Map<RequestId, Batch<S, K>> = Map(),  // those that are taken, and not yet answered
+  next_request: RequestId = 0,
+  is_closed: Bool = false,  // whether the sender has stopped
 }
 
 pub fn RunState.new(plan: Plan<S>) -> RunState<S, K, V, E> {
@@ -71,7 +85,7 @@ pub RunState<S, K, V, E> is Hub<S, K, V, E> {
     if @census.task_count < before { wake(@changed) }
   }
 
-  fn poll(edit self) -> Poll<S, K> {
+  fn poll(edit self) -> Poll {
     // The scheduler decides by the real time and the real count.
     claim before Scheduler.next_batch(_, time, task_count) {
       last Clock.monotonic returned now and time == now and task_count == old @census.task_count
@@ -83,22 +97,24 @@ pub RunState<S, K, V, E> is Hub<S, K, V, E> {
     }
 
     now = Clock.monotonic()
-    if @scheduler.next_batch(now, @census.task_count) is some(batch) { return :send(batch) }
+    if @scheduler.next_batch(now, @census.task_count) is some(batch) {
+      request = @next_request
+      @next_request += 1
+      @requests[request] = batch
+      return :send(request)
+    }
+
     :wait(@changed, if @scheduler.next_due() is some(due) { due - now } else { forever })
   }
 
-  // A task holds the sources downstream until it resumes, so this can't make a batch ready either.
-  fn deliver(edit self, batch: Batch<S, K>, answers: [Answer<V, E>]) {
-    // Each task whose last answer this was is woken.
-    claim every ticket: Ticket {
-      if @scheduler.has_all_answers(ticket) and not (old @scheduler).has_all_answers(ticket) {
-        @resumed.get(ticket) is some(resumed) and wake(resumed) called
-      }
-    }
+  fn contents(self, request: RequestId) -> (S, List<K>)? {
+    @requests.get(request).map(batch => (batch.name, batch.keys))
+  }
 
-    for ticket in @scheduler.deliver(batch, answers) {
-      wake(@resumed.get(ticket) else panic("each wait has a task"))
-    }
+  fn deliver(edit self, request: RequestId, answers: [Answer<V, E>]) {
+    claim RunState.answer called and not @requests.has(request)
+
+    @answer(@requests.swap_remove(request) else panic("a request is answered once"), answers)
   }
 
   // No more answers will come. Most waits were canceled along with the sender, but one in a cleanup
@@ -106,6 +122,31 @@ pub RunState<S, K, V, E> is Hub<S, K, V, E> {
   fn close(edit self) {
     @is_closed = true
     for _, resumed in @resumed { wake(resumed) }
+  }
+}
+
+pub RunState<S, K, V, E> is Requests {
+  // Fails each of a request's keys, unless it has been answered.
+  fn abandon(edit self, request: RequestId, was_canceled: Bool) {
+    claim if (old @requests).has(request) { RunState.answer called }
+    claim not @requests.has(request)
+
+    batch = @requests.swap_remove(request) else return
+    @answer(batch, batch.keys.map(_ => :failed(if was_canceled { :canceled } else { :crashed })))
+  }
+}
+
+// A task holds the sources downstream until it resumes, so this can't make a batch ready either.
+fn RunState.answer(edit self, batch: Batch<S, K>, answers: [Answer<V, E>]) {
+  // Each task whose last answer this was is woken.
+  claim every ticket: Ticket {
+    if @scheduler.has_all_answers(ticket) and not (old @scheduler).has_all_answers(ticket) {
+      @resumed.get(ticket) is some(resumed) and wake(resumed) called
+    }
+  }
+
+  for ticket in @scheduler.deliver(batch, answers) {
+    wake(@resumed.get(ticket) else panic("each wait has a task"))
   }
 }
 
@@ -119,10 +160,11 @@ pub fn send_batches<S: Key + Copy + Owned, K: Key + Copy + Owned, V: Copy + Owne
 ) {
   tasks.workers(
     max_tasks: tasks.unlimited,
-    () => wait_for_batch<S, K, V, E>(),
-    batch => {
-      tasks.isolated(() => send(batch, fetch)) catch stop {
-        fail_batch<S, K, V, E>(batch, if stop.reason is :canceled { :canceled } else { :crashed })
+    () => wait_for_request<S, K, V, E>(),
+    request => {
+      id = request.id
+      tasks.isolated(() => send(id, fetch)) catch stop {
+        Requests.abandon(id, was_canceled: stop.reason is :canceled)
       }
     },
   )
@@ -131,30 +173,24 @@ pub fn send_batches<S: Key + Copy + Owned, K: Key + Copy + Owned, V: Copy + Owne
 }
 
 fn send<S: Key + Copy + Owned, K: Key + Copy + Owned, V: Copy + Owned, E: Copy + Owned>(
-  batch: Batch<S, K>,
+  request: RequestId,
   fetch: concurrent fn(S, [K]) -> Reply<K, V, E>,
 ) {
-  reply = fetch(batch.name, batch.keys)
+  (name, keys) = Hub<S, K, V, E>.contents(request) else panic("a request is sent once")
+  reply = fetch(name, keys)
 
   // A fetch that was cut short may have left out keys that the source does have.
   if tasks.is_canceled() {
-    fail_batch<S, K, V, E>(batch, :canceled)
+    Requests.abandon(request, was_canceled: true)
   } else {
-    Hub<S, K, V, E>.deliver(batch, batch.keys.map(key => reply.answer_for(key)))
+    Hub<S, K, V, E>.deliver(request, keys.map(key => reply.answer_for(key)))
   }
 }
 
-fn fail_batch<S: Key + Copy + Owned, K: Key + Copy + Owned, V: Copy + Owned, E: Copy + Owned>(
-  batch: Batch<S, K>,
-  failure: Failure<E>,
-) {
-  Hub<S, K, V, E>.deliver(batch, batch.keys.map(_ => :failed(failure)))
-}
-
-fn wait_for_batch<S: Key + Copy + Owned, K: Key + Copy + Owned, V: Copy + Owned, E: Copy + Owned>() -> tasks.Next<Batch<S, K>> {
+fn wait_for_request<S: Key + Copy + Owned, K: Key + Copy + Owned, V: Copy + Owned, E: Copy + Owned>() -> tasks.Next<Request> {
   while not tasks.is_canceled() {
     match take Hub<S, K, V, E>.poll() {
-      :send(batch) => return :ok(batch)
+      :send(id) => return :ok(Request { id })
       // A task that fails wakes the sender just before its siblings are canceled. Letting them run
       // first saves a request for keys that they're about to give up on.
       :wait(changed, time) => if changed.wait(time) is :woke { _ = tasks.sleep(0s) }

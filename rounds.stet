@@ -10,7 +10,7 @@ import runs
 import tasks
 import ./answer as answers
 import ./census { Event, Group }
-import ./hub { Hub, RunState }
+import ./hub { Hub, Requests, RunState }
 import ./plan as plans
 import ./policy { Ticket }
 
@@ -49,7 +49,7 @@ pub fn run<S: Key + Copy + Owned, K: Key + Copy + Owned, V: Copy + Owned, E: Cop
   fetch: concurrent fn(S, [K]) -> Reply<K, V, E>,
   body: scope fn(edit Task<S, K, V, E>) -> R fails F,
 ) -> R fails F uses tasks, Clock {
-  with Hub = RunState<S, K, V, E>.new(plan) {
+  with Hub, Requests = RunState<S, K, V, E>.new(plan) {
     tasks.cancel_when(
       () => runs.keeping(() => {
         var task = Task.new(Link<S, K, V, E> {

@@ -215,6 +215,13 @@ pub fn Scheduler.next_batch(edit self, now: MonotonicTime, task_count: Int) -> B
   while @release_next(now, task_count) {}
 
   source = try @turns.next(@lines.map(line => line.first_ready()))
+  @take_batch(source)
+}
+
+fn Scheduler.take_batch(edit self, source: Size) -> Batch<S, K> {
+  require source < @lines.size
+  claim @has_issued(result)
+
   @lines[source].take_batch(@plan.names[source], @plan.rules[source].max_batch)
 }
 

@@ -5,7 +5,7 @@
 import rounds { Plan, Reply, Source }
 import tasks
 
-type Name = users
+type Name = posts | users
 data Down {}
 type Task = rounds.Task<Name, Int, Int, Down>
 data WrongAnswer { key: Int }
