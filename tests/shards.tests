@@ -32,3 +32,16 @@ test "keys that are spread over many sources cost little more than they would in
   sources = numbers(128).map(name => Source { name, max_delay: forever })
   expect work(sources, shard_count: 128) < 2 * work(sources, shard_count: 4)
 }
+
+test "that holds however the shards are linked, and whether or not their requests fill" {
+  (index, last) = (128, 129)
+  (is_fed, max_batch) = (each(false, true), each(10, 10_000))
+  leads_to: List<Int> = each([], [last], [0, last])
+  shards = numbers(128).map(name => Source { name, max_delay: forever, max_batch, leads_to })
+  sources = shards + [
+    Source { name: index, max_delay: forever, leads_to: if is_fed { numbers(128) } else { [] } },
+    Source { name: last, max_delay: forever },
+  ]
+
+  expect work(sources, shard_count: 128) < 2 * work(sources, shard_count: 4)
+}
