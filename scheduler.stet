@@ -21,7 +21,13 @@ type Lookup<K> { source: Size, key: K, waiters: List<(Ticket, Size)> = [], wante
 type Slot<V, E> = pending(LookupId) | settled(Answer<V, E>)
 
 // A task's wait. `queued` has each source that it asked, with how many of its slots are queued.
-type Wait<V, E> { slots: List<Slot<V, E>>, pending_count: Int, queued: Map<Size, Int> }
+// `stage` is the last stage at which it had a queued key, when it was last ranked.
+type Wait<V, E> {
+  slots: List<Slot<V, E>>,
+  pending_count: Int,
+  queued: Map<Size, Int>,
+  stage: Size = 0,
+}
 
 // One source's share of the state. A key is held in `queue` until it's released, and is then in
 // `ready` until the sender takes it. `open` has the keys in both, and those that have been sent.
@@ -44,6 +50,7 @@ pub type Scheduler<S: Key + Copy + Owned, K: Key + Copy + Owned, V: Copy + Owned
   waits: Map<Ticket, Wait<V, E>> = Map(),
   next_ticket: Ticket = 0,
   turns: Turns = Turns {},
+  to_rank: Set<Ticket> = Set(),                           // the waits whose ranks may have improved
   blocked_count: Int = 0,                                 // the waits that have a pending slot
   asked: ProofOnly<List<List<(S, K)>>> = proof_only([]),  // what each ticket asked for
 }
@@ -182,6 +189,7 @@ pub fn Scheduler.ask(edit self, wanted: [(S, K)], now: MonotonicTime) -> Ticket 
   }
 
   if wait.pending_count > 0 { @blocked_count += 1 }
+  wait.stage = wait.last_queued_stage(@plan.rules)
   add_ranks(edit @lines, wait.ranks(ticket, @plan.rules))
   @waits[ticket] = wait
   ticket
@@ -225,8 +233,8 @@ fn Scheduler.take_batch(edit self, source: Size) -> Batch<S, K> {
   @lines[source].take_batch(@plan.names[source], @plan.rules[source].max_batch)
 }
 
-// Releases a request's worth of keys from a source that shouldn't be held any longer. Returns false
-// if there is none.
+// Takes one step toward releasing the keys that shouldn't be held any longer. Returns false if
+// there are none.
 fn Scheduler.release_next(edit self, now: MonotonicTime, task_count: Int) -> Bool {
   // While any task is running, keys are only released if they fill a request or one of them is due.
   claim if old @blocked_count != task_count {
@@ -249,6 +257,16 @@ fn Scheduler.release_next(edit self, now: MonotonicTime, task_count: Int) -> Boo
 
   (backlogs, is_quiet) = (@lines.map(line => line.backlog()), @blocked_count == task_count)
   source = policy.choose(@plan.rules, backlogs, now, is_quiet) else return false
+
+  // Ranking a wait takes a step for each source that it asked, so that's put off until it matters.
+  // A better rank can only hold more, and only a source that has a task upstream.
+  has_task_upstream =
+    @plan.rules[source].feeders.any(feeder => backlogs[feeder].first_asker is not none)
+  if is_quiet and has_task_upstream and not @to_rank.is_empty() {
+    for ticket in replace(edit @to_rank, Set()) { @rank_again(ticket) }
+    return true
+  }
+
   for id in @lines[source].release(@plan.rules[source].max_batch) { @note_released(source, id) }
   true
 }
@@ -358,6 +376,7 @@ pub fn Scheduler.collect(edit self, ticket: Ticket) -> List<Answer<V, E>>? {
   }
 
   wait = try @waits.swap_remove(ticket)
+  @to_rank.swap_remove(ticket)
   remove_ranks(edit @lines, wait.ranks(ticket, @plan.rules))
   if wait.pending_count > 0 { @blocked_count -= 1 }
   for slot in wait.slots {
@@ -393,14 +412,18 @@ fn Scheduler.note_released(edit self, source: Size, id: LookupId) {
   for (ticket, _) in lookup.waiters {
     edit wait = @waits.get(ticket) else continue
     queued = wait.queued.get(source) else panic("a waiter has asked the lookup's source")
-    if queued > 1 {
-      wait.queued[source] = queued - 1
-    } else {
-      remove_ranks(edit @lines, wait.ranks(ticket, @plan.rules))
-      wait.queued[source] = 0
-      add_ranks(edit @lines, wait.ranks(ticket, @plan.rules))
-    }
+    wait.queued[source] = queued - 1
+    if queued == 1 { @to_rank.add(ticket) }
   }
+}
+
+fn Scheduler.rank_again(edit self, ticket: Ticket) {
+  edit wait = @waits.get(ticket) else panic("a wait that has ended isn't ranked")
+  stage = wait.last_queued_stage(@plan.rules)
+  if stage == wait.stage { return }
+  remove_ranks(edit @lines, wait.ranks(ticket, @plan.rules))
+  wait.stage = stage
+  add_ranks(edit @lines, wait.ranks(ticket, @plan.rules))
 }
 
 // Returns the id of the key's lookup. If it has none, this queues one under `new_id`.
@@ -461,14 +484,16 @@ fn Line.backlog(self) -> Backlog {
 // Returns each source that a wait has asked, with its rank among that source's askers. A task
 // can't resume until its own queued keys are released, so it ranks no earlier than their stages.
 fn Wait.ranks(self, ticket: Ticket, rules: [Rules]) -> List<(Size, Rank)> {
-  var last_queued: Size = 0
+  @queued.map((source, _) => (source, Rank { stage: max(rules[source].stage, @stage), ticket }))
+}
+
+fn Wait.last_queued_stage(self, rules: [Rules]) -> Size {
+  var last: Size = 0
   for source, queued in @queued {
-    if queued > 0 { last_queued = max(last_queued, rules[source].stage) }
+    if queued > 0 { last = max(last, rules[source].stage) }
   }
 
-  @queued.map(
-    (source, _) => (source, Rank { stage: max(rules[source].stage, last_queued), ticket })
-  )
+  last
 }
 
 fn add_ranks<K: Key + Copy + Owned>(edit lines: [Line<K>], ranks: [(Size, Rank)]) {
