@@ -1,6 +1,7 @@
 // Deadlines, cancels and panics.
 
 import rounds { Plan, Reply, Source }
+import runtime
 import sim
 import tasks
 import ./backend { Answer, Backend, Name, Problem, Recorder, blog, fetch, timeline }
@@ -130,6 +131,17 @@ test "a fetch that panics fails its own keys, and the run goes on" {
   })
 
   expect answers == [:failed(:crashed), :failed(:crashed), :found("users 14"), :found("users 12")]
+}
+
+fn overloaded(name: Name, keys: [Int]) -> Reply<Int, Text, Problem> {
+  if keys.has(13) { runtime.abort_task(:transient("overloaded")) }
+  fetch(name, keys)
+}
+
+test "a fetch that's stopped as canceled isn't reported as a crash" {
+  sim.allow_panics(1)
+  answers = rounds.run(blog(max_batch: 1), overloaded, task => task.load_many(:users, [13, 14]))
+  expect answers == [:failed(:canceled), :found("users 14")]
 }
 
 test "a task that panics ends its run, and no other" {
