@@ -47,32 +47,33 @@ To use it, run `stet add PATH acme/rounds` with this folder's path, and put `may
 | `task.map(items, work)`, `task.all(f, g)` | Start nested tasks, as `tasks.map` and `tasks.all` do. Each gets its own task to load with. |
 | `task.step_aside(work)` | Waits for something else, without holding any source back. |
 
-`fetch` returns `:found(values)`, `:failed(error)` for the whole request, or `:mixed(answers)` if keys can fail separately. A key's failure is `:missing`, `:reported(error)`, `:crashed` (its fetch panicked), `:canceled` or `:undeclared_source`.
+`fetch` returns `:found(values)`, `:failed(error)` for the whole request, or `:mixed(answers)` if keys can fail separately. A key's failure is `:missing`, `:reported(error)`, `:crashed` (its fetch panicked or ran out of memory), `:canceled` or `:undeclared_source`.
 
 A run has one type of key, one of value and one of error. If your sources differ, make those variants, as the demo does for its values.
 
 ## When a request is sent
-A source sends its oldest keys as soon as one of these is true:
+A source releases its oldest keys as soon as one of these is true:
 - **It's full,** with `max_batch` different keys.
 - **It's due,** since a key has waited for `max_delay`.
-- **Nothing could add to it.** Every task is waiting for answers, and none has asked a source upstream. A task doesn't count if it needs this source, or one that's served later, before it can resume.
+- **Nothing could add to it.** Every task is waiting for answers, and none has asked a source upstream. A task doesn't count if it needs this source, or one that's served later, before it can resume. Sources are served from upstream to downstream, and where neither leads to the other, the order can depend on how they're declared.
 
 Sources on a cycle take turns. Each waits only for the tasks that began waiting before its oldest key was queued. A link that you leave out costs extra requests, and one too many costs time, but neither causes a wrong answer.
 
 A task that's sleeping or doing other I/O might be about to ask for anything, so it holds every source until it's full or due. Put such a wait in `step_aside`. That matters most if it waits for another task, as on a lock or a queue, since with a `max_delay` of `forever` they could otherwise wait for each other.
 
-Tasks share one core, so one that computes without waiting makes a due request late, as it would any timer.
+Tasks share one core, so one that computes without waiting makes a due request late, as it would any timer. That includes `fetch`. When several requests are released, the one that's due first is started first, except that the oldest is never passed over twice in a row.
 
 ## What's proved
-The proofs are about the plan, the scheduler, the count of tasks and the state that a run's tasks share. They stop at the code that starts tasks, waits and calls `fetch`, which is only tested. They cover calls that return, and are checked for `Int` and for the types that the demo and the script use.
+The proofs are about the plan, the scheduler, the count of tasks and the state that a run's tasks share. They stop at the code that starts tasks, waits and calls `fetch`, which is only tested. They cover calls that return, and are checked for `Int` and for the types that the demo and the scripts use.
 
 - **Plans.** A plan is refused just when a name is declared twice, or is led to but not declared, and the failure names it. Each source keeps its limits. Finding what's upstream of each is only tested.
 - **Sizes.** No batch is empty, or larger than its source's limit. That its keys are all different is only tested.
 - **Never another key's answer.** A key gets only what the reply has for it, and is `:missing` only if the reply left it out or said so. When a batch's answers are recorded, each goes only to places that asked that source for that key, and never replaces an earlier answer. Passing the answers from the reply to the scheduler, and that they reach every place that's waiting, are only tested.
 - **Resuming once.** A wait is complete just when each of its keys has an answer, and recording the last one wakes its task. Its answers can be collected once. There are as many as it had keys, each in its place, and those that haven't come are `:canceled`. That the task keeps waiting until then is only tested.
-- **Delays.** A key that's put in a queue is due after its source's delay. When the scheduler has nothing to send, no queued key is due, and the time that the sender is told to wait ends no later than any key's. That each key is put in its queue, and that the sender then sends on time, are only tested.
-- **Holding back.** While any task is counted as running, a request is sent only if it's full or has a key that's due. The count of waiting tasks is exact, and the count of all tasks doesn't drift as groups of children come and go. The sender is woken whenever a task asks, or that count falls. That tasks report when they start, end and step aside is only tested.
+- **Delays.** A key that's put in a queue is due after its source's delay. When the scheduler has nothing to send, no key is due or released, and the time that the sender is told to wait ends no later than any key's. That each key is put in its queue, and that the sender then sends on time, are only tested.
+- **Holding back.** While any task is counted as running, a source releases keys only if they fill a request or one of them is due. The count of waiting tasks is exact, and the count of all tasks doesn't drift as groups of children come and go. The sender is woken whenever a task asks, or that count falls. That tasks report when they start, end and step aside is only tested.
 - **Taking turns.** Once every task is waiting, a source that's neither full nor due is chosen only if no task upstream ranks before it, and then some source always is. If each waiting task ranks no earlier than some queue, a source is chosen whatever the links, so cycles can't deadlock. Ranking the tasks is only tested.
+- **Which goes first.** Of the released requests that it's shown, the scheduler's policy never passes over the most urgent twice in a row, nor the oldest. That it's shown the right ones is only tested.
 
 "Wakes" here means that the hub calls its one-line `wake` with the right signal. That the waiter then runs is only tested.
 
@@ -80,8 +81,11 @@ The proofs are about the plan, the scheduler, the count of tasks and the state t
 - The scheduler follows a plain model of the rules in [NOTES.md](NOTES.md), through random plans and events, with small waits and large ones (tests/model.tests).
 - Random trees of tasks, run in many orders with failures and deadlines, all finish, and get their own answers from requests that keep to their limits (tests/simulation.tests).
 - In such trees, no key waits without a reason, and each task resumes when its last answer comes. A request that's neither full nor due isn't sent while a task is running, or is only waiting for replies, some of them from upstream and off its cycle. Times are checked to the millisecond, on a simulated clock (tests/timing.tests).
+- With a `fetch` that doesn't wait, a round has the same keys, a busy source doesn't starve its cycle, and a due key isn't kept behind a long list (tests/no_waiting.tests).
+- Spreading a wait over 128 sources less than doubles its cost, counted as memory allocated (tests/shards.tests).
 - The exact rounds for chains and cycles, a due key among many slow requests, and what follows a cancel or a panic (the rest of tests/).
 - A million keys in one request, 20,000 tasks at once and 20,000 requests at once, on the real clock (test/scale.stet).
+- When requests use up the process's memory, each key still gets a value or `:crashed` (test/low_memory.sh).
 
 ## What's checked at run time
-That each waiting place still has its lookup, each wait its task, and each child its group, and that indexes and counts are in range. A bug in those would end the process.
+That each waiting place still has its lookup, each wait its task, each request its batch and each child its group, and that indexes and counts are in range. A bug in those would end the process, or at least fail a request as `:crashed`.
