@@ -301,6 +301,7 @@ pub fn Scheduler.deliver(edit self, batch: Batch<S, K>, answers: [Answer<V, E>])
 
   var completed = List<Ticket>()
   for at, id in batch.ids {
+    // Both claims hold after each key, and after each slot that's waiting for it.
     invariant if (old self).has_issued(batch) { @has_only_own_answers(old self, batch, answers) }
     invariant @has_just_completed(old self, completed)
 
