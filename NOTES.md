@@ -2,21 +2,21 @@
 
 ## Open questions about the spec
 - **Should a source always wait for a task upstream, when that couldn't deadlock?** Here it doesn't wait for a task that also needs a held source that's served later, even an unrelated one. Say that posts lead to users, and campaigns to ads. One task asks posts and ads together, while ads is held and another task has asked users. Then users gets two requests if it's declared before ads, and one if it's declared after. The fixed order is what rules out deadlock. The alternative is to search what waits for what at each round, which would save that request, but needs a new proof.
-- **What does "can't stall one another" allow in a cycle?** Here it means that the sources take turns. One still waits for tasks that were waiting before it had a key, since their answers may fill its batch, but never for later ones. So a slow request can hold the next source on its cycle, up to that source's maximum delay, and with `forever`, a request that never ends holds it for good. The other reading, that a cycle's sources never wait for each other, would send emptier requests.
-- **Does the maximum delay include the request itself?** Here it doesn't. It runs from when a key is queued until the key is sent, and the fetch function sets its own time limit.
-- **Should a task that's busy with something else hold every source?** Here it does unless it steps aside, whatever it has asked before. So with `forever`, a task that never stops sleeping or polling holds each request that isn't full. The alternative is to guess from its last lookup, which would send emptier requests.
 - **Should a retry share a request that's stuck?** Here it does while any task still waits for it. So two tasks that time out and retry in turn never get a new request, unless the fetch function has its own time limit. The alternative is a new request as soon as one task has given up.
-- **Should answers be remembered?** The spec doesn't ask for a cache, so there is none. A key that's asked for again after its answer has arrived is fetched again.
 
 ## Rules that must always hold
 1. My task resumes exactly once for each wait, and not before all of its answers have arrived, unless it's canceled.
 2. I get an answer or a failure for every key, in the order that I asked, and never another key's.
 3. No key is held past its source's maximum delay.
 4. No request is empty, or larger than its source's limit.
-5. A request that's neither full nor due waits while upstream work could still add to it, except as the first two questions say.
+5. A request that's neither full nor due waits while upstream work could still add to it, except as the first question says, and as sources on a cycle take turns.
 6. Sources that feed each other in a cycle can't deadlock or starve one another, even with no maximum delay.
 
 ## Other rules
+- A slow request may hold the next source on its cycle, up to that source's maximum delay. With `forever`, a request that never ends holds it for good.
+- The maximum delay runs from when a key is queued until it's sent. The fetch function sets its own time limit.
+- A task that's busy with something else holds every source unless it steps aside, whatever it has asked before.
+- A key that's asked for after its answer has arrived is fetched again.
 - A key that's already queued or sent isn't requested again. A later task shares that answer, so it may come from a request that began before the task asked.
 - A key that every task has given up on isn't sent. If it has been sent, the request goes on, but a new lookup of that key gets a new request.
 - A task that's canceled keeps the answers that had arrived, and the rest are `:canceled`. One that's already canceled asks for nothing.
