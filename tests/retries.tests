@@ -1,0 +1,68 @@
+// Tasks that give up on a slow request, and ask again. Users has no delay.
+
+import rounds { Plan, Reply, Source }
+import sim
+import tasks
+import ./backend { Answer, Backend, Name, Problem, Recorder, Task, timeline }
+
+with Backend = Recorder.new()
+
+fn users() -> Plan<Name> { Plan.new([Source { name: Name.users, max_delay: 0s }]) }
+
+// The first request answers "old" after `first`, and each of the others "new" after `later`.
+fn fetch(name: Name, keys: [Int], first: Duration, later: Duration) -> Reply<Int, Text, Problem> {
+  is_first = Backend.requests().is_empty()
+  Backend.record(name, keys)
+  _ = tasks.sleep(if is_first { first } else { later })
+  :found(Map.of(keys, key => (key, if is_first { "old" } else { "new" })))
+}
+
+// A task asks for `keys` at `start`. Each try has a time limit, and it stops at one that succeeds.
+data Caller { start: Duration, keys: List<Int>, tries: List<Duration> = [forever] }
+
+// Returns each caller's last answers, and when it had them.
+fn run(callers: [Caller], first: Duration, later: Duration) -> List<(List<Answer>, Duration)> {
+  sim.set_max_delay(0ms)
+  simulate(
+    only: [],
+    () => rounds.run(
+      users(),
+      (name, keys) => fetch(name, keys, first, later),
+      (edit task: Task) => task.map(callers, (child, caller) => {
+        _ = tasks.sleep(caller.start)
+        var answers = List<Answer>()
+        for limit in caller.tries {
+          answers = tasks.limit_waits(limit, () => child.load_many(:users, caller.keys))
+          if answers.all(answer => answer is :found(_)) { break }
+        }
+
+        (answers, Backend.elapsed())
+      }),
+    ),
+  )
+}
+
+test "two tasks that retry in turn leave a stuck request, and share the next" {
+  tries = List.filled(5, 20ms)
+  callers = [Caller { start: 0ms, keys: [1], tries }, Caller { start: 10ms, keys: [1], tries }]
+  expect run(callers, first: 1h, later: 15ms) == [([:found("new")], 35ms), ([:found("new")], 35ms)]
+  expect timeline() == ["0ms users [1]", "20ms users [1]"]
+}
+
+test "the old request still answers its own tasks, and its other keys are still shared" {
+  callers = [
+    Caller { start: 0ms, keys: [1, 2] },
+    Caller { start: 5ms, keys: [1], tries: [15ms, forever] },
+    Caller { start: 25ms, keys: [2] },
+    Caller { start: 55ms, keys: [1] },
+  ]
+
+  expect run(callers, first: 50ms, later: 40ms) == [
+    ([:found("old"), :found("old")], 50ms),
+    ([:found("new")], 60ms),
+    ([:found("old")], 50ms),
+    ([:found("new")], 60ms),
+  ]
+
+  expect timeline() == ["0ms users [1, 2]", "20ms users [1]"]
+}
