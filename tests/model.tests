@@ -12,8 +12,18 @@ data Down {}
 // An answer says which request it came from, so a stale one can't pass for a fresh one.
 data Value { name: Name, key: Int, request: Int }
 
-// A key that somebody is waiting for. `request` is none until it's sent.
-data Wanted { name: Name, key: Int, ticket: Int, since: MonotonicTime, request: Int? = none }
+// A key that the tasks in `sharers` are waiting for. `request` is none until it's sent, and
+// `is_given_up` says that a task has left it since then.
+data Wanted {
+  name: Name,
+  key: Int,
+  ticket: Int,
+  since: MonotonicTime,
+  sharers: Set<Int>,
+  request: Int? = none,
+  is_given_up: Bool = false,
+}
+
 data Waiter { ticket: Int, asked: List<(Name, Int)>, answers: List<Answer<Value, Down>?> }
 
 type Model {
@@ -22,10 +32,6 @@ type Model {
   wanted: List<Wanted> = [],
   waiters: List<Waiter> = [],
   is_a_task_running: Bool = false,
-}
-
-fn Waiter.awaits(self, name: Name, key: Int) -> Bool {
-  @asked.find((name, key)) is some(slot) and @answers[slot] is none
 }
 
 fn Waiter.is_complete(self) -> Bool { not @answers.has(none) }
@@ -64,15 +70,18 @@ fn Model.is_upstream(self, waiter: Waiter, name: Name) -> Bool {
 
 // The sources at which a task still has unsent keys.
 fn Model.needs(self, waiter: Waiter) -> List<Name> {
-  Name.all.filter(name => @queue(name).any(each => waiter.awaits(name, each.key)))
+  Name.all.filter(name => @queue(name).any(each => each.sharers.has(waiter.ticket)))
 }
 
 fn Model.ask(edit self, ticket: Int, asked: [(Name, Int)]) {
   expect not @waiters.any(waiter => waiter.ticket == ticket)
   @waiters.push(Waiter { ticket, asked, answers: List.filled(asked.size, none) })
   for (name, key) in asked {
-    if not @wanted.any(each => each.name == name and each.key == key) {
-      @wanted.push(Wanted { name, key, ticket, since: @now })
+    match @wanted.find_where(
+      each => each.name == name and each.key == key and not each.is_given_up
+    ) {
+      some(at) => @wanted[at].sharers.add(ticket)
+      none => @wanted.push(Wanted { name, key, ticket, since: @now, sharers: Set.of([ticket]) })
     }
   }
 }
@@ -91,7 +100,7 @@ fn Model.send(edit self, name: Name, keys: [Int], request: Int) {
   }
 
   for edit each in @wanted {
-    if each.name == name and keys.has(each.key) { each.request = request }
+    if each.name == name and keys.has(each.key) and each.request is none { each.request = request }
   }
 }
 
@@ -111,6 +120,7 @@ fn Model.deliver(edit self, request: Int) -> Set<Int> {
   var completed = Set<Int>()
   for each in @wanted.filter(each => each.request == request) {
     for edit waiter in @waiters {
+      if not each.sharers.has(waiter.ticket) { continue }
       for slot, asked in waiter.asked {
         if asked != (each.name, each.key) or waiter.answers[slot] is not none { continue }
         waiter.answers[slot] = :found(Value { name: each.name, key: each.key, request })
@@ -125,7 +135,12 @@ fn Model.deliver(edit self, request: Int) -> Set<Int> {
 
 fn Model.collect(edit self, at: Size) -> List<Answer<Value, Down>> {
   leaver = @waiters.remove(at)
-  @wanted.retain(each => @waiters.any(waiter => waiter.awaits(each.name, each.key)))
+  for edit each in @wanted {
+    if each.sharers.has(leaver.ticket) and each.request is not none { each.is_given_up = true }
+    each.sharers.swap_remove(leaver.ticket)
+  }
+
+  @wanted.retain(each => not each.sharers.is_empty())
   leaver.answers.map(answer => answer else :failed(:canceled))
 }
 
