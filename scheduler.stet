@@ -30,7 +30,8 @@ type Wait<V, E> {
 }
 
 // One source's share of the state. A key is held in `queue` until it's released, and is then in
-// `ready` until the sender takes it. `open` has the keys in both, and those that have been sent.
+// `ready` until the sender takes it. `open` has the lookups that a task may join: those in both,
+// and those that have been sent, until a task gives up on them.
 type Line<K: Key + Copy + Owned> {
   queue: SortedMap<LookupId, K>,
   ready: SortedMap<LookupId, K>,
@@ -390,10 +391,12 @@ pub fn Scheduler.collect(edit self, ticket: Ticket) -> List<Answer<V, E>>? {
   })
 }
 
-// One slot no longer wants this lookup. If none does, it's forgotten even if it has been sent, so
-// that a task which tries again doesn't wait for the same slow request.
+// One slot no longer wants this lookup, which is forgotten if none does. If it has been sent, no
+// more may join it, so that a task which tries again doesn't wait for the same slow request.
 fn Scheduler.withdraw(edit self, id: LookupId) {
   edit lookup = @lookups.get(id) else panic("a pending slot has a lookup")
+  edit line = @lines[lookup.source]
+  if not line.queue.has(id) and not line.ready.has(id) { line.stop_sharing(lookup.key, id) }
   lookup.wanted_by -= 1
   if lookup.wanted_by == 0 { _ = @close_lookup(id) }
 }
@@ -401,7 +404,7 @@ fn Scheduler.withdraw(edit self, id: LookupId) {
 fn Scheduler.close_lookup(edit self, id: LookupId) -> Lookup<K>? {
   lookup = try @lookups.swap_remove(id)
   edit line = @lines[lookup.source]
-  line.open.swap_remove(lookup.key)
+  line.stop_sharing(lookup.key, id)
   _ = line.queue.remove(id)
   _ = line.ready.remove(id)
   lookup
@@ -433,6 +436,11 @@ fn Line.open_lookup(edit self, key: K, new_id: LookupId) -> LookupId {
   @open[key] = new_id
   _ = @queue.put(new_id, key)
   new_id
+}
+
+// The key may have a newer lookup by now, and that one stays open.
+fn Line.stop_sharing(edit self, key: K, id: LookupId) {
+  if @open.get(key) == id { @open.swap_remove(key) }
 }
 
 // Makes the queue's oldest keys ready, and returns their ids.

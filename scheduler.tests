@@ -126,3 +126,15 @@ test "a retry doesn't wait for a request that everyone has given up on" {
   expect reply(edit blog, slow).is_empty()
   expect reply(edit blog, fresh) == [second_try]
 }
+
+test "giving up on a key that's released, but not yet sent, leaves it shared" {
+  var blog = new_blog()
+  stayer = blog.ask([(:posts, 1), (:posts, 2), (:posts, 3), (:posts, 4)], start)
+  leaver = blog.ask([(:posts, 4)], start)
+  _ = reply(edit blog, expect_batch(edit blog, :posts, [1, 2, 3]))
+  _ = blog.collect(leaver)
+
+  joiner = blog.ask([(:posts, 4)], start)
+  expect reply(edit blog, expect_batch(edit blog, :posts, [4])) == [stayer, joiner]
+  expect send(edit blog) is none
+}
