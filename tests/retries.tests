@@ -66,3 +66,32 @@ test "the old request still answers its own tasks, and its other keys are still 
 
   expect timeline() == ["0ms users [1, 2]", "20ms users [1]"]
 }
+
+test "a task that's already canceled asks for nothing, so it gives up on nobody's request" {
+  sim.set_max_delay(0ms)
+  outcomes = simulate(
+    only: [],
+    () => rounds.run(
+      users(),
+      (name, keys) => fetch(name, keys, first: 10ms, later: 10ms),
+      (edit task: Task) => task.map([0ms, 3ms, 5ms], (child, start) => {
+        _ = tasks.sleep(start)
+        answers = if start == 3ms {
+          tasks.limit_waits(0s, () => child.load_all([(:users, 1), (:posts, 1)]))
+        } else {
+          child.load_many(:users, [1])
+        }
+
+        (answers, Backend.elapsed())
+      }),
+    ),
+  )
+
+  expect outcomes == [
+    ([:found("old")], 10ms),
+    ([:failed(:canceled), :failed(:canceled)], 3ms),
+    ([:found("old")], 10ms),
+  ]
+
+  expect timeline() == ["0ms users [1]"]
+}
