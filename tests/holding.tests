@@ -1,0 +1,142 @@
+// Tasks that need one held source while they hold another. Each request takes 10 ms, and each case
+// is run in every order of declaring its sources.
+
+import rounds { Plan, Reply, Source }
+import sim
+import tasks
+
+type Name = posts | users | campaigns | ads | tags | orgs
+data Down {}
+type Task = rounds.Task<Name, Int, Int, Down>
+
+// The waits that a task makes, one after another.
+type Script = List<List<(Name, Int)>>
+
+shared port Journal = Notebook { add, lines }
+
+type Notebook { start: MonotonicTime, log: List<(Int, Text)> = [] }
+
+fn Notebook.add(edit self, line: Text) { @log.push(((Clock.monotonic() - @start).ms(), line)) }
+
+fn Notebook.lines(self) -> List<Text> { @log.sorted().map(((ms, line)) => "{ms}ms {line}") }
+
+with Journal = Notebook { start: Clock.monotonic() }
+
+fn fetch(name: Name, keys: [Int]) -> Reply<Int, Int, Down> {
+  Journal.add("{name} {keys.sorted()}")
+  _ = tasks.sleep(10ms)
+  :found(Map.of(keys, key => (key, key)))
+}
+
+fn source(name: Name, leads_to: [Name] = []) -> Source<Name> {
+  Source { name, max_delay: forever, leads_to }
+}
+
+// Returns the requests by time, and then by name. The tasks first ask in the order of `scripts`.
+fn requests(sources: [Source<Name>], scripts: [Script]) -> List<Text> {
+  sim.set_max_delay(0ms)
+  var left = copy sources, declared = List<Source<Name>>()
+  while not left.is_empty() { declared.push(left.remove(each(0..left.size))) }
+
+  rounds.run(Plan.new(declared), fetch, (edit task: Task) => {
+    _ = task.map(scripts, (child, script) => for wanted in script { _ = child.load_all(wanted) })
+  })
+
+  Journal.lines()
+}
+
+fn feed(users_delay: Duration = forever) -> List<Source<Name>> {
+  [
+    source(:posts, [:users]),
+    Source { name: Name.users, max_delay: users_delay },
+    source(:campaigns, [:ads]),
+    source(:ads),
+  ]
+}
+
+const readers: List<Script> = [
+  [[(:posts, 1), (:ads, 1)], [(:users, 1)]],
+  [[(:users, 2)]],
+  [[(:campaigns, 1)], [(:ads, 2)]],
+]
+
+test "a source waits for a task upstream that also needs another held source" {
+  expect requests(feed(), readers)
+    == ["0ms campaigns [1]", "0ms posts [1]", "10ms ads [1, 2]", "20ms users [1, 2]"]
+}
+
+test "it only waits until its delay is up" {
+  expect requests(feed(users_delay: 15ms), readers)
+    == ["0ms campaigns [1]", "0ms posts [1]", "10ms ads [1, 2]", "15ms users [2]", "20ms users [1]"]
+}
+
+test "a ring's oldest source goes, and one that only waits for the ring stays held" {
+  sources = [source(:posts, [:users, :tags]), source(:tags)] + feed()[1..]
+  a: Script = [[(:posts, 1), (:ads, 1)], [(:users, 1), (:tags, 1)]]
+  b: Script = [[(:campaigns, 1), (:users, 2)], [(:ads, 2)]]
+  c: Script = [[(:tags, 2)]]
+  if each(true, false) {
+    expect requests(sources, [c, a, b]) == [
+      "0ms ads [1]",
+      "0ms campaigns [1]",
+      "0ms posts [1]",
+      "10ms tags [1, 2]",
+      "10ms users [1, 2]",
+      "20ms ads [2]",
+    ]
+  } else {
+    expect requests(sources, [c, b, a]) == [
+      "0ms campaigns [1]",
+      "0ms posts [1]",
+      "0ms users [2]",
+      "10ms ads [1, 2]",
+      "20ms tags [1, 2]",
+      "20ms users [1]",
+    ]
+  }
+}
+
+fn chain() -> List<Source<Name>> {
+  [source(:posts, [:users]), source(:users, [:orgs]), source(:orgs)]
+}
+
+const ring: List<Script> = [[[(:posts, 1), (:orgs, 1)]], [[(:users, 2)], [(:orgs, 2)]]]
+
+test "in a ring, a source upstream goes first" {
+  expect requests(chain(), each(ring, ring.reversed()))
+    == ["0ms posts [1]", "0ms users [2]", "10ms orgs [1, 2]"]
+}
+
+test "a source that stops waiting for its ring still waits for other work" {
+  expect requests(chain(), ring + [[[(:posts, 3)], [(:users, 3)]]])
+    == ["0ms posts [1, 3]", "10ms users [2, 3]", "20ms orgs [1, 2]"]
+}
+
+test "a ring is broken at once, even if the rest of it has other work to wait for" {
+  sources = chain() + [source(:campaigns, [:orgs])]
+  expect requests(sources, ring + [[[(:campaigns, 1)], [(:campaigns, 2)], [(:orgs, 3)]]]) == [
+    "0ms campaigns [1]",
+    "0ms posts [1]",
+    "0ms users [2]",
+    "10ms campaigns [2]",
+    "20ms orgs [1, 2, 3]",
+  ]
+}
+
+// Users would wait for the first task, which needs orgs, which is held as long as posts is busy.
+test "a busy source doesn't starve its cycle by way of a source downstream" {
+  posts = each(
+    Source { name: Name.posts, max_delay: 0s, leads_to: [:users] },
+    Source { name: Name.posts, max_delay: forever, max_batch: 1, leads_to: [:users] },
+    source(:posts, [:users]),
+  )
+
+  sources = [posts, source(:users, [:posts, :orgs]), source(:orgs), source(:tags, [:users])]
+  lines = requests(sources, [
+    [[(each(Name.posts, Name.tags), 0), (:orgs, 1)]],
+    [[(:users, 1), (:orgs, 2)]],
+    List.filled_by(10, round => [(Name.posts, round + 1)]),
+  ])
+
+  expect lines.has("0ms users [1]") and lines.has("100ms orgs [1, 2]")
+}
