@@ -1,15 +1,18 @@
 # Notes
 
 ## Open questions about the spec
-- **Should a source always wait for a task upstream, when that couldn't deadlock?** Here it doesn't wait for a task that also needs a held source that's served later, even an unrelated one. Say that posts lead to users, and campaigns to ads. One task asks posts and ads together, while ads is held and another task has asked users. Then users gets two requests if it's declared before ads, and one if it's declared after. The fixed order is what rules out deadlock. The alternative is to search what waits for what at each round, which would save that request, but needs a new proof.
+- **May a source on a cycle wait for a task that's stuck behind the cycle's later work?** Here it doesn't. Say that posts and users lead to each other, and to orgs. A task asks posts and orgs together, and then another asks users and orgs. While a third keeps asking posts, orgs is held, so the first task can't resume. There's no ring, so users would wait for that task, and posts would starve it. Rule 6 forbids that, so this counts as taking turns, and users is sent. The cost is an extra request if the third task was about to stop.
 
 ## Rules that must always hold
 1. My task resumes exactly once for each wait, and not before all of its answers have arrived, unless it's canceled.
 2. I get an answer or a failure for every key, in the order that I asked, and never another key's.
 3. No key is held past its source's maximum delay.
 4. No request is empty, or larger than its source's limit.
-5. A request that's neither full nor due waits while upstream work could still add to it, except as the first question says, and as sources on a cycle take turns.
-6. Sources that feed each other in a cycle can't deadlock or starve one another, even with no maximum delay.
+5. However I order my sources, a request that's neither full nor due waits for each task that has asked a source upstream, even one that also needs another held source. There are three exceptions:
+   - It doesn't wait for a task that has a key held in that same source.
+   - Sources on a cycle take turns.
+   - If held sources wait for each other in a ring, one of them stops waiting for the others, and never one that has another of them upstream. The rest stay held while work could add to them, and so does a source that only waits for the ring.
+6. My lookups never deadlock, and a cycle's sources never starve one another, even with no maximum delay.
 7. My lookup never joins a request after a task has given up waiting for that key from it.
 
 ## Other rules

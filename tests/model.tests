@@ -1,5 +1,5 @@
 // Runs random steps on the scheduler, and judges each by plain lists that follow the rules in
-// NOTES.md. The model knows nothing of stages or ranks.
+// NOTES.md. The model works out each round for itself, from the links and the waiting tasks.
 
 import random
 import ../answer { Answer }
@@ -20,6 +20,7 @@ data Wanted {
   ticket: Int,
   since: MonotonicTime,
   sharers: Set<Int>,
+  is_released: Bool = false,
   request: Int? = none,
   is_given_up: Bool = false,
 }
@@ -46,7 +47,7 @@ fn Model.leads(self, from: Name, to: Name) -> Bool {
 }
 
 fn Model.queue(self, name: Name) -> List<Wanted> {
-  @wanted.filter(each => each.name == name and each.request is none)
+  @wanted.filter(each => each.name == name and not each.is_released)
 }
 
 fn Model.due(self, wanted: Wanted) -> MonotonicTime {
@@ -68,9 +69,74 @@ fn Model.is_upstream(self, waiter: Waiter, name: Name) -> Bool {
   waiter.asked.any(((asked, _)) => @leads(asked, name) and (came_first or not @leads(name, asked)))
 }
 
-// The sources at which a task still has unsent keys.
+// The sources that are holding one of a task's keys.
 fn Model.needs(self, waiter: Waiter) -> List<Name> {
   Name.all.filter(name => @queue(name).any(each => each.sharers.has(waiter.ticket)))
+}
+
+// The tasks that a source waits for, unless it's in a ring with them.
+fn Model.holders(self, name: Name) -> List<Waiter> {
+  if @queue(name).is_empty() { return [] }
+  @waiters.filter(waiter => @is_upstream(waiter, name) and not @needs(waiter).has(name))
+}
+
+// The sources that a task needs, those that their holders need, and so on.
+fn Model.obstacles(self, waiter: Waiter) -> Set<Name> {
+  var found = Set.of(@needs(waiter))
+  for _ in Name.all {
+    for name in found.keys() {
+      found.extend(@holders(name).flat_map(holder => @needs(holder)))
+    }
+  }
+
+  found
+}
+
+fn Model.is_above(self, upper: Name, lower: Name) -> Bool {
+  @leads(upper, lower) and not @leads(lower, upper)
+}
+
+// Whether each task that it waits for leads back to it, and no source on the way is upstream.
+fn Model.only_waits_for_ring(self, name: Name) -> Bool {
+  @holders(name).all(holder => {
+    obstacles = @obstacles(holder)
+    obstacles.has(name) and not obstacles.any(other => {
+      @is_above(other, name) and @holders(other).any(each => @obstacles(each).has(name))
+    })
+  })
+}
+
+// Whether a later task on its cycle has had a turn, and the rest of its holders are stuck behind
+// sources downstream, which that task holds.
+fn Model.is_starved(self, name: Name) -> Bool {
+  is_busy = @waiters.any(waiter => {
+    @needs(waiter).is_empty()
+      and waiter.asked.any(
+        ((other, _)) => other != name and @leads(other, name) and @leads(name, other)
+      )
+  })
+
+  is_busy and @holders(name).all(holder => {
+    @obstacles(holder).any(other => other == name or @is_above(name, other))
+  })
+}
+
+fn Model.next_to_release(self) -> Name? {
+  held =
+    Name.all.filter(name => not @queue(name).is_empty()).sorted_by(name => @queue(name)[0].ticket)
+  if held.first_where(name => @must_send(name)) is some(name) { return name }
+  if not @is_quiet() { return none }
+  if held.first_where(name => @only_waits_for_ring(name)) is some(name) { return name }
+  held.first_where(name => @is_starved(name))
+}
+
+fn Model.release_round(edit self) {
+  while @next_to_release() is some(name) {
+    keys = @queue(name).first_items(@sources[Int(name)].max_batch).map(each => each.key)
+    for edit each in @wanted {
+      if each.name == name and keys.has(each.key) { each.is_released = true }
+    }
+  }
 }
 
 fn Model.ask(edit self, ticket: Int, asked: [(Name, Int)]) {
@@ -87,18 +153,9 @@ fn Model.ask(edit self, ticket: Int, asked: [(Name, Int)]) {
 }
 
 fn Model.send(edit self, name: Name, keys: [Int], request: Int) {
-  oldest = @queue(name).first_items(@sources[Int(name)].max_batch).map(each => each.key)
+  ready = @wanted.filter(each => each.name == name and each.is_released and each.request is none)
+  oldest = ready.first_items(@sources[Int(name)].max_batch).map(each => each.key)
   expect keys.size > 0 and keys == oldest
-
-  // It only goes early if no task could add to it without something else being sent first, apart
-  // from keys that are further upstream.
-  if not @must_send(name) {
-    expect @is_quiet()
-    for waiter in @waiters.filter(waiter => @is_upstream(waiter, name)) {
-      expect @needs(waiter).any(needed => @leads(name, needed) or not @leads(needed, name))
-    }
-  }
-
   for edit each in @wanted {
     if each.name == name and keys.has(each.key) and each.request is none { each.request = request }
   }
@@ -106,10 +163,11 @@ fn Model.send(edit self, name: Name, keys: [Int], request: Int) {
 
 // The scheduler has nothing to send, so each queue needs a reason to wait.
 fn Model.expect_all_held(self) {
+  expect @wanted.all(each => each.is_released == (each.request is not none))
   for name in Name.all.filter(name => not @queue(name).is_empty()) {
     expect not @must_send(name)
     if @is_quiet() {
-      expect @waiters.any(waiter => @is_upstream(waiter, name) and not @needs(waiter).has(name))
+      expect not @holders(name).is_empty()
       expect @waiters.any(waiter => @needs(waiter).is_empty())  // Some reply will resume a task.
     }
   }
@@ -154,6 +212,7 @@ type Pair {
 
 fn Pair.send_all(edit self) {
   task_count = @model.waiters.size + if @model.is_a_task_running { 1 } else { 0 }
+  @model.release_round()
   while @scheduler.next_batch(@model.now, task_count) is some(batch) {
     @model.send(batch.name, batch.keys, request: @sent.size)
     @unanswered.push(@sent.size)
@@ -180,20 +239,26 @@ fn Pair.collect(edit self, at: Size) {
   expect @scheduler.collect(ticket) is none
 }
 
+fn Pair.ask(edit self, edit rng: random.Rng, most_asked: Int, key_count: Int) {
+  asked =
+    List.filled_by(rng.below(most_asked + 1), _ => (Name.all[rng.below(4)], rng.below(key_count)))
+  @model.ask(@scheduler.ask(asked, @model.now), asked)
+}
+
+fn Pair.reply_to_any(edit self, edit rng: random.Rng) {
+  if @unanswered.size > 0 { @reply(@unanswered.remove(rng.below(@unanswered.size))) }
+}
+
+fn Pair.collect_complete(edit self) {
+  while @model.waiters.find_where(each => each.is_complete()) is some(at) { @collect(at) }
+}
+
 fn Pair.take_step(edit self, edit rng: random.Rng, most_asked: Int, key_count: Int) {
   match rng.below(12) {
-    0..=2 => {
-      asked = List.filled_by(
-        rng.below(most_asked + 1),
-        _ => (Name.all[rng.below(4)], rng.below(key_count)),
-      )
-      @model.ask(@scheduler.ask(asked, @model.now), asked)
-    }
+    0..=2 => @ask(edit rng, most_asked, key_count)
     3..=5 => @send_all()
-    6 | 7 => if @unanswered.size > 0 { @reply(@unanswered.remove(rng.below(@unanswered.size))) }
-    8 | 9 => while @model.waiters.find_where(each => each.is_complete()) is some(at) {
-      @collect(at)
-    }
+    6 | 7 => @reply_to_any(edit rng)
+    8 | 9 => @collect_complete()
     10 => if @model.waiters.size > 0 { @collect(rng.below(@model.waiters.size)) }
     else => {
       @model.now += 1ms * rng.below(10)
@@ -237,5 +302,20 @@ test "it also follows them when many slots share a key, or a request has many ke
   var rng = random.new(seed)
   for key_count in [2, 50] {
     follow_model(edit rng, steps: 25, most_asked: 120, key_count)
+  }
+}
+
+test "it also follows them when a crowd of tasks hold each other's sources" (seed: u64) {
+  var rng = random.new(seed)
+  for _ in 0..5 {
+    sources = random_sources(edit rng)
+      .map(source => Source { ..source, max_delay: forever, max_batch: 100 })
+    var pair = Pair { scheduler: Scheduler.new(Plan.new(sources)), model: Model { sources } }
+    for _ in 0..4 {
+      for _ in 0..1 + rng.below(5) { pair.ask(edit rng, most_asked: 3, key_count: 20) }
+      pair.send_all()
+      for _ in 0..rng.below(4) { pair.reply_to_any(edit rng) }
+      pair.collect_complete()
+    }
   }
 }
