@@ -120,6 +120,12 @@ fn must_send(rules: Rules, queued: Queued, now: MonotonicTime) -> Bool {
   queued.size >= rules.max_batch or queued.due <= now
 }
 
+// Whether a task that asked `feeder` counts as upstream of a source whose oldest key was queued by
+// `oldest`. On a cycle, where the stages are equal, it has to have come first.
+internal fn is_upstream(feeder: Rules, ticket: Ticket, source: Rules, oldest: Ticket) -> Bool {
+  feeder.stage < source.stage or ticket < oldest
+}
+
 fn is_held(rules: Rules, queued: Queued, backlogs: [Backlog]) -> Bool {
   rank = Rank { stage: rules.stage, ticket: queued.ticket }
   rules.feeders.any(feeder => backlogs[feeder].first_asker is some(asker) and asker < rank)
