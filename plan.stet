@@ -1,5 +1,5 @@
 // The sources that a user declares, and what follows from their links: which sources feed which,
-// and the order in which they should be served.
+// and which are on a cycle together.
 
 import graph
 
@@ -38,7 +38,14 @@ pub PlanError<S: Shown> is Shown {
 //   on a cycle together.
 // - `feeders`: the sources that lead to this one, directly or through others. A source on a cycle
 //   is one of its own feeders.
-internal data Rules { max_delay: Delay, max_batch: BatchLimit, stage: Size, feeders: List<Size> }
+// - `is_feeder`: whether it leads to any source.
+internal data Rules {
+  max_delay: Delay,
+  max_batch: BatchLimit,
+  stage: Size,
+  feeders: List<Size>,
+  is_feeder: Bool,
+}
 
 // A checked list of sources. One plan can serve any number of runs.
 pub type Plan<S: Key + Copy + Owned> {
@@ -112,12 +119,18 @@ pub fn Plan.new(sources: [Source<S>]) -> Plan<S> fails PlanError<S> {
     stage: stages[position],
     // allow(slow-guard): it reads each link once, which the search does anyway.
     feeders: flagged_positions(upstream.reached(direct_feeders[position])),
+    is_feeder: not sources[position].leads_to.is_empty(),
   })
 
   Plan { positions, names: sources.map(source => source.name), rules }
 }
 
 internal fn Plan.position_of(self, name: S) -> Size? { @positions.get(name) }
+
+// `sources` has to be in order, as a source's feeders are.
+internal fn is_among(source: Size, sources: [Size]) -> Bool {
+  sources.get(sources.partition_point(other => other < source)) == source
+}
 
 fn flagged_positions(flags: [Bool]) -> List<Size> {
   var positions = List<Size>()

@@ -2,73 +2,177 @@
 //
 // A source is held for the waiting tasks that have asked one of its feeders, since they may add to
 // its batch when they resume. But such a task may itself need a source that's held, so holding for
-// all of them could deadlock. Ranks prevent that. A source is only held for tasks that rank before
-// its queue, and a task never ranks before a queue that it has a key in. So the queue that ranks
-// first can only be waiting for requests that have been sent.
+// all of them could deadlock. So each source is given a place, after those that it waits for, and
+// those in a ring share one. A source is only held for tasks that need nothing at its place or
+// later. So however the places are given, a queue at the first can only be waiting for requests
+// that have been sent.
 
 import ./plan { Rules }
+import ./rings { Blocked, WaitGraph }
 
 // Numbers the waits in the order that they began.
 pub type Ticket = Int
-
-// Upstream ranks first. On a cycle, where the stages are equal, whoever came first does.
-pub data Rank { stage: Size, ticket: Ticket }
-
-pub Rank is Ordered
 
 // The keys that a source is holding. The oldest was queued by `ticket`, and has to be sent by
 // `due`.
 pub data Queued { size: Size, ticket: Ticket, due: MonotonicTime }
 
-// What's waiting on one source. `first_asker` is the first rank among the waiting tasks that have
-// asked it for something, whether or not that has been sent or answered.
-pub data Backlog { queued: Queued? = none, first_asker: Rank? = none }
+// What's waiting on one source. Of the waiting tasks that have asked it for something, whether or
+// not that has been sent or answered, it has the first that has a key held anywhere, and the first
+// that's only waiting for replies.
+pub data Backlog {
+  queued: Queued? = none,
+  first_blocked: Ticket? = none,
+  first_unblocked: Ticket? = none,
+}
 
-// Returns a source that should release keys now. `is_quiet` says that every task is waiting for
+// `search` means that it depends on which sources the blocked tasks need.
+pub type Choice = release(Size) | hold | search
+
+// Looks for a source that should release keys now. `is_quiet` says that every task is waiting for
 // answers. Until then, a task that's running could add to any source.
 internal fn choose(
   rules: [Rules],
   backlogs: [Backlog],
   now: MonotonicTime,
   is_quiet: Bool,
-) -> Size? {
+) -> Choice {
   require backlogs.size == rules.size
 
   // Only a source with keys is chosen, and one that's neither full nor due goes only when nothing
   // could add to it.
-  claim if result is some(source) {
+  claim if result is :release(source) {
     source < rules.size
       and backlogs[source].queued is some(queued)
       and (is_full_or_due(rules[source], queued, now)
-        or (is_quiet and not may_grow(rules[source], queued, backlogs)))
+        or (is_quiet and not has_task_upstream(rules, backlogs, source)))
   }
 
+  claim if result is :search { is_quiet }
+
   // A source is never held once it's full or due, or for no reason.
-  claim if result is none {
+  claim if result is not :release(_) {
     every source, backlog in backlogs {
-      if backlog.queued is some(queued) {
-        not is_full_or_due(rules[source], queued, now)
-          and (not is_quiet or may_grow(rules[source], queued, backlogs))
-      }
+      if backlog.queued is some(queued) { not is_full_or_due(rules[source], queued, now) }
+    }
+  }
+
+  claim if result is :hold and is_quiet {
+    every source, backlog in backlogs {
+      backlog.queued is none or has_reply_upstream(rules, backlogs, source)
     }
   }
 
   for source, backlog in backlogs {
-    if backlog.queued is some(queued) and must_send(rules[source], queued, now) { return source }
+    if backlog.queued is some(queued) and must_send(rules[source], queued, now) {
+      return :release(source)
+    }
   }
 
-  if not is_quiet { return none }
+  if not is_quiet { return :hold }
 
-  // The last stage goes first. Once a task's keys there are released, its rank improves, and it may
-  // then be worth holding an earlier source for.
-  var chosen: Size? = none
+  for source, backlog in backlogs {
+    if backlog.queued is some(queued) and not awaits_task(rules, backlogs, source, queued) {
+      return :release(source)
+    }
+  }
+
+  for source, backlog in backlogs {
+    if backlog.queued is some(queued) and not awaits_reply(rules, backlogs, source, queued) {
+      return :search
+    }
+  }
+
+  :hold
+}
+
+// Returns sources that should release their keys, when every task is waiting for answers.
+internal fn search(rules: [Rules], backlogs: [Backlog], blocked: [Blocked]) -> List<Size> {
+  require backlogs.size == rules.size
+
+  oldest = backlogs.map(backlog => backlog.queued?.ticket)
+  graph = WaitGraph.new(rules, oldest, blocked)
+  sources = choose_by_place(rules, backlogs, blocked, graph.places())
+  if sources.is_empty() and find_starved(rules, backlogs, graph) is some(source) { return [source] }
+  sources
+}
+
+// Returns the oldest source at each place that has one which isn't held.
+fn choose_by_place(
+  rules: [Rules],
+  backlogs: [Backlog],
+  blocked: [Blocked],
+  places: [Size],
+) -> List<Size> {
+  require backlogs.size == rules.size, places.size == rules.size
+
+  // A task's place is the last that it needs. This has the first to ask each source from each
+  // place.
+  var askers = List.filled(rules.size, Map<Size, Ticket>())
+  for wait in blocked {
+    place =
+      wait.needs.map(source => places[source]).max() else panic("a blocked wait needs a source")
+    for source in wait.asked {
+      edit first = askers[source].get_or_insert(place, wait.ticket)
+      first = min(first, wait.ticket)
+    }
+  }
+
+  var chosen = Map<Size, (Ticket, Size)>()
   for source, backlog in backlogs {
     queued = backlog.queued else continue
-    if chosen is some(other) and rules[other].stage >= rules[source].stage { continue }
-    if not is_held(rules[source], queued, backlogs) { chosen = source }
+    place = places[source]
+    if chosen.get(place) is some((oldest, _)) and oldest <= queued.ticket { continue }
+    if awaits_reply(rules, backlogs, source, queued) { continue }
+    is_held = rules[source].feeders.any(feeder => {
+      (places[feeder] == place and rules[feeder].stage < rules[source].stage)
+        or askers[feeder].any((asker_place, ticket) => {
+          asker_place < place and is_upstream(rules[feeder], ticket, rules[source], queued.ticket)
+        })
+    })
+
+    if not is_held { chosen[place] = (queued.ticket, source) }
   }
 
-  chosen
+  chosen.map((_, oldest) => oldest.1)
+}
+
+// A later task on a cycle holds the sources downstream. If the cycle's oldest queue waited for
+// tasks that need those, a source that's always busy would starve it. This returns such a queue.
+fn find_starved(rules: [Rules], backlogs: [Backlog], graph: WaitGraph) -> Size? {
+  var queues = List<(Ticket, Size)>()
+  for source, backlog in backlogs {
+    queued = backlog.queued else continue
+    if not awaits_reply(rules, backlogs, source, queued)
+        and is_cycle_busy(rules, backlogs, source) {
+      queues.push((queued.ticket, source))
+    }
+  }
+
+  var stages = Set<Size>()
+  for (_, source) in queues.sorted() {
+    stage = rules[source].stage
+    if stages.has(stage) { continue }
+    stages.add(stage)
+
+    var obstacles: List<Size> = [source]
+    for other, each in rules {
+      if each.stage > stage and each.feeders.has(source) { obstacles.push(other) }
+    }
+
+    if graph.only_waits_for(source, obstacles) { return source }
+  }
+
+  none
+}
+
+// Whether a task that has asked another source on this one's cycle is only waiting for replies.
+fn is_cycle_busy(rules: [Rules], backlogs: [Backlog], source: Size) -> Bool {
+  rules[source].feeders.any(feeder => {
+    feeder != source
+      and rules[feeder].stage == rules[source].stage
+      and backlogs[feeder].first_unblocked is not none
+  })
 }
 
 // The oldest key that a source has released, and hasn't yet sent.
@@ -126,77 +230,56 @@ internal fn is_upstream(feeder: Rules, ticket: Ticket, source: Rules, oldest: Ti
   feeder.stage < source.stage or ticket < oldest
 }
 
-fn is_held(rules: Rules, queued: Queued, backlogs: [Backlog]) -> Bool {
-  rank = Rank { stage: rules.stage, ticket: queued.ticket }
-  rules.feeders.any(feeder => backlogs[feeder].first_asker is some(asker) and asker < rank)
+fn awaits_task(rules: [Rules], backlogs: [Backlog], source: Size, queued: Queued) -> Bool {
+  rules[source].feeders.any(feeder => {
+    [backlogs[feeder].first_blocked, backlogs[feeder].first_unblocked].any(first => {
+      first is some(ticket) and is_upstream(rules[feeder], ticket, rules[source], queued.ticket)
+    })
+  })
+}
+
+fn awaits_reply(rules: [Rules], backlogs: [Backlog], source: Size, queued: Queued) -> Bool {
+  rules[source].feeders.any(feeder => {
+    backlogs[feeder].first_unblocked is some(ticket)
+      and is_upstream(rules[feeder], ticket, rules[source], queued.ticket)
+  })
 }
 
 spec fn is_full_or_due(rules: Rules, queued: Queued, now: MonotonicTime) -> Bool {
   not (queued.size < rules.max_batch and now < queued.due)
 }
 
-// Whether a task that has asked one of this source's feeders ranks before its queue.
-spec fn may_grow(rules: Rules, queued: Queued, backlogs: [Backlog]) -> Bool {
-  any feeder in rules.feeders {
-    feeder < backlogs.size
-      and backlogs[feeder].first_asker is some(asker)
-      and ranks_before(asker, rules.stage, queued.ticket)
+spec fn has_task_upstream(rules: [Rules], backlogs: [Backlog], source: Int) -> Bool {
+  require 0 <= source < rules.size, backlogs.size == rules.size
+
+  any feeder in rules[source].feeders {
+    feeder < rules.size
+      and (may_add(rules, backlogs, backlogs[feeder].first_blocked, feeder, source)
+        or may_add(rules, backlogs, backlogs[feeder].first_unblocked, feeder, source))
   }
 }
 
-spec fn ranks_before(asker: Rank, stage: Int, ticket: Int) -> Bool {
-  asker.stage < stage or (asker.stage == stage and asker.ticket < ticket)
+// Whether a task upstream is only waiting for replies.
+spec fn has_reply_upstream(rules: [Rules], backlogs: [Backlog], source: Int) -> Bool {
+  require 0 <= source < rules.size, backlogs.size == rules.size
+
+  any feeder in rules[source].feeders {
+    feeder < rules.size
+      and may_add(rules, backlogs, backlogs[feeder].first_unblocked, feeder, source)
+  }
 }
 
-// There's no deadlock, whatever the feeders are. If every task is waiting, and each one ranks no
-// earlier than some queue, as it does if it has a key there, then a request is sent.
-internal proof fn never_deadlocks(
+// Whether a task has asked a feeder that's off the source's cycle, or came before its oldest key.
+spec fn may_add(
   rules: [Rules],
   backlogs: [Backlog],
-  now: MonotonicTime,
-  source: Size,
-) {
-  require backlogs.size == rules.size, source < rules.size, backlogs[source].queued is not none
-  require every backlog in backlogs {
-    if backlog.first_asker is some(asker) {
-      any other in 0..rules.size {
-        backlogs[other].queued is some(queued)
-          and not ranks_before(asker, rules[other].stage, queued.ticket)
-      }
-    }
-  }
+  asker: Ticket?,
+  feeder: Int,
+  source: Int,
+) -> Bool {
+  require 0 <= feeder < rules.size, 0 <= source < rules.size, backlogs.size == rules.size
 
-  claim if choose(rules, backlogs, now, true) returns chosen { chosen is not none }
-
-  // Nothing can hold the queue that ranks first.
-  first = first_queue(rules, backlogs, rules.size)
-  prove backlogs[first].queued is some(queued) and not may_grow(rules[first], queued, backlogs)
-}
-
-// The source whose queue ranks first among the first `count`, or -1 if none of them has keys.
-spec fn first_queue(rules: [Rules], backlogs: [Backlog], count: Int) -> Int {
-  require 0 <= count <= rules.size, backlogs.size == rules.size
-  claim result == -1 or (0 <= result < count and backlogs[result].queued is not none)
-  claim every other in 0..count {
-    if backlogs[other].queued is not none {
-      result >= 0 and not queue_ranks_before(rules, backlogs, other, result)
-    }
-  }
-
-  if count == 0 { return -1 }
-  (earlier, last) = (first_queue(rules, backlogs, count - 1), count - 1)
-  if backlogs[last].queued is none { return earlier }
-  if earlier == -1 or queue_ranks_before(rules, backlogs, last, earlier) { last } else { earlier }
-}
-
-spec fn queue_ranks_before(rules: [Rules], backlogs: [Backlog], a: Int, b: Int) -> Bool {
-  require 0 <= a < rules.size, 0 <= b < rules.size, backlogs.size == rules.size
-
-  backlogs[a].queued is some(first)
-    and backlogs[b].queued is some(second)
-    and ranks_before(
-      Rank { stage: rules[a].stage, ticket: first.ticket },
-      rules[b].stage,
-      second.ticket,
-    )
+  asker is some(ticket)
+    and backlogs[source].queued is some(queued)
+    and (rules[feeder].stage < rules[source].stage or ticket < queued.ticket)
 }

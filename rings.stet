@@ -27,6 +27,11 @@ type Direction = to_obstacles | to_waiters
 // was found after all those that were found from it.
 type Search { origins: List<Size?>, finished: List<Size> = [] }
 
+// A node on a search's path, with how many of its links are done. If the next is a feeder, the
+// nodes of its pool from `untried` on have been tried. Dropping one only ever moves another
+// forward.
+type Visit { node: Size, done: Size = 0, untried: Size? = none }
+
 internal fn WaitGraph.new(rules: [Rules], oldest: [Ticket?], waits: [Blocked]) -> WaitGraph {
   var askers = List.filled(rules.size, List<Size>()), needers = copy askers, followers = copy askers
   for at, wait in waits {
@@ -52,49 +57,78 @@ internal fn WaitGraph.places(self) -> List<Size> {
   origins[..@rules.size].map(origin => origin else panic("each source is a start"))
 }
 
+// Whether each task that a source waits for needs one of `obstacles`, directly or not.
+internal fn WaitGraph.only_waits_for(self, source: Size, obstacles: [Size]) -> Bool {
+  origins = @search(:to_waiters, obstacles).origins
+  @rules[source].feeders.all(feeder => {
+    @askers[feeder].all(node => origins[node] is not none or not @holds(node, feeder, source))
+  })
+}
+
 // Whether a wait that has asked this feeder holds the source.
 fn WaitGraph.holds(self, node: Size, feeder: Size, source: Size) -> Bool {
   wait = @waits[node - @rules.size]
   oldest = @oldest[source] else return false
   policy.is_upstream(@rules[feeder], wait.ticket, @rules[source], oldest)
-    and wait.needs.get(wait.needs.partition_point(needed => needed < source)) != source
+    and not plan.is_among(source, wait.needs)
 }
 
 // Searches depth first, from each start in turn.
 fn WaitGraph.search(self, direction: Direction, starts: [Size]) -> Search {
   var search = Search { origins: List.filled(@rules.size + @waits.size, none) }
-  var left = if direction == :to_obstacles { copy @askers } else { copy @followers }
-  var path = List<(Size, Size)>()  // each node, and how many of its links are done
+  var pools = if direction == :to_obstacles { copy @askers } else { copy @followers }
+  var path = List<Visit>()
   for origin, start in starts {
     if search.origins[start] is not none { continue }
     search.origins[start] = origin
-    path.push((start, 0))
-    while path.pop() is some((node, done)) {
-      link = @links(direction, node).get(done) else {
-        search.finished.push(node)
-        continue
-      }
-
-      // A link to a feeder is followed again, until it leads to nothing new.
-      is_source = node < @rules.size
-      is_feeder = is_source == (direction == :to_obstacles)
-      next: Size? = if is_feeder {
-        take_new(edit left[link], search.origins, other => {
-          if is_source { @holds(other, link, node) } else { @holds(node, link, other) }
-        })
+    path.push(Visit { node: start })
+    while edit path.last() is some(visit) {
+      if @next_node(direction, edit visit, edit pools, search.origins) is some(node) {
+        search.origins[node] = origin
+        path.push(Visit { node })
       } else {
-        link
-      }
-
-      path.push((node, if is_feeder and next is not none { done } else { done + 1 }))
-      if next is some(found) and search.origins[found] is none {
-        search.origins[found] = origin
-        path.push((found, 0))
+        search.finished.push(visit.node)
+        _ = path.pop()
       }
     }
   }
 
   search
+}
+
+// Follows the visit's next edge to a node that hasn't been found. `pools` has the nodes that each
+// feeder could lead to. Those that have been found are dropped, so that they're only passed once.
+fn WaitGraph.next_node(
+  self,
+  direction: Direction,
+  edit visit: Visit,
+  edit pools: [List<Size>],
+  origins: [Size?],
+) -> Size? {
+  links = @links(direction, visit.node)
+  is_source = visit.node < @rules.size
+  if is_source != (direction == :to_obstacles) {
+    visit.done += try links[visit.done..].find_where(node => origins[node] is none)
+    return links[visit.done]
+  }
+
+  while links.get(visit.done) is some(feeder) {
+    edit pool = pools[feeder]
+    for at in reverse 0..min(visit.untried else pool.size, pool.size) {
+      node = pool[at]
+      if origins[node] is not none {
+        _ = pool.swap_remove(at)
+      } else if @holds(max(node, visit.node), feeder, min(node, visit.node)) {
+        visit.untried = at
+        return pool.swap_remove(at)
+      }
+    }
+
+    visit.done += 1
+    visit.untried = none
+  }
+
+  none
 }
 
 // The feeders through which a node's edges pass, or else the nodes that they lead to.
@@ -109,18 +143,4 @@ fn WaitGraph.links(self, direction: Direction, node: Size) -> [Size] {
   } else {
     []
   }
-}
-
-// Removes a node that hasn't been found and passes `has_edge`. It drops the found ones that it
-// meets.
-fn take_new(edit nodes: List<Size>, origins: [Size?], has_edge: fn(Size) -> Bool) -> Size? {
-  for at in reverse 0..nodes.size {
-    if origins[nodes[at]] is not none {
-      _ = nodes.swap_remove(at)
-    } else if has_edge(nodes[at]) {
-      return nodes.swap_remove(at)
-    }
-  }
-
-  none
 }

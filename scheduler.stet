@@ -2,10 +2,11 @@
 // never waits or reads a clock. Its caller passes in the time, sends the batches and wakes the
 // tasks.
 
-import sorted { SortedMap, SortedSet }
+import sorted { SortedMap }
 import ./answer { Answer }
-import ./plan { BatchLimit, Plan, Rules }
-import ./policy { Backlog, Queued, Rank, Ready, Ticket, Turns }
+import ./askers { Askers }
+import ./plan { BatchLimit, Plan }
+import ./policy { Backlog, Queued, Ready, Ticket, Turns }
 
 // Identifies a lookup by the slot that first asked for it. Ids aren't reused, and a queue is
 // sorted by them, so the most urgent key is at its front.
@@ -20,14 +21,8 @@ type Lookup<K> { source: Size, key: K, waiters: List<(Ticket, Size)> = [], wante
 // One of the keys that a task asked for.
 type Slot<V, E> = pending(LookupId) | settled(Answer<V, E>)
 
-// A task's wait. `queued` has each source that it asked, with how many of its slots are queued.
-// `stage` is the last stage at which it had a queued key, when it was last ranked.
-type Wait<V, E> {
-  slots: List<Slot<V, E>>,
-  pending_count: Int,
-  queued: Map<Size, Int>,
-  stage: Size = 0,
-}
+// A task's wait.
+type Wait<V, E> { slots: List<Slot<V, E>>, pending_count: Int }
 
 // One source's share of the state. A key is held in `queue` until it's released, and is then in
 // `ready` until the sender takes it. `open` has the lookups that a task may join: those in both,
@@ -36,7 +31,6 @@ type Line<K: Key + Copy + Owned> {
   queue: SortedMap<LookupId, K>,
   ready: SortedMap<LookupId, K>,
   open: Map<K, LookupId>,
-  askers: SortedSet<Rank>,
 }
   claim @queue.is_valid() and @ready.is_valid()
 
@@ -47,11 +41,11 @@ pub type Batch<S, K> { pub readonly name: S, pub readonly keys: List<K>, ids: Li
 pub type Scheduler<S: Key + Copy + Owned, K: Key + Copy + Owned, V: Copy + Owned, E: Copy + Owned> {
   plan: Plan<S>,
   lines: List<Line<K>>,
+  askers: Askers,
   lookups: Map<LookupId, Lookup<K>> = Map(),
   waits: Map<Ticket, Wait<V, E>> = Map(),
   next_ticket: Ticket = 0,
   turns: Turns = Turns {},
-  to_rank: Set<Ticket> = Set(),                           // the waits whose ranks may have improved
   blocked_count: Int = 0,                                 // the waits that have a pending slot
   asked: ProofOnly<List<List<(S, K)>>> = proof_only([]),  // what each ticket asked for
 }
@@ -116,14 +110,11 @@ pub type Scheduler<S: Key + Copy + Owned, K: Key + Copy + Owned, V: Copy + Owned
   }
 
 pub fn Scheduler.new(take plan: Plan<S>) -> Scheduler<S, K, V, E> {
-  lines = plan.rules.map(_ => Line<K> {
-    queue: SortedMap.new(),
-    ready: SortedMap.new(),
-    open: Map(),
-    askers: SortedSet.new(),
-  })
+  lines =
+    plan.rules.map(_ => Line<K> { queue: SortedMap.new(), ready: SortedMap.new(), open: Map() })
 
-  Scheduler { plan, lines }
+  askers = Askers.new(lines.size)
+  Scheduler { plan, lines, askers }
 }
 
 // Begins a wait for these keys. `now` must not go backward from one call to the next.
@@ -157,7 +148,8 @@ pub fn Scheduler.ask(edit self, wanted: [(S, K)], now: MonotonicTime) -> Ticket 
   @next_ticket += 1
   @asked = proof_only(@asked + [wanted])
 
-  var wait = Wait<V, E> { slots: [], pending_count: 0, queued: Map() }
+  var wait = Wait<V, E> { slots: [], pending_count: 0 }
+  var held = Map<Size, Int>()
   for slot, (name, key) in wanted {
     invariant wait.slots.size == slot
     invariant @lines.size == (old @lines).size
@@ -184,14 +176,13 @@ pub fn Scheduler.ask(edit self, wanted: [(S, K)], now: MonotonicTime) -> Ticket 
     edit lookup = @lookups.get_or_insert_by(id, () => Lookup { source, key })
     lookup.waiters.push((ticket, slot))
     lookup.wanted_by += 1
-    wait.queued.get_or_insert(source, 0) += if line.queue.has(id) { 1 } else { 0 }
+    held.get_or_insert(source, 0) += if line.queue.has(id) { 1 } else { 0 }
     wait.slots.push(:pending(id))
     wait.pending_count += 1
   }
 
   if wait.pending_count > 0 { @blocked_count += 1 }
-  wait.stage = wait.last_queued_stage(@plan.rules)
-  add_ranks(edit @lines, wait.ranks(ticket, @plan.rules))
+  @askers.add(@plan.rules, ticket, held)
   @waits[ticket] = wait
   ticket
 }
@@ -256,20 +247,32 @@ fn Scheduler.release_next(edit self, now: MonotonicTime, task_count: Int) -> Boo
     identical(@waits.get(ticket)?.slots, (old @waits).get(ticket)?.slots)
   }
 
-  (backlogs, is_quiet) = (@lines.map(line => line.backlog()), @blocked_count == task_count)
-  source = policy.choose(@plan.rules, backlogs, now, is_quiet) else return false
+  backlogs = List.filled_by(@lines.size, source => Backlog {
+    queued: @lines[source].queued(),
+    first_blocked: @askers.first_blocked(source),
+    first_unblocked: @askers.first_unblocked(source),
+  })
 
-  // Ranking a wait takes a step for each source that it asked, so that's put off until it matters.
-  // A better rank can only hold more, and only a source that has a task upstream.
-  has_task_upstream =
-    @plan.rules[source].feeders.any(feeder => backlogs[feeder].first_asker is not none)
-  if is_quiet and has_task_upstream and not @to_rank.is_empty() {
-    for ticket in replace(edit @to_rank, Set()) { @rank_again(ticket) }
-    return true
+  match policy.choose(@plan.rules, backlogs, now, is_quiet: @blocked_count == task_count) {
+    :hold => false
+    :release(source) => {
+      @release(source)
+      true
+    }
+    :search => {
+      @askers.regroup()
+      sources = policy.search(@plan.rules, backlogs, @askers.blocked())
+      for source in sources { @release(source) }
+      not sources.is_empty()
+    }
   }
+}
 
-  for id in @lines[source].release(@plan.rules[source].max_batch) { @note_released(source, id) }
-  true
+fn Scheduler.release(edit self, source: Size) {
+  for id in @lines[source].release(@plan.rules[source].max_batch) {
+    lookup = @lookups.get(id) else panic("a queued key has a lookup")
+    for (ticket, _) in lookup.waiters { @askers.note_released(ticket, source) }
+  }
 }
 
 // Returns the time at which a key will be released, even if nothing else happens.
@@ -286,7 +289,7 @@ pub fn Scheduler.next_due(self) -> MonotonicTime? {
     }
   }
 
-  @lines.filter_map(line => line.backlog().queued?.due).min()
+  @lines.filter_map(line => line.queued()?.due).min()
 }
 
 // Records an answer for each of a batch's keys, and returns the waits that are now complete.
@@ -378,8 +381,7 @@ pub fn Scheduler.collect(edit self, ticket: Ticket) -> List<Answer<V, E>>? {
   }
 
   wait = try @waits.swap_remove(ticket)
-  @to_rank.swap_remove(ticket)
-  remove_ranks(edit @lines, wait.ranks(ticket, @plan.rules))
+  @askers.remove(ticket)
   if wait.pending_count > 0 { @blocked_count -= 1 }
   for slot in wait.slots {
     if slot is :pending(id) { @withdraw(id) }
@@ -408,26 +410,6 @@ fn Scheduler.close_lookup(edit self, id: LookupId) -> Lookup<K>? {
   _ = line.queue.remove(id)
   _ = line.ready.remove(id)
   lookup
-}
-
-// A lookup has left its queue, which may improve the ranks of the tasks that are waiting for it.
-fn Scheduler.note_released(edit self, source: Size, id: LookupId) {
-  lookup = @lookups.get(id) else panic("a queued key has a lookup")
-  for (ticket, _) in lookup.waiters {
-    edit wait = @waits.get(ticket) else continue
-    queued = wait.queued.get(source) else panic("a waiter has asked the lookup's source")
-    wait.queued[source] = queued - 1
-    if queued == 1 { @to_rank.add(ticket) }
-  }
-}
-
-fn Scheduler.rank_again(edit self, ticket: Ticket) {
-  edit wait = @waits.get(ticket) else panic("a wait that has ended isn't ranked")
-  stage = wait.last_queued_stage(@plan.rules)
-  if stage == wait.stage { return }
-  remove_ranks(edit @lines, wait.ranks(ticket, @plan.rules))
-  wait.stage = stage
-  add_ranks(edit @lines, wait.ranks(ticket, @plan.rules))
 }
 
 // Returns the id of the key's lookup. If it has none, this queues one under `new_id`.
@@ -483,36 +465,9 @@ fn Line.first_ready(self) -> Ready? {
   @ready.first().map(oldest => Ready { ticket: oldest.key.ticket, due: oldest.key.due })
 }
 
-fn Line.backlog(self) -> Backlog {
-  queued = @queue.first()
+fn Line.queued(self) -> Queued? {
+  @queue.first()
     .map(oldest => Queued { size: @queue.size, ticket: oldest.key.ticket, due: oldest.key.due })
-
-  Backlog { queued, first_asker: @askers.first() }
-}
-
-// Returns each source that a wait has asked, with its rank among that source's askers. A task
-// can't resume until its own queued keys are released, so it ranks no earlier than their stages.
-fn Wait.ranks(self, ticket: Ticket, rules: [Rules]) -> List<(Size, Rank)> {
-  @queued.map((source, _) => (source, Rank { stage: max(rules[source].stage, @stage), ticket }))
-}
-
-fn Wait.last_queued_stage(self, rules: [Rules]) -> Size {
-  var last: Size = 0
-  for source, queued in @queued {
-    if queued > 0 { last = max(last, rules[source].stage) }
-  }
-
-  last
-}
-
-fn add_ranks<K: Key + Copy + Owned>(edit lines: [Line<K>], ranks: [(Size, Rank)]) {
-  claim every source, line in lines { identical(line.queue, (old lines)[source].queue) }
-
-  for (source, rank) in ranks { _ = lines[source].askers.add(rank) }
-}
-
-fn remove_ranks<K: Key + Copy + Owned>(edit lines: [Line<K>], ranks: [(Size, Rank)]) {
-  for (source, rank) in ranks { _ = lines[source].askers.remove(rank) }
 }
 
 // Whether no queued key is due until `time` has passed.
