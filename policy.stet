@@ -90,9 +90,25 @@ internal fn choose(
 internal fn search(rules: [Rules], backlogs: [Backlog], blocked: [Blocked]) -> List<Size> {
   require backlogs.size == rules.size
 
+  // No source leaves a task that's only waiting for replies. One leaves a task at an earlier place
+  // only to take its turn on a cycle.
+  claim last WaitGraph.places returned places
+    and places.size == rules.size
+    and every source in result {
+      source < rules.size
+        and backlogs[source].queued is not none
+        and not has_reply_upstream(rules, backlogs, source)
+        and (not may_grow(rules, backlogs, blocked, places, source)
+          or has_reply_on_cycle(rules, backlogs, source))
+    }
+
+  claim if is_stuck(backlogs, blocked) { not result.is_empty() }
+
   oldest = backlogs.map(backlog => backlog.queued?.ticket)
   graph = WaitGraph.new(rules, oldest, blocked)
-  sources = choose_by_place(rules, backlogs, blocked, graph.places())
+  places = graph.places()
+  sources = choose_by_place(rules, backlogs, blocked, places)
+  proof first_place_is_free(rules, backlogs, blocked, places)
   if sources.is_empty() and find_starved(rules, backlogs, graph) is some(source) { return [source] }
   sources
 }
@@ -106,54 +122,107 @@ fn choose_by_place(
 ) -> List<Size> {
   require backlogs.size == rules.size, places.size == rules.size
 
-  // A task's place is the last that it needs. This has the first to ask each source from each
-  // place.
-  var askers = List.filled(rules.size, Map<Size, Ticket>())
-  for wait in blocked {
-    place =
-      wait.needs.map(source => places[source]).max() else panic("a blocked wait needs a source")
-    for source in wait.asked {
-      edit first = askers[source].get_or_insert(place, wait.ticket)
-      first = min(first, wait.ticket)
+  // A source goes only when nothing at an earlier place could add to it, and then some source does.
+  claim every source in result {
+    source < rules.size
+      and backlogs[source].queued is not none
+      and not may_grow(rules, backlogs, blocked, places, source)
+  }
+
+  claim if result.is_empty() {
+    every source, backlog in backlogs {
+      backlog.queued is none or may_grow(rules, backlogs, blocked, places, source)
     }
   }
 
-  var chosen = Map<Size, (Ticket, Size)>()
+  askers = first_askers(blocked, places)
+  var chosen = Map<Size, Size>()
   for source, backlog in backlogs {
     queued = backlog.queued else continue
-    place = places[source]
-    if chosen.get(place) is some((oldest, _)) and oldest <= queued.ticket { continue }
-    if awaits_reply(rules, backlogs, source, queued) { continue }
-    is_held = rules[source].feeders.any(feeder => {
-      (places[feeder] == place and rules[feeder].stage < rules[source].stage)
-        or askers[feeder].any((asker_place, ticket) => {
-          asker_place < place and is_upstream(rules[feeder], ticket, rules[source], queued.ticket)
-        })
-    })
+    if chosen.get(places[source]) is some(other)
+        and backlogs[other].queued is some(older)
+        and older.ticket <= queued.ticket {
+      continue
+    }
 
-    if not is_held { chosen[place] = (queued.ticket, source) }
+    if not awaits_reply(rules, backlogs, source, queued)
+        and not awaits_ring_upstream(rules, backlogs, places, source)
+        and not awaits_earlier_place(rules, askers, places[source], source, queued) {
+      chosen[places[source]] = source
+    }
   }
 
-  chosen.map((_, oldest) => oldest.1)
+  chosen.values()
+}
+
+// A task's place is the last that it needs. For each source, this returns the first task at each
+// place that has asked it.
+fn first_askers(blocked: [Blocked], places: [Size]) -> List<Map<Size, Ticket>> {
+  claim result.size == places.size
+  claim every wait in blocked {
+    every source in wait.asked {
+      source < result.size
+        and result[source].get(place_of(wait.needs, places)) is some(ticket)
+        and ticket <= wait.ticket
+    }
+  }
+
+  claim every source, firsts in result {
+    every place, ticket in firsts {
+      any wait in blocked {
+        wait.ticket == ticket and wait.asked.has(source) and place_of(wait.needs, places) == place
+      }
+    }
+  }
+
+  var askers = List.filled(places.size, Map<Size, Ticket>())
+  for wait in blocked {
+    place = last_place(wait.needs, places)
+    for source in wait.asked {
+      askers[source][place] = min(askers[source].get(place) else wait.ticket, wait.ticket)
+    }
+  }
+
+  askers
+}
+
+fn last_place(needs: [Size], places: [Size]) -> Size {
+  claim result == place_of(needs, places)
+
+  var last: Size = 0
+  for at, source in needs {
+    invariant last == place_of(needs[..at], places)
+
+    last = max(last, places[source])
+  }
+
+  last
 }
 
 // A later task on a cycle holds the sources downstream. If the cycle's oldest queue waited for
 // tasks that need those, a source that's always busy would starve it. This returns such a queue.
 fn find_starved(rules: [Rules], backlogs: [Backlog], graph: WaitGraph) -> Size? {
-  var queues = List<(Ticket, Size)>()
-  for source, backlog in backlogs {
-    queued = backlog.queued else continue
-    if not awaits_reply(rules, backlogs, source, queued)
-        and is_cycle_busy(rules, backlogs, source) {
-      queues.push((queued.ticket, source))
-    }
+  require backlogs.size == rules.size
+  claim if result is some(source) {
+    source < rules.size
+      and backlogs[source].queued is not none
+      and not has_reply_upstream(rules, backlogs, source)
+      and has_reply_on_cycle(rules, backlogs, source)
   }
 
-  var stages = Set<Size>()
-  for (_, source) in queues.sorted() {
+  var checked = Set<Size>()  // the stages whose oldest queue isn't starved
+  for source in List
+      .filled_by(rules.size, at => Size(at))
+      .sorted_by(at => backlogs[at].queued?.ticket else -1) {
+    queued = backlogs[source].queued else continue
     stage = rules[source].stage
-    if stages.has(stage) { continue }
-    stages.add(stage)
+    if checked.has(stage)
+        or awaits_reply(rules, backlogs, source, queued)
+        or not is_cycle_busy(rules, backlogs, source) {
+      continue
+    }
+
+    checked.add(stage)
 
     var obstacles: List<Size> = [source]
     for other, each in rules {
@@ -245,6 +314,26 @@ fn awaits_reply(rules: [Rules], backlogs: [Backlog], source: Size, queued: Queue
   })
 }
 
+fn awaits_earlier_place(
+  rules: [Rules],
+  askers: [Map<Size, Ticket>],
+  place: Size,
+  source: Size,
+  queued: Queued,
+) -> Bool {
+  rules[source].feeders.any(feeder => askers[feeder].any((asker_place, ticket) => {
+    asker_place < place and is_upstream(rules[feeder], ticket, rules[source], queued.ticket)
+  }))
+}
+
+fn awaits_ring_upstream(rules: [Rules], backlogs: [Backlog], places: [Size], source: Size) -> Bool {
+  rules[source].feeders.any(feeder => {
+    backlogs[feeder].queued is not none
+      and places[feeder] == places[source]
+      and rules[feeder].stage < rules[source].stage
+  })
+}
+
 spec fn is_full_or_due(rules: Rules, queued: Queued, now: MonotonicTime) -> Bool {
   not (queued.size < rules.max_batch and now < queued.due)
 }
@@ -269,6 +358,17 @@ spec fn has_reply_upstream(rules: [Rules], backlogs: [Backlog], source: Int) -> 
   }
 }
 
+spec fn has_reply_on_cycle(rules: [Rules], backlogs: [Backlog], source: Int) -> Bool {
+  require 0 <= source < rules.size, backlogs.size == rules.size
+
+  any feeder in rules[source].feeders {
+    feeder < rules.size
+      and feeder != source
+      and rules[feeder].stage == rules[source].stage
+      and backlogs[feeder].first_unblocked is not none
+  }
+}
+
 // Whether a task has asked a feeder that's off the source's cycle, or came before its oldest key.
 spec fn may_add(
   rules: [Rules],
@@ -282,4 +382,99 @@ spec fn may_add(
   asker is some(ticket)
     and backlogs[source].queued is some(queued)
     and (rules[feeder].stage < rules[source].stage or ticket < queued.ticket)
+}
+
+// Whether a source has a task upstream that's only waiting for replies or for earlier places, or a
+// source upstream at its own place.
+spec fn may_grow(
+  rules: [Rules],
+  backlogs: [Backlog],
+  blocked: [Blocked],
+  places: [Size],
+  source: Int,
+) -> Bool {
+  require 0 <= source < rules.size, backlogs.size == rules.size, places.size == rules.size
+
+  has_reply_upstream(rules, backlogs, source)
+    or (any feeder in rules[source].feeders {
+      feeder < rules.size and any wait in blocked {
+        wait.asked.has(feeder)
+          and may_add(rules, backlogs, wait.ticket, feeder, source)
+          and place_of(wait.needs, places) < places[source]
+      }
+    })
+    or (any feeder in rules[source].feeders {
+      feeder < rules.size
+        and backlogs[feeder].queued is not none
+        and goes_before(rules, places, feeder, source)
+        and places[feeder] == places[source]
+    })
+}
+
+// The last place of any of these sources.
+spec fn place_of(needs: [Size], places: [Size]) -> Size {
+  claim every source in needs { source >= places.size or places[source] <= result }
+
+  last = needs.last() else return 0
+  max(place_of(needs[..needs.size - 1], places), places.get(last) else 0)
+}
+
+// Whether there are keys to send, and no task will resume until some are.
+spec fn is_stuck(backlogs: [Backlog], blocked: [Blocked]) -> Bool {
+  (any backlog in backlogs { backlog.queued is not none })
+    and (every backlog in backlogs { backlog.first_unblocked is none })
+    and every wait in blocked {
+      any source in wait.needs {
+        source < backlogs.size and backlogs[source].queued is not none
+      }
+    }
+}
+
+// There's no deadlock, whatever the feeders are. If every task is waiting, and each one has a key
+// in some queue, then a source is released, either at once or by the search.
+internal proof fn never_deadlocks(
+  rules: [Rules],
+  backlogs: [Backlog],
+  blocked: [Blocked],
+  now: MonotonicTime,
+) {
+  require backlogs.size == rules.size, is_stuck(backlogs, blocked)
+  claim if choose(rules, backlogs, now, true) returns choice { choice is not :hold }
+  claim if search(rules, backlogs, blocked) returns sources { not sources.is_empty() }
+}
+
+// Nothing can hold the queue that's furthest upstream at the first place.
+proof fn first_place_is_free(
+  rules: [Rules],
+  backlogs: [Backlog],
+  blocked: [Blocked],
+  places: [Size],
+) {
+  require backlogs.size == rules.size, places.size == rules.size
+  claim if is_stuck(backlogs, blocked) {
+    first = first_queue(rules, backlogs, places, rules.size)
+    first >= 0 and not may_grow(rules, backlogs, blocked, places, first)
+  }
+}
+
+// The source whose queue goes first among the first `count`, or -1 if none of them has keys.
+spec fn first_queue(rules: [Rules], backlogs: [Backlog], places: [Size], count: Int) -> Int {
+  require 0 <= count <= rules.size, backlogs.size == rules.size, places.size == rules.size
+  claim result == -1 or (0 <= result < count and backlogs[result].queued is not none)
+  claim every other in 0..count {
+    if backlogs[other].queued is not none {
+      result >= 0 and not goes_before(rules, places, other, result)
+    }
+  }
+
+  if count == 0 { return -1 }
+  (earlier, last) = (first_queue(rules, backlogs, places, count - 1), count - 1)
+  if backlogs[last].queued is none { return earlier }
+  if earlier == -1 or goes_before(rules, places, last, earlier) { last } else { earlier }
+}
+
+spec fn goes_before(rules: [Rules], places: [Size], a: Int, b: Int) -> Bool {
+  require 0 <= a < rules.size, 0 <= b < rules.size, places.size == rules.size
+
+  places[a] < places[b] or (places[a] == places[b] and rules[a].stage < rules[b].stage)
 }
