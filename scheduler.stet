@@ -269,6 +269,13 @@ fn Scheduler.release_next(edit self, now: MonotonicTime, task_count: Int) -> Boo
 }
 
 fn Scheduler.release(edit self, source: Size) {
+  require source < @lines.size
+  claim @lines.size == (old @lines).size and identical(@waits, old @waits)
+  claim every other, line in old @lines {
+    released = if other == source { @plan.rules[source].max_batch } else { 0 }
+    @lines[other].queue.size == max(line.queue.size - released, 0)
+  }
+
   for id in @lines[source].release(@plan.rules[source].max_batch) {
     lookup = @lookups.get(id) else panic("a queued key has a lookup")
     for (ticket, _) in lookup.waiters { @askers.note_released(ticket, source) }
@@ -428,10 +435,14 @@ fn Line.stop_sharing(edit self, key: K, id: LookupId) {
 // Makes the queue's oldest keys ready, and returns their ids.
 fn Line.release(edit self, limit: BatchLimit) -> List<LookupId> {
   claim @queue.size == max(old @queue.size - limit, 0)
+  claim is_oldest_of(result, old @queue, left: @queue)
+  claim every id in result { @ready.has(id) }
 
   var ids = List<LookupId>()
   while ids.size < limit {
     invariant ids.size <= limit and ids.size + @queue.size == old @queue.size
+    invariant is_oldest_of(ids, old @queue, left: @queue)
+    invariant every id in ids { @ready.has(id) }
 
     entry = @queue.pop_first() else break
     ids.push(entry.key)
@@ -448,10 +459,12 @@ fn Line.take_batch<K: Key + Copy + Owned, S>(
   limit: BatchLimit,
 ) -> Batch<S, K> {
   claim result.keys.size == min(old @ready.size, limit) and identical(result.name, old name)
+  claim is_oldest_of(result.ids, old @ready, left: @ready)
 
   var keys = List<K>(), ids = List<LookupId>()
   while keys.size < limit {
     invariant keys.size <= limit and keys.size + @ready.size == old @ready.size
+    invariant is_oldest_of(ids, old @ready, left: @ready)
 
     entry = @ready.pop_first() else break
     keys.push(entry.value)
@@ -468,6 +481,32 @@ fn Line.first_ready(self) -> Ready? {
 fn Line.queued(self) -> Queued? {
   @queue.first()
     .map(oldest => Queued { size: @queue.size, ticket: oldest.key.ticket, due: oldest.key.due })
+}
+
+// Whether `ids` were taken from `before`, oldest first, and are older than all those that are left.
+spec fn is_oldest_of<K>(
+  ids: [LookupId],
+  before: SortedMap<LookupId, K>,
+  left: SortedMap<LookupId, K>,
+) -> Bool {
+  (every id: LookupId { before.has(id) == (ids.has(id) or left.has(id)) })
+    and (every second in 0..ids.size {
+      every first in 0..second { is_older(ids[first], ids[second]) }
+    })
+    and every id in ids {
+      every entry in left.entries() { is_older(id, entry.key) }
+    }
+}
+
+// A source's keys all have the same delay, so the one that's due first was asked for first.
+spec fn is_older(a: LookupId, b: LookupId) -> Bool {
+  if a.due != b.due {
+    a.due < b.due
+  } else if a.ticket != b.ticket {
+    a.ticket < b.ticket
+  } else {
+    a.slot < b.slot
+  }
 }
 
 // Whether no queued key is due until `time` has passed.

@@ -22,6 +22,7 @@ test "a long list is split at the limit, and its parts are sent together" {
   answers = rounds.run(blog(max_batch: 2), fetch, task => task.load_many(:users, [5, 4, 3, 2, 1]))
   expect answers.map(answer => answer.value()) == [5, 4, 3, 2, 1].map(key => "users {key}")
   expect timeline() == ["0ms users [4, 5]", "0ms users [2, 3]", "0ms users [1]"]
+  expect Backend.requests().map(request => request.keys) == [[5, 4], [3, 2], [1]]
 }
 
 test "by default a source has no limit on its batches" {
