@@ -1,6 +1,6 @@
-// Tasks that need one held source while they hold another. Each request takes 10 ms, and each case
-// is run in every order of declaring its sources.
+// Tasks that need one held source while they hold another. Each request takes 10 ms.
 
+import random
 import rounds { Plan, Reply, Source }
 import sim
 import tasks
@@ -32,16 +32,19 @@ fn source(name: Name, leads_to: [Name] = []) -> Source<Name> {
   Source { name, max_delay: forever, leads_to }
 }
 
-// Returns the requests by time, and then by name. The tasks first ask in the order of `scripts`.
-fn requests(sources: [Source<Name>], scripts: [Script]) -> List<Text> {
+// The tasks first ask in the order of `scripts`.
+fn play(sources: [Source<Name>], scripts: [Script]) {
   sim.set_max_delay(0ms)
-  var left = copy sources, declared = List<Source<Name>>()
-  while not left.is_empty() { declared.push(left.remove(each(0..left.size))) }
-
-  rounds.run(Plan.new(declared), fetch, (edit task: Task) => {
+  rounds.run(Plan.new(sources), fetch, (edit task: Task) => {
     _ = task.map(scripts, (child, script) => for wanted in script { _ = child.load_all(wanted) })
   })
+}
 
+// Plays the scripts for every order of the sources. Returns the requests by time, and then by name.
+fn requests(sources: [Source<Name>], scripts: [Script]) -> List<Text> {
+  var left = copy sources, declared = List<Source<Name>>()
+  while not left.is_empty() { declared.push(left.remove(each(0..left.size))) }
+  play(declared, scripts)
   Journal.lines()
 }
 
@@ -139,4 +142,31 @@ test "a busy source doesn't starve its cycle by way of a source downstream" {
   ])
 
   expect lines.has("0ms users [1]") and lines.has("100ms orgs [1, 2]")
+}
+
+test "whatever else the tasks need, a busy source never starves its cycle" (seed: u32) {
+  var rng = random.new(seed)
+  var sources = Name.all.map(name => source(name, Name.all.filter(_ => rng.below(8) == 0)))
+  sources[Int(Name.users)].leads_to.push(:posts)
+  sources[Int(Name.posts)] = Source {
+    name: :posts,
+    max_delay: [0ms, forever][rng.below(2)],
+    max_batch: [1, 100][rng.below(2)],
+    leads_to: [:users],
+  }
+
+  var scripts: List<Script> = List.filled_by(1 + rng.below(5), _ => {
+    [List.filled_by(1 + rng.below(3), _ => (Name.all[rng.below(6)], 1))]
+  })
+
+  scripts.push([[(:users, 1), (Name.all[rng.below(6)], 1)]])
+  scripts.push(List.filled_by(30, round => [(Name.posts, round + 2)]))
+  rng.shuffle(edit sources)
+  rng.shuffle(edit scripts)
+  play(sources, scripts)
+
+  // The other tasks can't need more than a round for each source.
+  expect List
+    .filled_by(7, round => "{round * 10}ms users [1]")
+    .any(line => Journal.lines().has(line))
 }
