@@ -147,7 +147,7 @@ test "a busy source doesn't starve its cycle by way of a source downstream" {
 test "whatever else the tasks need, a busy source never starves its cycle" (seed: u32) {
   var rng = random.new(seed)
   var sources = Name.all.map(name => source(name, Name.all.filter(_ => rng.below(8) == 0)))
-  sources[Int(Name.users)].leads_to.push(:posts)
+  sources[Int(Name.users)].leads_to.extend([:posts, :orgs])
   sources[Int(Name.posts)] = Source {
     name: :posts,
     max_delay: [0ms, forever][rng.below(2)],
@@ -155,11 +155,13 @@ test "whatever else the tasks need, a busy source never starves its cycle" (seed
     leads_to: [:users],
   }
 
+  // Half of the keys are in orgs, which is held while posts is busy.
+  names = Name.all.flat_map(name => [name, Name.orgs])
   var scripts: List<Script> = List.filled_by(1 + rng.below(5), _ => {
-    [List.filled_by(1 + rng.below(3), _ => (Name.all[rng.below(6)], 1))]
+    [List.filled_by(1 + rng.below(3), _ => (names[rng.below(names.size)], 1))]
   })
 
-  scripts.push([[(:users, 1), (Name.all[rng.below(6)], 1)]])
+  scripts.push([[(:users, 1), (names[rng.below(names.size)], 1)]])
   scripts.push(List.filled_by(30, round => [(Name.posts, round + 2)]))
   rng.shuffle(edit sources)
   rng.shuffle(edit scripts)
@@ -169,4 +171,17 @@ test "whatever else the tasks need, a busy source never starves its cycle" (seed
   expect List
     .filled_by(7, round => "{round * 10}ms users [1]")
     .any(line => Journal.lines().has(line))
+}
+
+// Users waits for the first task, which needs ads, which posts has nothing to do with.
+test "a source on a busy cycle still waits for a task that needs an unrelated source" {
+  sources = [
+    Source { name: Name.posts, max_delay: 0s, leads_to: [:users] },
+    source(:users, [:posts]),
+    source(:campaigns, [:ads]),
+    source(:ads),
+  ]
+
+  lines = requests(sources, readers + [List.filled_by(5, round => [(Name.posts, round + 2)])])
+  expect lines.filter(line => line.contains("users")) == ["20ms users [1, 2]"]
 }

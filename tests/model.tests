@@ -240,8 +240,12 @@ fn Pair.collect(edit self, at: Size) {
 }
 
 fn Pair.ask(edit self, edit rng: random.Rng, most_asked: Int, key_count: Int) {
-  asked =
+  @ask_for(
     List.filled_by(rng.below(most_asked + 1), _ => (Name.all[rng.below(4)], rng.below(key_count)))
+  )
+}
+
+fn Pair.ask_for(edit self, asked: [(Name, Int)]) {
   @model.ask(@scheduler.ask(asked, @model.now), asked)
 }
 
@@ -317,5 +321,23 @@ test "it also follows them when a crowd of tasks hold each other's sources" (see
       for _ in 0..rng.below(4) { pair.reply_to_any(edit rng) }
       pair.collect_complete()
     }
+  }
+}
+
+test "it also follows them when a cycle is busy, and leads to a source that many need" (seed: u64) {
+  var rng = random.new(seed)
+  for _ in 0..10 {
+    var sources = Name.all.map(name => Source { name, max_delay: forever })
+    sources[0] = Source { name: :a, max_delay: 0s, leads_to: [:b] }
+    sources[1].leads_to = [:a, :c]
+    sources[rng.below(4)].leads_to.push(Name.all[rng.below(4)])
+    var pair = Pair { scheduler: Scheduler.new(Plan.new(sources)), model: Model { sources } }
+    for _ in 0..2 + rng.below(4) {
+      names = [[Name.a, Name.b][rng.below(2)], [Name.a, Name.c, Name.c, Name.d][rng.below(4)]]
+      pair.ask_for([(names[0], 0), (names[1], 0)])
+    }
+
+    pair.ask_for([(:a, 1)])
+    pair.send_all()
   }
 }
