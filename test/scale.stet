@@ -4,7 +4,7 @@
 import rounds { Plan, Reply, Source }
 import tasks
 
-type Name = posts | users
+type Name = posts | users | shard(Int)
 data Down {}
 type Task = rounds.Task<Name, Int, Int, Down>
 data WrongResult { load: Text, requests: Int }
@@ -23,17 +23,19 @@ fn fetch(_name: Name, keys: [Int]) -> Reply<Int, Int, Down> {
   :found(Map.of(keys, key => (key, key + 1)))
 }
 
-// `load` returns whether its answers were right.
+// Posts lead to users and to each of `shards`. `load` returns whether its answers were right.
 fn measure(
   title: Str,
   max_batch: Int,
   expected_requests: Int,
+  shards: [Name] = [],
   load: fn(edit Task) -> Bool fails rounds.Failure<Down>,
 ) {
-  plan = Plan<Name>.new([
-    Source { name: :posts, max_delay: forever, max_batch, leads_to: [:users] },
-    Source { name: :users, max_delay: forever, max_batch },
-  ])
+  followers = [Name.users] + shards
+  plan = Plan<Name>.new(
+    [Source { name: Name.posts, max_delay: forever, max_batch, leads_to: followers }]
+      + followers.map(name => Source { name, max_delay: forever, max_batch })
+  )
 
   start = Clock.monotonic()
   (is_right, requests) = with Requests = Counter {} {
@@ -49,6 +51,15 @@ fn numbers(count: Size) -> List<Int> { List.filled_by(count, n => n) }
 fn load_list(edit task: Task, count: Size) -> Bool {
   task.load_many(:users, numbers(count)).map(answer => answer.value())
     == numbers(count).map(key => key + 1)
+}
+
+// Each task asks for its id from all the sources that `names` gives it.
+fn load_across(edit task: Task, count: Size, names: concurrent fn(Int) -> List<Name>) -> Bool {
+  task
+    .map(numbers(count), (child, id) => {
+      child.load_all(names(id).map(name => (name, id))).all(answer => answer == :found(id + 1))
+    })
+    .all(is_right => is_right)
 }
 
 // Answers no request until `count` have been made.
@@ -96,5 +107,14 @@ fn main() {
   measure("1,000,000 tasks, 1,000 at a time", 1000, 1000, task => {
     values = task.map(numbers(1_000_000), max_tasks: 1000, (child, id) => child.load(:users, id))
     values == numbers(1_000_000).map(id => id + 1)
+  })
+
+  shards = numbers(1024).map(n => Name.shard(n))
+  measure("100 tasks, each on 1,024 sources and their feeder", 1000, 1025, shards, task => {
+    load_across(edit task, 100, _ => shards + [Name.posts])
+  })
+
+  measure("20,000 tasks, in a ring of 1,024 sources", 20_000, 1025, shards, task => {
+    load_across(edit task, 20_000, id => [shards[id % 1024], Name.posts])
   })
 }

@@ -45,3 +45,10 @@ test "that holds however the shards are linked, and whether or not their request
 
   expect work(sources, shard_count: 128) < 2 * work(sources, shard_count: 4)
 }
+
+test "it also holds when each task asks the shards' feeder with them" {
+  shards = numbers(127).map(at => Source { name: at + 1, max_delay: forever })
+  feeder = Source { name: 0, max_delay: forever, leads_to: shards.map(shard => shard.name) }
+  sources = each([feeder] + shards, shards + [feeder])
+  expect work(sources, shard_count: 128) < 2 * work(sources, shard_count: 4)
+}
