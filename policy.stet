@@ -2,10 +2,10 @@
 //
 // A source is held for the waiting tasks that have asked one of its feeders, since they may add to
 // its batch when they resume. But such a task may itself need a source that's held, so holding for
-// all of them could deadlock. So each source is given a place, after those that it waits for, and
-// those in a ring share one. A source is only held for tasks that need nothing at its place or
-// later. So however the places are given, a queue at the first can only be waiting for requests
-// that have been sent.
+// all of them could deadlock. Places prevent that. Each source is placed after those that it waits
+// for, and those in a ring share a place. A source is only held for tasks that need nothing at its
+// own place or later. So however the places are given, some queue at the first of them can only be
+// waiting for requests that have been sent.
 
 import ./plan { Rules }
 import ./rings { Blocked, WaitGraph }
@@ -210,10 +210,9 @@ fn find_starved(rules: [Rules], backlogs: [Backlog], graph: WaitGraph) -> Size? 
       and has_reply_on_cycle(rules, backlogs, source)
   }
 
+  sources = List.filled_by(rules.size, source => Size(source))
   var checked = Set<Size>()  // the stages whose oldest queue isn't starved
-  for source in List
-      .filled_by(rules.size, at => Size(at))
-      .sorted_by(at => backlogs[at].queued?.ticket else -1) {
+  for source in sources.sorted_by(each => backlogs[each].queued?.ticket else -1) {
     queued = backlogs[source].queued else continue
     stage = rules[source].stage
     if checked.has(stage)

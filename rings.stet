@@ -75,6 +75,8 @@ fn WaitGraph.holds(self, node: Size, feeder: Size, source: Size) -> Bool {
 
 // Searches depth first, from each start in turn.
 fn WaitGraph.search(self, direction: Direction, starts: [Size]) -> Search {
+  claim terminates
+
   var search = Search { origins: List.filled(@rules.size + @waits.size, none) }
   var pools = if direction == :to_obstacles { copy @askers } else { copy @followers }
   var path = List<Visit>()
@@ -83,6 +85,8 @@ fn WaitGraph.search(self, direction: Direction, starts: [Size]) -> Search {
     search.origins[start] = origin
     path.push(Visit { node: start })
     while edit path.last() is some(visit) {
+      decreases 2 * search.origins.count(each => each is none) + path.size
+
       if @next_node(direction, edit visit, edit pools, search.origins) is some(node) {
         search.origins[node] = origin
         path.push(Visit { node })
@@ -113,9 +117,11 @@ fn WaitGraph.next_node(
   }
 
   while links.get(visit.done) is some(feeder) {
+    decreases links.size - visit.done
+
     edit pool = pools[feeder]
     for at in reverse 0..min(visit.untried else pool.size, pool.size) {
-      node = pool[at]
+      node = pool[at]  // One of the two is a wait, and so has the greater number.
       if origins[node] is not none {
         _ = pool.swap_remove(at)
       } else if @holds(max(node, visit.node), feeder, min(node, visit.node)) {
