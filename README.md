@@ -55,9 +55,16 @@ A run has one type of key, one of value and one of error. If your sources differ
 A source releases its oldest keys as soon as one of these is true:
 - **It's full,** with `max_batch` different keys.
 - **It's due,** since a key has waited for `max_delay`.
-- **Nothing could add to it.** Every task is waiting for answers, and none has asked a source upstream. A task doesn't count if it needs this source, or one that's served later, before it can resume. Sources are served from upstream to downstream, and where neither leads to the other, the order can depend on how they're declared.
+- **Nothing could add to it.** Every task is waiting for answers, and none has asked a source upstream.
 
-Sources on a cycle take turns. Each waits only for the tasks that began waiting before its oldest key was queued. A link that you leave out costs extra requests, and one too many costs time, but neither causes a wrong answer.
+It waits for a task upstream even if that task also needs another held source, in whatever order you declare them. There are three exceptions:
+- **Its own tasks.** It doesn't wait for a task that has a key held in this same source.
+- **Cycles.** Sources on a cycle take turns. Of the tasks that have asked the cycle, each waits only for those that began waiting before its oldest key was queued. While a later one waits for replies, it holds the sources downstream, so the cycle doesn't wait for a task that's stuck behind those either.
+- **Rings.** Held sources may wait for each other in a ring, each for a task that needs the next. Then one of them goes, as soon as there's one that waits for nothing outside the ring and has none of the ring upstream. If there are several, it's the one that has held a key longest, or, if the same wait queued those keys, the first that was declared. The rest stay held while work could add to them, and so does a source that only waits for the ring. Rings that share a source count as one.
+
+A link that you leave out costs extra requests, and one too many costs time, but neither causes a wrong answer.
+
+Tasks that ask for the same key share its request. Once one of them gives up on a key that has been sent, the next lookup of it gets a new request, so a retry leaves one that's stuck.
 
 A task that's sleeping or doing other I/O might be about to ask for anything, so it holds every source until it's full or due. Put such a wait in `step_aside`. That matters most if it waits for another task, as on a lock or a queue, since with a `max_delay` of `forever` they could otherwise wait for each other.
 
@@ -72,20 +79,23 @@ The proofs are about the plan, the scheduler, the count of tasks and the state t
 - **Resuming once.** A wait is complete just when each of its keys has an answer, and recording the last one wakes its task. Its answers can be collected once. There are as many as it had keys, each in its place, and those that haven't come are `:canceled`. That the task keeps waiting until then is only tested.
 - **Delays.** A key that's put in a queue is due after its source's delay. When the scheduler has nothing to send, no key is due or released, and the time that the sender is told to wait ends no later than any key's. That each key is put in its queue, and that the sender then sends on time, are only tested.
 - **Holding back.** While any task is counted as running, a source releases keys only if they fill a request or one of them is due. The count of waiting tasks is exact, and the count of all tasks doesn't drift as groups of children come and go. The sender is woken whenever a task asks, or that count falls. That tasks report when they start, end and step aside is only tested.
-- **Taking turns.** Once every task is waiting, a source that's neither full nor due is chosen only if no task upstream ranks before it, and then some source always is. If each waiting task ranks no earlier than some queue, a source is chosen whatever the links, so cycles can't deadlock. Ranking the tasks is only tested.
+- **Waiting for work upstream.** Once every task is waiting, a source that's neither full nor due is never chosen while a task upstream is only waiting for replies, unless that task came later on its cycle. For the tasks that need held sources, a search puts the sources in order. A source isn't chosen while a task upstream only needs earlier ones, unless another source on its cycle has a task waiting for replies. That the order follows what waits for what, which source a ring or such a cycle sends, and keeping track of what each task has asked and needs, are only tested.
+- **No deadlock.** If every task is waiting, and each has a key in some queue, then the search ends and a source is chosen, whatever the links and whatever order the search gives. That it's shown the real tasks and queues is only tested, as is that a cycle's sources don't starve.
+- **Oldest first.** The keys that a source releases, and those that it puts in a request, are its oldest, in the order that they were asked for.
 - **Which goes first.** Of the released requests that it's shown, the scheduler's policy never passes over the most urgent twice in a row, nor the oldest. That it's shown the right ones is only tested.
 
 "Wakes" here means that the hub calls its one-line `wake` with the right signal. That the waiter then runs is only tested.
 
 ## What's only tested
-- The scheduler follows a plain model of the rules in [NOTES.md](NOTES.md), through random plans and events, with small waits and large ones (tests/model.tests).
+- The scheduler follows a plain model of the rules in [NOTES.md](NOTES.md), through random plans and events, with small waits and large ones. It has to release just the model's keys in each round, and never let a lookup join a request that a task has given up on (tests/model.tests).
+- The exact rounds for tasks that hold each other's sources, in every order of declaring them, and that a busy source doesn't starve its cycle on random plans (tests/holding.tests).
 - Random trees of tasks, run in many orders with failures and deadlines, all finish, and get their own answers from requests that keep to their limits (tests/simulation.tests).
 - In such trees, no key waits without a reason, and each task resumes when its last answer comes. A request that's neither full nor due isn't sent while a task is running, or is only waiting for replies, some of them from upstream and off its cycle. Times are checked to the millisecond, on a simulated clock (tests/timing.tests).
 - With a `fetch` that doesn't wait, a round has the same keys, a busy source doesn't starve its cycle, and a due key isn't kept behind a long list (tests/no_waiting.tests).
 - Spreading a wait over 128 sources less than doubles its cost, counted as memory allocated (tests/shards.tests).
-- The exact rounds for chains and cycles, a due key among many slow requests, and what follows a cancel or a panic (the rest of tests/).
-- A million keys in one request, 20,000 tasks at once and 20,000 requests at once, on the real clock (test/scale.stet).
+- The exact rounds for chains and cycles, a due key among many slow requests, and what follows a retry, a cancel or a panic (the rest of tests/).
+- A million keys in one request, 20,000 tasks at once, 20,000 requests at once, and waits and rings of 1,024 sources, on the real clock (test/scale.stet).
 - When requests use up the process's memory, each key still gets a value or `:crashed` (test/low_memory.sh).
 
 ## What's checked at run time
-That each waiting place still has its lookup, each wait its task, each request its batch and each child its group, and that indexes and counts are in range. A bug in those would end the process, or at least fail a request as `:crashed`.
+That each waiting place still has its lookup, each wait its task, each request its batch, each child its group and each blocked wait its place in the index, and that indexes and counts are in range. A bug in those would end the process, or at least fail a request as `:crashed`.
