@@ -79,7 +79,7 @@ The proofs are about the plan, the scheduler, the count of tasks and the state t
 - **Resuming once.** A wait is complete just when each of its keys has an answer, and recording the last one wakes its task. Its answers can be collected once. There are as many as it had keys, each in its place, and those that haven't come are `:canceled`. That the task keeps waiting until then is only tested.
 - **Delays.** A key that's put in a queue is due after its source's delay. When the scheduler has nothing to send, no key is due or released, and the time that the sender is told to wait ends no later than any key's. That each key is put in its queue, and that the sender then sends on time, are only tested.
 - **Holding back.** While any task is counted as running, a source releases keys only if they fill a request or one of them is due. The count of waiting tasks is exact, and the count of all tasks doesn't drift as groups of children come and go. The sender is woken whenever a task asks, or that count falls. That tasks report when they start, end and step aside is only tested.
-- **Waiting for work upstream.** Once every task is waiting, a source that's neither full nor due is never chosen while a task upstream is only waiting for replies, unless that task came later on its cycle. For the tasks that need held sources, a search puts the sources in order. A source isn't chosen while a task upstream only needs earlier ones, unless another source on its cycle has a task waiting for replies. That the order follows what waits for what, which source a ring or such a cycle sends, and keeping track of what each task has asked and needs, are only tested.
+- **Waiting for work upstream.** Once every task is waiting, a source that's neither full nor due is never chosen while a task upstream is only waiting for replies. Here a task that came later on the source's cycle doesn't count as upstream. For the tasks that need held sources, a search puts the sources in order. A source isn't chosen while a task upstream only needs earlier ones, unless another source on its cycle has a task waiting for replies. That the order follows what waits for what, which source a ring or such a cycle sends, and keeping track of what each task has asked and needs, are only tested.
 - **No deadlock.** If every task is waiting, and each has a key in some queue, then the search ends and a source is chosen, whatever the links and whatever order the search gives. That it's shown the real tasks and queues is only tested, as is that a cycle's sources don't starve.
 - **Oldest first.** The keys that a source releases, and those that it puts in a request, are its oldest, in the order that they were asked for.
 - **Which goes first.** Of the released requests that it's shown, the scheduler's policy never passes over the most urgent twice in a row, nor the oldest. That it's shown the right ones is only tested.

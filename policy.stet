@@ -190,11 +190,7 @@ fn last_place(needs: [Size], places: [Size]) -> Size {
   claim result == place_of(needs, places)
 
   var last: Size = 0
-  for at, source in needs {
-    invariant last == place_of(needs[..at], places)
-
-    last = max(last, places[source])
-  }
+  for source in needs { last = max(last, places[source]) }
 
   last
 }

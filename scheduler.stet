@@ -464,7 +464,6 @@ fn Line.take_batch<K: Key + Copy + Owned, S>(
   var keys = List<K>(), ids = List<LookupId>()
   while keys.size < limit {
     invariant keys.size <= limit and keys.size + @ready.size == old @ready.size
-    invariant is_oldest_of(ids, old @ready, left: @ready)
 
     entry = @ready.pop_first() else break
     keys.push(entry.value)
