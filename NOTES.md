@@ -1,7 +1,7 @@
 # Notes
 
 ## Open questions about the spec
-- **May a source on a cycle wait for a task that's stuck behind the cycle's later work?** Here it doesn't. Say that posts and users lead to each other, and to orgs. A task asks posts and orgs together, and then another asks users and orgs. While a third keeps asking posts, orgs is held, so the first task can't resume. There's no ring, so users would wait for that task, and posts would starve it. Rule 6 forbids that, so this counts as taking turns, and users is sent. The cost is an extra request if the third task was about to stop.
+None.
 
 ## Rules that must always hold
 1. My task resumes exactly once for each wait, and not before all of its answers have arrived, unless it's canceled.
@@ -14,19 +14,29 @@
    - If held sources wait for each other in a ring, one of them stops waiting for the others, and never one that has another of them upstream. The rest stay held while work could add to them, and so does a source that only waits for the ring.
 6. My lookups never deadlock, and a cycle's sources never starve one another, even with no maximum delay.
 7. My lookup never joins a request after a task has given up waiting for that key from it.
+8. Once any task has forgotten or supplied a key, no lookup that begins later gets an answer that was requested or supplied before that.
+9. An answer from memory is the latest one stored for that same source and key. It's a value or `:missing`, and is younger than the maximum age.
+10. A source never remembers more answers than its limit.
 
 ## Other rules
+- Never starving a cycle outranks saving a request. So a source on a cycle doesn't wait for a task that's stuck behind the cycle's later work, though there's no ring. That counts as taking turns, and may cost an extra request.
 - A slow request may hold the next source on its cycle, up to that source's maximum delay. With `forever`, a request that never ends holds it for good.
 - The maximum delay runs from when a key is queued until it's sent. The fetch function sets its own time limit.
 - A task that's busy with something else holds every source unless it steps aside, whatever it has asked before.
-- A key that's asked for after its answer has arrived is fetched again.
-- A key that's already queued or sent isn't requested again, except as rule 7 says. A later task shares that answer, so it may come from a request that began before the task asked.
+- A key that's asked for after its answer has arrived is fetched again, unless its source remembers that answer.
+- A key that's already queued or sent isn't requested again, except as rules 7 and 8 say. A later task shares that answer, so it may come from a request that began before the task asked.
 - A key that every task has given up on isn't sent.
 - Once any task gives up on a key that has been sent, its next lookup is queued afresh, and later ones share that. The old request goes on, and answers only the tasks that still wait for it. Its other keys are still shared.
-- A task that's canceled keeps the answers that had arrived, and the rest are `:canceled`. One that's already canceled asks for nothing.
-- Once a run is canceled, it sends no more requests. A lookup that outlasts the cancel, as one in a cleanup does, gets `:canceled` as soon as the requests in progress have ended.
+- A task that's canceled keeps the answers that had arrived, and the rest are `:canceled`. One that's already canceled asks for nothing, and gets nothing from memory.
+- Once a run is canceled, it sends no more requests. A lookup that outlasts the cancel, as one in a cleanup does, gets `:canceled` as soon as the requests in progress have ended, except for the keys that are remembered.
 - If a fetch is canceled, all of its keys are `:canceled`, whatever it returns.
 - A request that fails isn't retried, and only fails its own keys.
 - Keys in a reply that weren't in its request are ignored.
 - There's no limit on how many requests are in progress, since waiting for one to end could break rule 3. A fetch function can use a semaphore.
 - When a run's body ends, the requests still in progress are canceled, and the run returns once they've ended.
+- A key's reply is remembered only if a new lookup could still have joined that request for it. One that has already expired when it arrives isn't stored, and pushes nothing out.
+- An answer's age is judged as it's asked for. A task that also waits for other keys keeps it, even if it expires or is forgotten or dropped meanwhile, and counts as having asked its source.
+- A wait's keys count as used in the order asked, and a reply's in the order of its request.
+- A task whose answers are all remembered never counts as waiting, so it goes on holding every source. It lets the other tasks run, so that a due key is still sent.
+- A request counts as sent once it's handed to the task that calls `fetch`, which may be a moment before that call.
+- A wave never starts in a task that's canceled, not even the first, and the list then fails as `:canceled`. A cancel during the last wave leaves the results to its tasks, as in `map`.
