@@ -5,6 +5,7 @@ import graph
 
 pub type BatchLimit = Int where it >= 1
 pub type Delay = Duration where it >= 0s
+pub type MemoryLimit = Int where it >= 0
 
 // Something that answers many keys in one request, such as a table or a service.
 //
