@@ -114,7 +114,9 @@ pub RunState<S, K, V, E> is Hub<S, K, V, E> {
   fn deliver(edit self, request: RequestId, answers: [Answer<V, E>]) {
     claim RunState.answer called and not @requests.has(request)
 
-    @answer(@requests.swap_remove(request) else panic("a request is answered once"), answers)
+    batch = @requests.swap_remove(request) else panic("a request is answered once")
+    @scheduler.remember(batch, answers, Clock.monotonic())
+    @answer(batch, answers)
   }
 
   // No more answers will come. Most waits were canceled along with the sender, but one in a cleanup

@@ -14,11 +14,16 @@ pub type MemoryLimit = Int where it >= 0
 // - `max_batch`: the most keys that one request may have. By default there's no limit.
 // - `leads_to`: the sources that tasks tend to ask next, once they have this one's answers. It may
 //   include this source itself.
+// - `max_remembered`: how many of its answers a run remembers. By default that's none, and it may
+//   be `unlimited`.
+// - `max_age`: an answer is remembered until this long after its request was sent.
 pub data Source<S> {
   name: S,
   max_delay: Delay,
   max_batch: BatchLimit = Int.max_value(),
   leads_to: List<S> = [],
+  max_remembered: MemoryLimit = 0,
+  max_age: Delay = forever,
 }
 
 // Why a list of sources was refused. An `undeclared` name is in a `leads_to`, but isn't a source.
@@ -46,6 +51,8 @@ internal data Rules {
   stage: Size,
   feeders: List<Size>,
   is_feeder: Bool,
+  max_remembered: MemoryLimit = 0,
+  max_age: Delay = forever,
 }
 
 // A checked list of sources. One plan can serve any number of runs.
@@ -66,6 +73,8 @@ pub fn Plan.new(sources: [Source<S>]) -> Plan<S> fails PlanError<S> {
         result.names[position] == source.name
           and result.rules[position].max_batch == source.max_batch
           and result.rules[position].max_delay == source.max_delay
+          and result.rules[position].max_remembered == source.max_remembered
+          and result.rules[position].max_age == source.max_age
       }
   }
 
@@ -121,6 +130,8 @@ pub fn Plan.new(sources: [Source<S>]) -> Plan<S> fails PlanError<S> {
     // allow(slow-guard): it reads each link once, which the search does anyway.
     feeders: flagged_positions(upstream.reached(direct_feeders[position])),
     is_feeder: not sources[position].leads_to.is_empty(),
+    max_remembered: sources[position].max_remembered,
+    max_age: sources[position].max_age,
   })
 
   Plan { positions, names: sources.map(source => source.name), rules }

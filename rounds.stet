@@ -17,11 +17,15 @@ import ./policy { Ticket }
 pub type Source<S> = plans.Source<S>
 pub type BatchLimit = plans.BatchLimit
 pub type Delay = plans.Delay
+pub type MemoryLimit = plans.MemoryLimit
 pub type Plan<S: Key + Copy + Owned> = plans.Plan<S>
 pub type PlanError<S> = plans.PlanError<S>
 pub type Reply<K: Key, V, E> = answers.Reply<K, V, E>
 pub type Answer<V, E> = answers.Answer<V, E>
 pub type Failure<E> = answers.Failure<E>
+
+// The `max_remembered` of a source that has no limit.
+pub const unlimited: MemoryLimit = Int.max_value()
 
 // One task's way to look things up. Its methods edit it, so two tasks can't share one. To
 // start more, call `map` or `all`, which give each new task its own.
@@ -71,7 +75,8 @@ fn Task.new(take link: Link<S, K, V, E>) -> Task<S, K, V, E> {
 }
 
 // Registers these keys, each with its source, and waits until all of them have been answered.
-// Returns an answer for each, in the same order. A key may be given more than once.
+// Returns an answer for each, in the same order. A key may be given more than once. One that
+// its source remembers is answered at once, and isn't sent.
 //
 // A cancel or a deadline ends the wait early, and the answers that haven't arrived are `:canceled`.
 pub fn Task.load_all(edit self, wanted: [(S, K)]) -> List<Answer<V, E>> uses tasks {

@@ -1,10 +1,11 @@
-// The state of one run: which keys are queued or sent, and which tasks are waiting for them. It
-// never waits or reads a clock. Its caller passes in the time, sends the batches and wakes the
-// tasks.
+// The state of one run: which keys are queued, sent or remembered, and which tasks are waiting for
+// them. It never waits or reads a clock. Its caller passes in the time, sends the batches and wakes
+// the tasks.
 
 import sorted { SortedMap }
 import ./answer { Answer }
 import ./askers { Askers }
+import ./memory { Memory }
 import ./plan { BatchLimit, Plan }
 import ./policy { Backlog, Queued, Ready, Ticket, Turns }
 
@@ -35,12 +36,17 @@ type Line<K: Key + Copy + Owned> {
   claim @queue.is_valid() and @ready.is_valid()
 
 // A request to make. Its keys are all different.
-pub type Batch<S, K> { pub readonly name: S, pub readonly keys: List<K>, ids: List<LookupId> }
-  where ids.size == keys.size
+pub type Batch<S, K> {
+  pub readonly name: S,
+  pub readonly keys: List<K>,
+  ids: List<LookupId>,
+  sent: MonotonicTime,
+} where ids.size == keys.size
 
 pub type Scheduler<S: Key + Copy + Owned, K: Key + Copy + Owned, V: Copy + Owned, E: Copy + Owned> {
   plan: Plan<S>,
   lines: List<Line<K>>,
+  memories: List<Memory<K, V, E>>,
   askers: Askers,
   lookups: Map<LookupId, Lookup<K>> = Map(),
   waits: Map<Ticket, Wait<V, E>> = Map(),
@@ -113,8 +119,9 @@ pub fn Scheduler.new(take plan: Plan<S>) -> Scheduler<S, K, V, E> {
   lines =
     plan.rules.map(_ => Line<K> { queue: SortedMap.new(), ready: SortedMap.new(), open: Map() })
 
+  memories = plan.rules.map(rules => Memory<K, V, E>.new(rules.max_remembered, rules.max_age))
   askers = Askers.new(lines.size)
-  Scheduler { plan, lines, askers }
+  Scheduler { plan, lines, memories, askers }
 }
 
 // Begins a wait for these keys. `now` must not go backward from one call to the next.
@@ -171,6 +178,12 @@ pub fn Scheduler.ask(edit self, wanted: [(S, K)], now: MonotonicTime) -> Ticket 
       continue
     }
 
+    if @memories[source].recall(key, now) is some(answer) {
+      _ = held.get_or_insert(source, 0)  // The wait has still asked this source.
+      wait.slots.push(:settled(answer))
+      continue
+    }
+
     edit line = @lines[source]
     id = line.open_lookup(key, LookupId { due: now + @plan.rules[source].max_delay, ticket, slot })
     edit lookup = @lookups.get_or_insert_by(id, () => Lookup { source, key })
@@ -215,14 +228,14 @@ pub fn Scheduler.next_batch(edit self, now: MonotonicTime, task_count: Int) -> B
   while @release_next(now, task_count) {}
 
   source = try @turns.next(@lines.map(line => line.first_ready()))
-  @take_batch(source)
+  @take_batch(source, now)
 }
 
-fn Scheduler.take_batch(edit self, source: Size) -> Batch<S, K> {
+fn Scheduler.take_batch(edit self, source: Size, now: MonotonicTime) -> Batch<S, K> {
   require source < @lines.size
   claim @has_issued(result)
 
-  @lines[source].take_batch(@plan.names[source], @plan.rules[source].max_batch)
+  @lines[source].take_batch(@plan.names[source], @plan.rules[source].max_batch, now)
 }
 
 // Takes one step toward releasing the keys that shouldn't be held any longer. Returns false if
@@ -297,6 +310,26 @@ pub fn Scheduler.next_due(self) -> MonotonicTime? {
   }
 
   @lines.filter_map(line => line.queued()?.due).min()
+}
+
+// Stores each of a batch's answers that a new lookup could still have shared. This has to come
+// before `deliver`, which ends the sharing.
+pub fn Scheduler.remember(
+  edit self,
+  batch: Batch<S, K>,
+  answers: [Answer<V, E>],
+  now: MonotonicTime,
+) {
+  require answers.size == batch.keys.size
+
+  source = @plan.position_of(batch.name) else panic("a batch's source is declared")
+  edit memory = @memories[source]
+  if memory.limit == 0 { return }
+  for at, key in batch.keys {
+    if @lines[source].open.get(key) == batch.ids[at] {
+      memory.store(key, answers[at], since: batch.sent, now)
+    }
+  }
 }
 
 // Records an answer for each of a batch's keys, and returns the waits that are now complete.
@@ -457,6 +490,7 @@ fn Line.take_batch<K: Key + Copy + Owned, S>(
   edit self,
   take name: S,
   limit: BatchLimit,
+  now: MonotonicTime,
 ) -> Batch<S, K> {
   claim result.keys.size == min(old @ready.size, limit) and identical(result.name, old name)
   claim is_oldest_of(result.ids, old @ready, left: @ready)
@@ -470,7 +504,7 @@ fn Line.take_batch<K: Key + Copy + Owned, S>(
     ids.push(entry.key)
   }
 
-  Batch { name, keys, ids }
+  Batch { name, keys, ids, sent: now }
 }
 
 fn Line.first_ready(self) -> Ready? {

@@ -12,6 +12,9 @@ data Down {}
 // An answer says which request it came from, so a stale one can't pass for a fresh one.
 data Value { name: Name, key: Int, request: Int }
 
+// An answer that's remembered, and the time that its age runs from.
+data Kept { name: Name, key: Int, answer: Answer<Value, Down>, since: MonotonicTime }
+
 // A key that the tasks in `sharers` are waiting for. `request` is none until it's sent, and
 // `is_given_up` says that a task has left it since then.
 data Wanted {
@@ -22,6 +25,7 @@ data Wanted {
   sharers: Set<Int>,
   is_released: Bool = false,
   request: Int? = none,
+  sent: MonotonicTime? = none,
   is_given_up: Bool = false,
 }
 
@@ -32,6 +36,7 @@ type Model {
   now: MonotonicTime = MonotonicTime.distant_past(),
   wanted: List<Wanted> = [],
   waiters: List<Waiter> = [],
+  kept: List<Kept> = [],  // the least recently used is first
   is_a_task_running: Bool = false,
 }
 
@@ -139,10 +144,43 @@ fn Model.release_round(edit self) {
   }
 }
 
+// A source that remembers also leaves some keys out, and fails others.
+fn Model.answer(self, name: Name, key: Int, request: Int) -> Answer<Value, Down> {
+  remembers = @sources[Int(name)].max_remembered > 0
+  match (key + request) % 6 {
+    0 if remembers => :failed(:missing)
+    1 if remembers => :failed(:reported(Down {}))
+    else => :found(Value { name, key, request })
+  }
+}
+
+fn Model.expire(edit self) {
+  @kept.retain(each => @now - each.since < @sources[Int(each.name)].max_age)
+}
+
+fn Model.store(edit self, kept: Kept) {
+  @kept.retain(each => (each.name, each.key) != (kept.name, kept.key))
+  @kept.push(kept)
+  @expire()
+  if @kept.count(each => each.name == kept.name) > @sources[Int(kept.name)].max_remembered {
+    _ = @kept.remove(@kept.find_where(each => each.name == kept.name) else panic("it has some"))
+  }
+}
+
+fn Model.recall(edit self, name: Name, key: Int) -> Answer<Value, Down>? {
+  @expire()
+  kept = @kept.remove(try @kept.find_where(each => each.name == name and each.key == key))
+  @kept.push(kept)
+  kept.answer
+}
+
 fn Model.ask(edit self, ticket: Int, asked: [(Name, Int)]) {
   expect not @waiters.any(waiter => waiter.ticket == ticket)
-  @waiters.push(Waiter { ticket, asked, answers: List.filled(asked.size, none) })
-  for (name, key) in asked {
+  var answers = List<Answer<Value, Down>?>()
+  for (name, key) in asked { answers.push(@recall(name, key)) }
+  @waiters.push(Waiter { ticket, asked, answers })
+  for slot, (name, key) in asked {
+    if answers[slot] is not none { continue }
     match @wanted.find_where(
       each => each.name == name and each.key == key and not each.is_given_up
     ) {
@@ -157,7 +195,10 @@ fn Model.send(edit self, name: Name, keys: [Int], request: Int) {
   oldest = ready.first_items(@sources[Int(name)].max_batch).map(each => each.key)
   expect keys.size > 0 and keys == oldest
   for edit each in @wanted {
-    if each.name == name and keys.has(each.key) and each.request is none { each.request = request }
+    if each.name == name and keys.has(each.key) and each.request is none {
+      each.request = request
+      each.sent = @now
+    }
   }
 }
 
@@ -177,11 +218,21 @@ fn Model.expect_all_held(self) {
 fn Model.deliver(edit self, request: Int) -> Set<Int> {
   var completed = Set<Int>()
   for each in @wanted.filter(each => each.request == request) {
+    answer = @answer(each.name, each.key, request)
+    if not each.is_given_up and answer is not :failed(:reported(_)) {
+      @store(Kept {
+        name: each.name,
+        key: each.key,
+        answer,
+        since: each.sent else panic("it was sent"),
+      })
+    }
+
     for edit waiter in @waiters {
       if not each.sharers.has(waiter.ticket) { continue }
       for slot, asked in waiter.asked {
         if asked != (each.name, each.key) or waiter.answers[slot] is not none { continue }
-        waiter.answers[slot] = :found(Value { name: each.name, key: each.key, request })
+        waiter.answers[slot] = answer
         if waiter.is_complete() { completed.add(waiter.ticket) }
       }
     }
@@ -224,12 +275,9 @@ fn Pair.send_all(edit self) {
 
 fn Pair.reply(edit self, request: Int) {
   batch = @sent[request]
-  completed = @scheduler.deliver(batch, batch.keys.map(key => :found(Value {
-    name: batch.name,
-    key,
-    request,
-  })))
-
+  answers = batch.keys.map(key => @model.answer(batch.name, key, request))
+  @scheduler.remember(batch, answers, @model.now)
+  completed = @scheduler.deliver(batch, answers)
   expect completed.sorted() == @model.deliver(request).keys().sorted()
 }
 
@@ -281,8 +329,26 @@ fn random_sources(edit rng: random.Rng) -> List<Source<Name>> {
   })
 }
 
-fn follow_model(edit rng: random.Rng, steps: Int, most_asked: Int, key_count: Int) {
-  sources = random_sources(edit rng)
+fn with_random_memory(edit rng: random.Rng, source: Source<Name>) -> Source<Name> {
+  Source {
+    ..source,
+    max_remembered: [0, 1, 2, 3, Int.max_value()][rng.below(5)],
+    max_age: [0ms, 5ms, 20ms, forever, forever][rng.below(5)],
+  }
+}
+
+fn follow_model(
+  edit rng: random.Rng,
+  steps: Int,
+  most_asked: Int,
+  key_count: Int,
+  remembers: Bool = false,
+) {
+  var sources = random_sources(edit rng)
+  if remembers {
+    sources = sources.map(source => with_random_memory(edit rng, source))
+  }
+
   var pair = Pair { scheduler: Scheduler.new(Plan.new(sources)), model: Model { sources } }
   for _ in 0..steps {
     pair.take_step(edit rng, most_asked, key_count)
@@ -306,6 +372,13 @@ test "it also follows them when many slots share a key, or a request has many ke
   var rng = random.new(seed)
   for key_count in [2, 50] {
     follow_model(edit rng, steps: 25, most_asked: 120, key_count)
+  }
+}
+
+test "it also follows them when sources remember their answers" (seed: u64) {
+  var rng = random.new(seed)
+  for most_asked in [3, 10] {
+    follow_model(edit rng, steps: 150, most_asked, key_count: 4, remembers: true)
   }
 }
 

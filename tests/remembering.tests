@@ -1,0 +1,115 @@
+// Answers that a run remembers.
+
+import rounds { Plan, Reply, Source, unlimited }
+import sim
+import tasks
+import ./backend { Answer, Backend, Name, Problem, Recorder, Task, fetch, timeline }
+
+with Backend = Recorder.new()
+
+fn users(max_remembered: Int = unlimited, max_age: Duration = forever) -> Plan<Name> {
+  Plan.new([Source { name: Name.users, max_delay: forever, max_remembered, max_age }])
+}
+
+// Has values for 1 and 4, leaves out 2, and reports an error for 3.
+fn patchy(name: Name, keys: [Int]) -> Reply<Int, Text, Problem> {
+  _ = fetch(name, keys)
+  :mixed(Map.of_pairs([(1, :found("Ann")), (3, :failed(:reported(:down))), (4, :found("Di"))]))
+}
+
+fn ask_three_times(plan: Plan<Name>) {
+  rounds.run(plan, patchy, (edit task: Task) => {
+    _ = task.load_many(:users, [1, 2, 3])
+    expect task.load_many(:users, [3, 2, 1, 4])
+      == [:failed(:reported(:down)), :failed(:missing), :found("Ann"), :found("Di")]
+
+    expect task.load_many(:users, [1]) == [:found("Ann")]
+  })
+}
+
+test "values and missing keys are remembered, but not errors, and only for one run" {
+  sim.set_max_delay(0ms)
+  plan = users()
+  ask_three_times(plan)
+  expect timeline() == ["0ms users [1, 2, 3]", "10ms users [3, 4]"] and Backend.elapsed() == 20ms
+
+  ask_three_times(plan)
+  expect timeline()[2..] == ["20ms users [1, 2, 3]", "30ms users [3, 4]"]
+}
+
+test "by default nothing is remembered" {
+  sim.set_max_delay(0ms)
+  ask_three_times(Plan.new([Source { name: Name.users, max_delay: forever }]))
+  expect Backend.requests().map(request => (request.at, request.keys))
+    == [(0ms, [1, 2, 3]), (10ms, [3, 2, 1, 4]), (20ms, [1])]
+}
+
+test "past the limit, the answer that was least recently stored or looked up is dropped" {
+  sim.set_max_delay(0ms)
+  waits: List<List<Int>> = [[1], [2], [1], [3], [1], [2], [4, 5, 6], [6, 5, 4], [5, 6]]
+  rounds.run(
+    users(max_remembered: 2),
+    fetch,
+    (edit task: Task) => for keys in waits {
+      expect task.load_many(:users, keys) == keys.map(key => Answer.found("users {key}"))
+    },
+  )
+
+  expect timeline() == [
+    "0ms users [1]",
+    "10ms users [2]",
+    "20ms users [3]",
+    "30ms users [2]",
+    "40ms users [4, 5, 6]",
+    "50ms users [4]",
+    "60ms users [6]",
+  ]
+}
+
+test "an answer's age runs from its request, and once it expires it takes no room" {
+  sim.set_max_delay(0ms)
+  rounds.run(users(max_remembered: 2, max_age: 50ms), fetch, task => {
+    for (time, key) in [(0ms, 1), (30ms, 2), (49ms, 1), (50ms, 3), (79ms, 2), (80ms, 2)] {
+      _ = task.step_aside(() => tasks.sleep(time - Backend.elapsed()))
+      expect task.load(:users, key) == "users {key}"
+    }
+  })
+
+  expect timeline() == ["0ms users [1]", "30ms users [2]", "50ms users [3]", "80ms users [2]"]
+}
+
+test "a task keeps a remembered answer that expires while it waits, even if it then gives up" {
+  sim.set_max_delay(0ms)
+  limit = each(8ms, forever)
+  answers = rounds.run(users(max_age: 15ms), fetch, (edit task: Task) => {
+    _ = task.load_many(:users, [1])
+    tasks.limit_waits(limit, () => task.load_many(:users, [2, 1]))
+  })
+
+  expect answers
+    == [if limit == 8ms { :failed(:canceled) } else { :found("users 2") }, :found("users 1")]
+  expect timeline() == ["0ms users [1]", "10ms users [2]"]
+}
+
+test "a remembered key doesn't help fill a request" {
+  sim.set_max_delay(0ms)
+  plan = Plan.new([Source { name: Name.users, max_delay: 50ms, max_batch: 2, max_remembered: 9 }])
+  _ = rounds.run(plan, fetch, (edit task: Task) => {
+    _ = task.load_many(:users, [1])
+    task.all(child => child.load_many(:users, [1, 2]), _ => tasks.sleep(1h))
+  })
+
+  expect timeline() == ["0ms users [1]", "60ms users [2]"]
+}
+
+test "a request that's cut short or crashes leaves nothing remembered" {
+  is_panic = each(false, true)
+  answers = simulate(except: [if is_panic { :cancel } else { :task_panic }], () => {
+    rounds.run(users(), fetch, (edit task: Task) => {
+      while task.load_many(:users, [1]) != [:found("users 1")] {}
+      task.load_many(:users, [1])
+    })
+  })
+
+  expect answers == [:found("users 1")]
+}
