@@ -10,6 +10,7 @@ import ./scheduler { Batch, Scheduler }
 pub port Hub<S: Key + Copy + Owned, K: Key + Copy + Owned, V: Copy + Owned, E: Copy + Owned> {
   ask(wanted: [(S, K)], resumed: tasks.Notify) -> Ticket
   is_complete(ticket: Ticket) -> Bool
+  has_due_key() -> Bool
   collect(ticket: Ticket) -> List<Answer<V, E>>?
   record(event: Event)
   poll() -> Poll
@@ -64,6 +65,8 @@ pub RunState<S, K, V, E> is Hub<S, K, V, E> {
   }
 
   fn is_complete(self, ticket: Ticket) -> Bool { @is_closed or @scheduler.is_complete(ticket) }
+
+  fn has_due_key(self) -> Bool { @scheduler.has_due_key(Clock.monotonic()) }
 
   // The task is running again after this, so it can't make a batch ready.
   fn collect(edit self, ticket: Ticket) -> List<Answer<V, E>>? {

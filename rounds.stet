@@ -39,6 +39,7 @@ pub unique type Task<S: Key + Copy + Owned, K: Key + Copy + Owned, V: Copy + Own
 type Link<S: Key + Copy + Owned, K: Key + Copy + Owned, V: Copy + Owned, E: Copy + Owned> {
   ask: later nonblocking fn([(S, K)], tasks.Notify) -> Ticket,
   is_complete: later nonblocking fn(Ticket) -> Bool,
+  has_due_key: later nonblocking fn() -> Bool,
   collect: later nonblocking fn(Ticket) -> List<Answer<V, E>>?,
   record: later nonblocking fn(Event),
 }
@@ -59,6 +60,7 @@ pub fn run<S: Key + Copy + Owned, K: Key + Copy + Owned, V: Copy + Owned, E: Cop
         var task = Task.new(Link<S, K, V, E> {
           ask: (wanted, resumed) => Hub<S, K, V, E>.ask(wanted, resumed),
           is_complete: ticket => Hub<S, K, V, E>.is_complete(ticket),
+          has_due_key: () => Hub<S, K, V, E>.has_due_key(),
           collect: ticket => Hub<S, K, V, E>.collect(ticket),
           record: event => Hub<S, K, V, E>.record(event),
         })
@@ -82,7 +84,14 @@ fn Task.new(take link: Link<S, K, V, E>) -> Task<S, K, V, E> {
 pub fn Task.load_all(edit self, wanted: [(S, K)]) -> List<Answer<V, E>> uses tasks {
   if not tasks.may_wait() { return wanted.map(_ => :failed(:canceled)) }
   ticket = @link.ask(wanted, @resumed)
-  _ = @resumed.wait_until(() => @link.is_complete(ticket))
+  if not @link.is_complete(ticket) {
+    _ = @resumed.wait_until(() => @link.is_complete(ticket))
+  } else if @link.has_due_key() {
+    _ = tasks.sleep(0s)  // The sender can't wait for each task to use up its time slice.
+  } else {
+    _ = tasks.yield_now()  // Another task may be about to ask for a key.
+  }
+
   @link.collect(ticket) else panic("only this call ends its wait")
 }
 

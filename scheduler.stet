@@ -312,6 +312,15 @@ pub fn Scheduler.next_due(self) -> MonotonicTime? {
   @lines.filter_map(line => line.queued()?.due).min()
 }
 
+// Whether a key is due, and hasn't been sent.
+pub fn Scheduler.has_due_key(self, now: MonotonicTime) -> Bool {
+  @lines.any(line => is_due(line.queue, now) or is_due(line.ready, now))
+}
+
+fn is_due<K>(keys: SortedMap<LookupId, K>, now: MonotonicTime) -> Bool {
+  keys.first() is some(oldest) and oldest.key.due <= now
+}
+
 // Stores each of a batch's answers that a new lookup could still have shared. This has to come
 // before `deliver`, which ends the sharing.
 pub fn Scheduler.remember(

@@ -355,6 +355,7 @@ fn follow_model(
     model = pair.model
     unsent = model.wanted.filter(each => each.request is none)
     expect pair.scheduler.next_due() == unsent.map(each => model.due(each)).min()
+    expect pair.scheduler.has_due_key(model.now) == unsent.any(each => model.due(each) <= model.now)
     for waiter in model.waiters {
       expect pair.scheduler.is_complete(waiter.ticket) == waiter.is_complete()
     }

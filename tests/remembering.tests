@@ -113,3 +113,27 @@ test "a request that's cut short or crashes leaves nothing remembered" {
 
   expect answers == [:found("users 1")]
 }
+
+test "many remembered lookups in a row don't keep a due key from being sent" {
+  sim.set_max_delay(0ms)
+
+  // It's never later than by what the busy task computes between two lookups.
+  (max_delay, sent) = each((0ms, 11), (5ms, 15))
+  plan = Plan.new([
+    Source { name: Name.users, max_delay: forever, max_remembered: unlimited },
+    Source { name: Name.comments, max_delay },
+  ])
+
+  _ = rounds.run(plan, fetch, (edit task: Task) => {
+    _ = task.load_many(:users, [1])
+    task.all(
+      child => for _ in 0..100 {
+        _ = child.load_many(:users, [1])
+        sim.block_core(1ms)
+      },
+      child => child.load_many(:comments, [1]),
+    )
+  })
+
+  expect timeline() == ["0ms users [1]", "{sent}ms comments [1]"]
+}
