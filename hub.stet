@@ -12,6 +12,8 @@ pub port Hub<S: Key + Copy + Owned, K: Key + Copy + Owned, V: Copy + Owned, E: C
   is_complete(ticket: Ticket) -> Bool
   has_due_key() -> Bool
   collect(ticket: Ticket) -> List<Answer<V, E>>?
+  forget(source: S, key: K) -> Bool
+  forget_all(source: S) -> Bool
   record(event: Event)
   poll() -> Poll
   contents(request: RequestId) -> (S, List<K>)?
@@ -78,6 +80,10 @@ pub RunState<S, K, V, E> is Hub<S, K, V, E> {
     @resumed.swap_remove(ticket)
     @scheduler.collect(ticket)
   }
+
+  fn forget(edit self, source: S, key: K) -> Bool { @scheduler.forget(source, key) }
+
+  fn forget_all(edit self, source: S) -> Bool { @scheduler.forget_all(source) }
 
   fn record(edit self, event: Event) {
     // However many tasks are left, the one that's gone may have been the last one running.

@@ -68,3 +68,5 @@ pub fn Memory.forget(edit self, key: K) {
   _ = @by_use.remove(entry.used)
   _ = @by_expiry.remove((entry.expires, entry.stored))
 }
+
+pub fn Memory.forget_all(edit self) { self = Memory.new(@limit, @max_age) }

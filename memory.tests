@@ -60,7 +60,11 @@ test "it follows a plain list, which is kept in order of use" (seed: u64) {
         if now - since < max_age { kept.push(Kept { key, value: "{step}", since }) }
         if kept.size > limit { _ = kept.remove(0) }
       }
-      3 => users.forget(key)
+      3 if rng.below(8) > 0 => users.forget(key)
+      3 => {
+        users.forget_all()
+        kept.clear()
+      }
       else => {
         expect users.recall(key, now)
           == if before is some(each) { :found(each.value) } else { none }

@@ -41,6 +41,8 @@ type Link<S: Key + Copy + Owned, K: Key + Copy + Owned, V: Copy + Owned, E: Copy
   is_complete: later nonblocking fn(Ticket) -> Bool,
   has_due_key: later nonblocking fn() -> Bool,
   collect: later nonblocking fn(Ticket) -> List<Answer<V, E>>?,
+  forget: later nonblocking fn(S, K) -> Bool,
+  forget_all: later nonblocking fn(S) -> Bool,
   record: later nonblocking fn(Event),
 }
 
@@ -62,6 +64,8 @@ pub fn run<S: Key + Copy + Owned, K: Key + Copy + Owned, V: Copy + Owned, E: Cop
           is_complete: ticket => Hub<S, K, V, E>.is_complete(ticket),
           has_due_key: () => Hub<S, K, V, E>.has_due_key(),
           collect: ticket => Hub<S, K, V, E>.collect(ticket),
+          forget: (source, key) => Hub<S, K, V, E>.forget(source, key),
+          forget_all: source => Hub<S, K, V, E>.forget_all(source),
           record: event => Hub<S, K, V, E>.record(event),
         })
 
@@ -103,6 +107,19 @@ pub fn Task.load_many(edit self, source: S, keys: [K]) -> List<Answer<V, E>> use
 // Waits for one key's value, and fails if there is none.
 pub fn Task.load(edit self, source: S, key: K) -> V fails Failure<E> uses tasks {
   (@load_all([(source, key)]).pop() else panic("each key has an answer")).value()
+}
+
+// Makes any later lookup of this key get its answer from a later request. Call it after a write. A
+// request that's already sent still answers the tasks that are waiting for it.
+//
+// It never waits, and works in a canceled task too. It only fails with `:undeclared_source`.
+pub fn Task.forget(edit self, source: S, key: K) fails Failure<E> {
+  if not @link.forget(source, key) { fail :undeclared_source }
+}
+
+// Like `forget`, for all of a source's keys.
+pub fn Task.forget_all(edit self, source: S) fails Failure<E> {
+  if not @link.forget_all(source) { fail :undeclared_source }
 }
 
 // Calls `work` on each item in a task of its own, and returns the results in the same order. Their

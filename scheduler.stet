@@ -27,11 +27,16 @@ type Wait<V, E> { slots: List<Slot<V, E>>, pending_count: Int }
 
 // One source's share of the state. A key is held in `queue` until it's released, and is then in
 // `ready` until the sender takes it. `open` has the lookups that a task may join: those in both,
-// and those that have been sent, until a task gives up on them.
+// and those that have been sent, until a task gives up on them or forgets them.
+//
+// Keys are sent in order of their ids. So forgetting them all doesn't search `open`. It only notes
+// the last that was sent, and `shared_lookup` passes over those up to it.
 type Line<K: Key + Copy + Owned> {
   queue: SortedMap<LookupId, K>,
   ready: SortedMap<LookupId, K>,
   open: Map<K, LookupId>,
+  last_sent: LookupId? = none,
+  last_forgotten: LookupId? = none,
 }
   claim @queue.is_valid() and @ready.is_valid()
 
@@ -335,7 +340,7 @@ pub fn Scheduler.remember(
   edit memory = @memories[source]
   if memory.limit == 0 { return }
   for at, key in batch.keys {
-    if @lines[source].open.get(key) == batch.ids[at] {
+    if @lines[source].shared_lookup(key) == batch.ids[at] {
       memory.store(key, answers[at], since: batch.sent, now)
     }
   }
@@ -404,6 +409,24 @@ fn Scheduler.settle(
   true
 }
 
+// Drops the key's answer, and stops sharing any request for it. Returns false if the source is
+// undeclared.
+pub fn Scheduler.forget(edit self, name: S, key: K) -> Bool {
+  source = @plan.position_of(name) else return false
+  @memories[source].forget(key)
+  edit line = @lines[source]
+  if line.open.get(key) is some(id) and not line.is_unsent(id) { line.stop_sharing(key, id) }
+  true
+}
+
+// The same, for all of a source's keys.
+pub fn Scheduler.forget_all(edit self, name: S) -> Bool {
+  source = @plan.position_of(name) else return false
+  @memories[source].forget_all()
+  @lines[source].last_forgotten = @lines[source].last_sent
+  true
+}
+
 pub fn Scheduler.is_complete(self, ticket: Ticket) -> Bool {
   claim result == @has_all_answers(ticket)
 
@@ -447,7 +470,7 @@ pub fn Scheduler.collect(edit self, ticket: Ticket) -> List<Answer<V, E>>? {
 fn Scheduler.withdraw(edit self, id: LookupId) {
   edit lookup = @lookups.get(id) else panic("a pending slot has a lookup")
   edit line = @lines[lookup.source]
-  if not line.queue.has(id) and not line.ready.has(id) { line.stop_sharing(lookup.key, id) }
+  if not line.is_unsent(id) { line.stop_sharing(lookup.key, id) }
   lookup.wanted_by -= 1
   if lookup.wanted_by == 0 { _ = @close_lookup(id) }
 }
@@ -461,9 +484,17 @@ fn Scheduler.close_lookup(edit self, id: LookupId) -> Lookup<K>? {
   lookup
 }
 
+fn Line.is_unsent(self, id: LookupId) -> Bool { @queue.has(id) or @ready.has(id) }
+
+// The lookup that a task would join if it asked for this key now.
+fn Line.shared_lookup(self, key: K) -> LookupId? {
+  id = try @open.get(key)
+  if @last_forgotten is some(last) and id <= last { none } else { id }
+}
+
 // Returns the id of the key's lookup. If it has none, this queues one under `new_id`.
 fn Line.open_lookup(edit self, key: K, new_id: LookupId) -> LookupId {
-  if @open.get(key) is some(id) { return id }
+  if @shared_lookup(key) is some(id) { return id }
   @open[key] = new_id
   _ = @queue.put(new_id, key)
   new_id
@@ -511,6 +542,7 @@ fn Line.take_batch<K: Key + Copy + Owned, S>(
     entry = @ready.pop_first() else break
     keys.push(entry.value)
     ids.push(entry.key)
+    @last_sent = entry.key
   }
 
   Batch { name, keys, ids, sent: now }

@@ -16,7 +16,7 @@ data Value { name: Name, key: Int, request: Int }
 data Kept { name: Name, key: Int, answer: Answer<Value, Down>, since: MonotonicTime }
 
 // A key that the tasks in `sharers` are waiting for. `request` is none until it's sent, and
-// `is_given_up` says that a task has left it since then.
+// `is_closed` says that a task has left it or forgotten it since then.
 data Wanted {
   name: Name,
   key: Int,
@@ -26,7 +26,7 @@ data Wanted {
   is_released: Bool = false,
   request: Int? = none,
   sent: MonotonicTime? = none,
-  is_given_up: Bool = false,
+  is_closed: Bool = false,
 }
 
 data Waiter { ticket: Int, asked: List<(Name, Int)>, answers: List<Answer<Value, Down>?> }
@@ -181,9 +181,7 @@ fn Model.ask(edit self, ticket: Int, asked: [(Name, Int)]) {
   @waiters.push(Waiter { ticket, asked, answers })
   for slot, (name, key) in asked {
     if answers[slot] is not none { continue }
-    match @wanted.find_where(
-      each => each.name == name and each.key == key and not each.is_given_up
-    ) {
+    match @wanted.find_where(each => each.name == name and each.key == key and not each.is_closed) {
       some(at) => @wanted[at].sharers.add(ticket)
       none => @wanted.push(Wanted { name, key, ticket, since: @now, sharers: Set.of([ticket]) })
     }
@@ -219,7 +217,7 @@ fn Model.deliver(edit self, request: Int) -> Set<Int> {
   var completed = Set<Int>()
   for each in @wanted.filter(each => each.request == request) {
     answer = @answer(each.name, each.key, request)
-    if not each.is_given_up and answer is not :failed(:reported(_)) {
+    if not each.is_closed and answer is not :failed(:reported(_)) {
       @store(Kept {
         name: each.name,
         key: each.key,
@@ -245,12 +243,22 @@ fn Model.deliver(edit self, request: Int) -> Set<Int> {
 fn Model.collect(edit self, at: Size) -> List<Answer<Value, Down>> {
   leaver = @waiters.remove(at)
   for edit each in @wanted {
-    if each.sharers.has(leaver.ticket) and each.request is not none { each.is_given_up = true }
+    if each.sharers.has(leaver.ticket) and each.request is not none { each.is_closed = true }
     each.sharers.swap_remove(leaver.ticket)
   }
 
   @wanted.retain(each => not each.sharers.is_empty())
   leaver.answers.map(answer => answer else :failed(:canceled))
+}
+
+// Forgets one key, or all of them if it's none.
+fn Model.forget(edit self, name: Name, key: Int?) {
+  @kept.retain(each => each.name != name or each.key != (key else each.key))
+  for edit each in @wanted {
+    if each.name == name and each.key == (key else each.key) and each.request is not none {
+      each.is_closed = true
+    }
+  }
 }
 
 // The scheduler and the model, side by side.
@@ -319,6 +327,20 @@ fn Pair.take_step(edit self, edit rng: random.Rng, most_asked: Int, key_count: I
   }
 }
 
+fn Pair.report_write(edit self, edit rng: random.Rng, key_count: Int) {
+  (name, key) = (Name.all[rng.below(4)], rng.below(key_count))
+  match rng.below(3) {
+    0 => {
+      expect @scheduler.forget_all(name)
+      @model.forget(name, none)
+    }
+    else => {
+      expect @scheduler.forget(name, key)
+      @model.forget(name, key)
+    }
+  }
+}
+
 fn random_sources(edit rng: random.Rng) -> List<Source<Name>> {
   link_odds = 2 + rng.below(5)
   Name.all.map(name => Source {
@@ -351,6 +373,7 @@ fn follow_model(
 
   var pair = Pair { scheduler: Scheduler.new(Plan.new(sources)), model: Model { sources } }
   for _ in 0..steps {
+    if remembers and rng.below(5) == 0 { pair.report_write(edit rng, key_count) }
     pair.take_step(edit rng, most_asked, key_count)
     model = pair.model
     unsent = model.wanted.filter(each => each.request is none)
@@ -376,7 +399,7 @@ test "it also follows them when many slots share a key, or a request has many ke
   }
 }
 
-test "it also follows them when sources remember their answers" (seed: u64) {
+test "it also follows them when sources remember their answers, and tasks write" (seed: u64) {
   var rng = random.new(seed)
   for most_asked in [3, 10] {
     follow_model(edit rng, steps: 150, most_asked, key_count: 4, remembers: true)
