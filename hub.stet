@@ -14,6 +14,7 @@ pub port Hub<S: Key + Copy + Owned, K: Key + Copy + Owned, V: Copy + Owned, E: C
   collect(ticket: Ticket) -> List<Answer<V, E>>?
   forget(source: S, key: K) -> Bool
   forget_all(source: S) -> Bool
+  supply(source: S, key: K, value: V) -> Bool
   record(event: Event)
   poll() -> Poll
   contents(request: RequestId) -> (S, List<K>)?
@@ -84,6 +85,13 @@ pub RunState<S, K, V, E> is Hub<S, K, V, E> {
   fn forget(edit self, source: S, key: K) -> Bool { @scheduler.forget(source, key) }
 
   fn forget_all(edit self, source: S) -> Bool { @scheduler.forget_all(source) }
+
+  // The task that supplies is running, so this can't make a batch ready.
+  fn supply(edit self, source: S, key: K, value: V) -> Bool {
+    completed = @scheduler.supply(source, key, value, Clock.monotonic()) else return false
+    @resume(completed)
+    true
+  }
 
   fn record(edit self, event: Event) {
     // However many tasks are left, the one that's gone may have been the last one running.
@@ -156,7 +164,11 @@ fn RunState.answer(edit self, batch: Batch<S, K>, answers: [Answer<V, E>]) {
     }
   }
 
-  for ticket in @scheduler.deliver(batch, answers) {
+  @resume(@scheduler.deliver(batch, answers))
+}
+
+fn RunState.resume(self, tickets: [Ticket]) {
+  for ticket in tickets {
     wake(@resumed.get(ticket) else panic("each wait has a task"))
   }
 }

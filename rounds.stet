@@ -43,6 +43,7 @@ type Link<S: Key + Copy + Owned, K: Key + Copy + Owned, V: Copy + Owned, E: Copy
   collect: later nonblocking fn(Ticket) -> List<Answer<V, E>>?,
   forget: later nonblocking fn(S, K) -> Bool,
   forget_all: later nonblocking fn(S) -> Bool,
+  supply: later nonblocking fn(S, K, V) -> Bool,
   record: later nonblocking fn(Event),
 }
 
@@ -66,6 +67,7 @@ pub fn run<S: Key + Copy + Owned, K: Key + Copy + Owned, V: Copy + Owned, E: Cop
           collect: ticket => Hub<S, K, V, E>.collect(ticket),
           forget: (source, key) => Hub<S, K, V, E>.forget(source, key),
           forget_all: source => Hub<S, K, V, E>.forget_all(source),
+          supply: (source, key, value) => Hub<S, K, V, E>.supply(source, key, value),
           record: event => Hub<S, K, V, E>.record(event),
         })
 
@@ -120,6 +122,12 @@ pub fn Task.forget(edit self, source: S, key: K) fails Failure<E> {
 // Like `forget`, for all of a source's keys.
 pub fn Task.forget_all(edit self, source: S) fails Failure<E> {
   if not @link.forget_all(source) { fail :undeclared_source }
+}
+
+// Forgets the key as `forget` does, and then remembers this value for it, with an age of zero. If
+// the key is waiting to be sent, its tasks get the value at once, and it isn't sent.
+pub fn Task.supply(edit self, source: S, key: K, value: V) fails Failure<E> {
+  if not @link.supply(source, key, value) { fail :undeclared_source }
 }
 
 // Calls `work` on each item in a task of its own, and returns the results in the same order. Their

@@ -294,10 +294,13 @@ fn Scheduler.release(edit self, source: Size) {
     @lines[other].queue.size == max(line.queue.size - released, 0)
   }
 
-  for id in @lines[source].release(@plan.rules[source].max_batch) {
-    lookup = @lookups.get(id) else panic("a queued key has a lookup")
-    for (ticket, _) in lookup.waiters { @askers.note_released(ticket, source) }
-  }
+  for id in @lines[source].release(@plan.rules[source].max_batch) { @note_released(id) }
+}
+
+// The lookup's source no longer holds its tasks.
+fn Scheduler.note_released(edit self, id: LookupId) {
+  lookup = @lookups.get(id) else panic("a queued key has a lookup")
+  for (ticket, _) in lookup.waiters { @askers.note_released(ticket, lookup.source) }
 }
 
 // Returns the time at which a key will be released, even if nothing else happens.
@@ -425,6 +428,19 @@ pub fn Scheduler.forget_all(edit self, name: S) -> Bool {
   @memories[source].forget_all()
   @lines[source].last_forgotten = @lines[source].last_sent
   true
+}
+
+// Forgets the key, and stores this value for it. Returns the waits that are now complete, or none
+// if the source is undeclared.
+pub fn Scheduler.supply(edit self, name: S, key: K, value: V, now: MonotonicTime) -> List<Ticket>? {
+  source = try @plan.position_of(name)
+  _ = @forget(name, key)
+  @memories[source].store(key, :found(value), since: now, now)
+
+  // A lookup that's still shared hasn't been sent, so the value stands in for its reply.
+  id = @lines[source].shared_lookup(key) else return []
+  if @lines[source].queue.has(id) { @note_released(id) }
+  @deliver(Batch { name, keys: [key], ids: [id], sent: now }, [:found(value)])
 }
 
 pub fn Scheduler.is_complete(self, ticket: Ticket) -> Bool {

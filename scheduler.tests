@@ -127,6 +127,17 @@ test "a retry doesn't wait for a request that everyone has given up on" {
   expect reply(edit blog, fresh) == [second_try]
 }
 
+test "a supplied key that's released, but not yet sent, is answered and left out" {
+  var blog = new_blog()
+  _ = blog.ask([(:posts, 1), (:posts, 2), (:posts, 3), (:posts, 4)], start)
+  reader = blog.ask([(:posts, 5)], start)
+  _ = expect_batch(edit blog, :posts, [1, 2, 3])
+
+  expect blog.supply(:posts, 5, "x", start) == [reader]
+  expect blog.collect(reader) == [:found("x")]
+  _ = expect_batch(edit blog, :posts, [4])
+}
+
 test "giving up on a key that's released, but not yet sent, leaves it shared" {
   var blog = new_blog()
   stayer = blog.ask([(:posts, 1), (:posts, 2), (:posts, 3), (:posts, 4)], start)

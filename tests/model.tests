@@ -226,17 +226,24 @@ fn Model.deliver(edit self, request: Int) -> Set<Int> {
       })
     }
 
-    for edit waiter in @waiters {
-      if not each.sharers.has(waiter.ticket) { continue }
-      for slot, asked in waiter.asked {
-        if asked != (each.name, each.key) or waiter.answers[slot] is not none { continue }
-        waiter.answers[slot] = answer
-        if waiter.is_complete() { completed.add(waiter.ticket) }
-      }
-    }
+    completed.add_all(@settle(each, answer))
   }
 
   @wanted.retain(each => each.request != request)
+  completed
+}
+
+fn Model.settle(edit self, wanted: Wanted, answer: Answer<Value, Down>) -> Set<Int> {
+  var completed = Set<Int>()
+  for edit waiter in @waiters {
+    if not wanted.sharers.has(waiter.ticket) { continue }
+    for slot, asked in waiter.asked {
+      if asked != (wanted.name, wanted.key) or waiter.answers[slot] is not none { continue }
+      waiter.answers[slot] = answer
+      if waiter.is_complete() { completed.add(waiter.ticket) }
+    }
+  }
+
   completed
 }
 
@@ -259,6 +266,14 @@ fn Model.forget(edit self, name: Name, key: Int?) {
       each.is_closed = true
     }
   }
+}
+
+// Returns the tickets that this completes.
+fn Model.supply(edit self, name: Name, key: Int, value: Value) -> Set<Int> {
+  @forget(name, key)
+  @store(Kept { name, key, answer: :found(value), since: @now })
+  at = @wanted.find_where(each => each.name == name and each.key == key and each.request is none)
+  @settle(@wanted.remove(at else return Set()), :found(value))
 }
 
 // The scheduler and the model, side by side.
@@ -329,8 +344,13 @@ fn Pair.take_step(edit self, edit rng: random.Rng, most_asked: Int, key_count: I
 
 fn Pair.report_write(edit self, edit rng: random.Rng, key_count: Int) {
   (name, key) = (Name.all[rng.below(4)], rng.below(key_count))
-  match rng.below(3) {
-    0 => {
+  match rng.below(6) {
+    0..=2 => {
+      value = Value { name, key, request: -1 - rng.below(1 << 32) }  // No request has this number.
+      completed = @scheduler.supply(name, key, value, @model.now)
+      expect completed?.sorted() == @model.supply(name, key, value).keys().sorted()
+    }
+    3 => {
       expect @scheduler.forget_all(name)
       @model.forget(name, none)
     }
