@@ -23,6 +23,7 @@ pub type PlanError<S> = plans.PlanError<S>
 pub type Reply<K: Key, V, E> = answers.Reply<K, V, E>
 pub type Answer<V, E> = answers.Answer<V, E>
 pub type Failure<E> = answers.Failure<E>
+pub type WaveSize = Int where it >= 1
 
 // The `max_remembered` of a source that has no limit.
 pub const unlimited: MemoryLimit = Int.max_value()
@@ -144,6 +145,27 @@ pub fn Task.map<S: Key + Copy + Owned, K: Key + Copy + Owned, V: Copy + Owned, E
     Group { unstarted: items.size, max_tasks },
     () => tasks.map(items, max_tasks, item => @run_child(child => work(edit child, item))),
   )
+}
+
+// Like `map`, but takes the items `wave_size` at a time, and starts each wave once all of the last
+// have ended. Under `max_tasks`, a task that finds its answers remembered is replaced early, so the
+// requests get ever smaller.
+//
+// The first failure cancels its wave, and no more start. If a cancel or a deadline keeps one from
+// starting, this fails with `:canceled`.
+pub fn Task.map_in_waves<S: Key + Copy + Owned, K: Key + Copy + Owned, V: Copy + Owned, E: Copy + Owned, X, R: Owned, F>(
+  edit self,
+  items: [X],
+  wave_size: WaveSize,
+  work: concurrent fn(edit Task<S, K, V, E>, X) -> R fails F,
+) -> List<R> fails F | Failure<E> uses tasks {
+  var results = List<R>()
+  for wave in items.chunks(wave_size) {
+    if not tasks.may_wait() { fail Failure<E>.canceled }
+    results.append(@map(wave, work))
+  }
+
+  results
 }
 
 // Calls two different functions, each in a task of its own, and returns both results. If one fails,

@@ -1,0 +1,112 @@
+// Lists that run in waves.
+
+import rounds { Plan, Reply, Source, unlimited }
+import sim
+import tasks
+import ./backend { Backend, Name, Problem, Recorder, Task, fetch, timeline }
+
+with Backend = Recorder.new()
+
+const posts: List<Int> = [1, 2, 3, 4, 5, 6, 7, 8, 9]
+const authors: List<Int> = [1, 2, 1, 1, 3, 2, 3, 1, 2]
+
+fn plan() -> Plan<Name> {
+  Plan.new([
+    Source { name: Name.posts, max_delay: forever, leads_to: [:users], max_remembered: unlimited },
+    Source { name: Name.users, max_delay: forever, max_remembered: unlimited },
+  ])
+}
+
+fn list_authors(edit task: Task) -> List<Text> {
+  task.map_in_waves(posts, wave_size: 3, (child, post) => {
+    "{child.load(:posts, post)} by {child.load(:users, authors[post - 1])}"
+  })
+}
+
+test "each wave starts once all of the last have ended, and the results keep their order" {
+  sim.set_max_delay(0ms)
+  lines = simulate(only: [], () => rounds.run(plan(), fetch, list_authors))
+  expect lines == posts.map(post => "posts {post} by users {authors[post - 1]}")
+  expect Backend.elapsed() == 50ms
+  expect timeline() == [
+    "0ms posts [1, 2, 3]",
+    "10ms users [1, 2]",
+    "20ms posts [4, 5, 6]",
+    "30ms users [3]",
+    "40ms posts [7, 8, 9]",
+  ]
+}
+
+fn without_post_5(name: Name, keys: [Int]) -> Reply<Int, Text, Problem> {
+  _ = fetch(name, keys)
+  :found(Map.of(keys.filter(key => (name, key) != (:posts, 5)), key => (key, "{name} {key}")))
+}
+
+test "no wave starts after a failure" {
+  sim.set_max_delay(0ms)
+  expect simulate(only: [], () => rounds.run(plan(), without_post_5, list_authors)) fails :missing
+  expect Backend.elapsed() == 30ms
+  expect timeline() == ["0ms posts [1, 2, 3]", "10ms users [1, 2]", "20ms posts [4, 5, 6]"]
+}
+
+fn sleep_or_fail(post: Int) {
+  _ = tasks.sleep(if post == 2 { 5ms } else { 1h })
+  if post == 2 { fail Problem.forbidden }
+}
+
+test "a failure of any type cancels the rest of its wave" {
+  sim.set_max_delay(0ms)
+  rounds.run(plan(), fetch, (edit task: Task) => {
+    expect task.map_in_waves(posts, 3, (_, post) => sleep_or_fail(post)) fails Problem.forbidden
+  })
+
+  expect Backend.elapsed() == 5ms
+}
+
+// Each task is recorded as a request, and then sleeps for 10 ms. None of them fails.
+fn sleep_in_waves(limit: Duration) -> List<Int> {
+  sim.set_max_delay(0ms)
+  rounds.run(plan(), fetch, (edit task: Task) => tasks.limit_waits(limit, () => {
+    task.map_in_waves(posts, wave_size: 4, (_, post) => {
+      Backend.record(:posts, [post])
+      _ = tasks.sleep(10ms)
+      post
+    })
+  }))
+}
+
+test "no wave starts after a cancel, and the list fails instead of coming back short" {
+  (limit, started) = each((0ms, 0), (5ms, 4), (15ms, 8))
+  expect sleep_in_waves(limit) fails :canceled
+  expect Backend.requests().size == started
+}
+
+test "a cancel in the last wave leaves the results to its tasks" {
+  expect sleep_in_waves(limit: 25ms) == posts and Backend.elapsed() == 25ms
+}
+
+test "a list can be empty, or shorter than a wave" {
+  (count, wave_size) = (each(0, 1, 9), each(1, 10, Int.max_value()))
+  results = rounds.run(plan(), fetch, (edit task: Task) => {
+    task.map_in_waves(posts[..count], wave_size, (_, post) => post)
+  })
+
+  expect results == posts[..count]
+}
+
+test "other tasks' keys stay held from one wave to the next" {
+  sim.set_max_delay(0ms)
+  _ = simulate(
+    only: [],
+    () => rounds.run(
+      plan(),
+      fetch,
+      (edit task: Task) => task.all(
+        child => child.map_in_waves([1, 2, 3], 2, (each, post) => each.load(:posts, post)),
+        child => child.load(:users, 1),
+      ),
+    ),
+  )
+
+  expect timeline() == ["0ms posts [1, 2]", "10ms posts [3]", "20ms users [1]"]
+}
