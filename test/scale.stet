@@ -29,12 +29,13 @@ fn measure(
   max_batch: Int,
   expected_requests: Int,
   shards: [Name] = [],
+  max_remembered: Int = 0,
   load: fn(edit Task) -> Bool fails rounds.Failure<Down>,
 ) {
   followers = [Name.users] + shards
   plan = Plan<Name>.new(
     [Source { name: Name.posts, max_delay: forever, max_batch, leads_to: followers }]
-      + followers.map(name => Source { name, max_delay: forever, max_batch })
+      + followers.map(name => Source { name, max_delay: forever, max_batch, max_remembered })
   )
 
   start = Clock.monotonic()
@@ -89,6 +90,74 @@ fn send_all_at_once(count: Size) {
   }
 }
 
+// Tasks ask for a remembered key until another's key, which is due at once, has been sent. Returns
+// the most lookups that any of them made.
+fn most_lookups_past_due() -> Int {
+  plan = Plan<Name>.new([Source { name: :users, max_delay: 0s, max_remembered: 2 }])
+  with Requests = Counter {} {
+    counts = rounds.run(plan, fetch, (edit task: Task) => {
+      task.supply(:users, 0, 1)
+      task.map(numbers(100), (child, id) => {
+        if id == 0 { _ = child.load(:users, 1) }
+        var count = 0
+        while Requests.total() == 0 { count += child.load(:users, 0) }
+        count
+      })
+    })
+
+    counts.max() else panic("there are tasks")
+  }
+}
+
+fn measure_remembering() {
+  // A task can be paused at a bad moment on a busy machine, so the best of several runs counts.
+  lookups = List.filled_by(10, _ => most_lookups_past_due()).min() else panic("it ran")
+  Console.print("100 busy tasks: {lookups} lookups each before a due key was sent")
+  if lookups > 10 { fail WrongResult { load: "100 busy tasks", requests: 1 } }
+
+  measure("1,000,000 lookups in a row, all remembered", 1000, 1, max_remembered: 1000, task => {
+    load_list(edit task, 1000)
+      and numbers(1_000_000).all(id => task.load(:users, id % 1000) == id % 1000 + 1)
+  })
+
+  measure(
+    "1,000,000 keys, of which 1,000 are remembered",
+    1000,
+    1999,
+    max_remembered: 1000,
+    task => {
+      load_list(edit task, 1_000_000) and load_list(edit task, 1_000_000)
+    },
+  )
+
+  measure("1,000,000 tasks in waves, half remembered", 1000, 1000, max_remembered: 1000, task => {
+    keys = numbers(1_000_000).map(id => if id % 2 == 0 { id % 1000 } else { id })
+    task.map_in_waves(keys, 1000, (child, key) => child.load(:users, key))
+      == keys.map(key => key + 1)
+  })
+
+  measure("20,000 tasks that each forget all", 20_000, 1, max_remembered: 1000, task => {
+    values = task.map(numbers(20_000), (child, id) => {
+      child.forget_all(:users)
+      child.load(:users, id)
+    })
+
+    values == numbers(20_000).map(id => id + 1)
+  })
+
+  measure("1,000,000 held keys that are supplied", 2_000_000, 1, max_remembered: 1000, task => {
+    (is_right, _) = task.all(
+      child => load_list(edit child, 1_000_000),
+      child => {
+        _ = child.load(:posts, 1)
+        for key in 0..1_000_000 { child.supply(:users, key, key + 1) }
+      },
+    )
+
+    is_right
+  })
+}
+
 fn main() {
   send_all_at_once(20_000)
   measure("1,000,000 keys in one request", 1_000_000, 1, task => load_list(edit task, 1_000_000))
@@ -117,4 +186,6 @@ fn main() {
   measure("20,000 tasks, in a ring of 1,024 sources", 20_000, 1025, shards, task => {
     load_across(edit task, 20_000, id => [shards[id % 1024], Name.posts])
   })
+
+  measure_remembering()
 }
