@@ -88,6 +88,13 @@ pub RunState<S, K, V, E> is Hub<S, K, V, E> {
 
   // The task that supplies is running, so this can't make a batch ready.
   fn supply(edit self, source: S, key: K, value: V) -> Bool {
+    // Each task whose last answer this was is woken.
+    claim every ticket: Ticket {
+      if @scheduler.has_all_answers(ticket) and not (old @scheduler).has_all_answers(ticket) {
+        @resumed.get(ticket) is some(resumed) and wake(resumed) called
+      }
+    }
+
     completed = @scheduler.supply(source, key, value, Clock.monotonic()) else return false
     @resume(completed)
     true
@@ -168,6 +175,10 @@ fn RunState.answer(edit self, batch: Batch<S, K>, answers: [Answer<V, E>]) {
 }
 
 fn RunState.resume(self, tickets: [Ticket]) {
+  claim every ticket in tickets {
+    @resumed.get(ticket) is some(resumed) and wake(resumed) called
+  }
+
   for ticket in tickets {
     wake(@resumed.get(ticket) else panic("each wait has a task"))
   }

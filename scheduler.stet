@@ -62,6 +62,17 @@ pub type Scheduler<S: Key + Copy + Owned, K: Key + Copy + Owned, V: Copy + Owned
 }
   claim @lines.size == @plan.names.size and @asked.size == @next_ticket
 
+  // Each source's memory has the limits that it was declared with.
+  claim @memories.size == @plan.rules.size and every source, memory in @memories {
+    memory.limit == @plan.rules[source].max_remembered
+      and memory.max_age == @plan.rules[source].max_age
+  }
+
+  // Sending, answering and ending waits don't change what's remembered.
+  claim every pub method except [ask, remember, forget, forget_all, supply] {
+    identical(@memories, old @memories)
+  }
+
   // A lookup's id stands for the source and key that its first slot asked for. It's only filed
   // under those, and only joined by slots that asked for the same.
   claim every source, line in @lines {
@@ -86,6 +97,13 @@ pub type Scheduler<S: Key + Copy + Owned, K: Key + Copy + Owned, V: Copy + Owned
       and every waiter in lookup.waiters {
         has_asked(@asked, waiter.0, waiter.1, @plan.names[lookup.source], lookup.key)
       }
+  }
+
+  // Nothing that's shared was sent after `last_sent`.
+  claim every line in @lines {
+    every _, id in line.open {
+      line.is_unsent(id) or (line.last_sent is some(last) and id <= last)
+    }
   }
 
   // The counts are exact.
@@ -135,14 +153,20 @@ pub fn Scheduler.ask(edit self, wanted: [(S, K)], now: MonotonicTime) -> Ticket 
   claim @waits.get(result) is some(wait) and wait.slots.size == wanted.size
   claim @asked == old @asked + [wanted] and result == (old @asked).size
 
-  // Each key waits for an answer, unless its source is undeclared. No other wait is touched.
+  // Each key waits for an answer, unless its source is undeclared or remembers one for that key. No
+  // other wait is touched.
   claim @waits.get(result) is some(wait) and every at, slot in wait.slots {
     if @plan.position_of(wanted[at].0) is none {
       slot is :settled(:failed(:undeclared_source))
+    } else if (old self).remembered(wanted[at].0, wanted[at].1, now) is some(answer) {
+      slot is :settled(given) and identical(given, answer)
     } else {
       slot is :pending(_)
     }
   }
+
+  // Asking doesn't change or renew what's remembered.
+  claim have_same_answers(@memories, old @memories)
 
   claim every other: Ticket {
     other == result or identical(@waits.get(other), (old @waits).get(other))
@@ -165,6 +189,7 @@ pub fn Scheduler.ask(edit self, wanted: [(S, K)], now: MonotonicTime) -> Ticket 
   for slot, (name, key) in wanted {
     invariant wait.slots.size == slot
     invariant @lines.size == (old @lines).size
+    invariant have_same_answers(@memories, old @memories)
     invariant every source, line in @lines {
       every entry in line.queue.entries() {
         (old @lines)[source].queue.has(entry.key)
@@ -223,7 +248,7 @@ pub fn Scheduler.next_batch(edit self, now: MonotonicTime, task_count: Int) -> B
   }
 
   // Its keys are ones that were asked of its source, and taking it answers nothing.
-  claim if result is some(batch) { @has_issued(batch) }
+  claim if result is some(batch) { @has_issued(batch) and batch.sent == now }
   claim every ticket: Ticket {
     identical(@waits.get(ticket)?.slots, (old @waits).get(ticket)?.slots)
   }
@@ -238,7 +263,7 @@ pub fn Scheduler.next_batch(edit self, now: MonotonicTime, task_count: Int) -> B
 
 fn Scheduler.take_batch(edit self, source: Size, now: MonotonicTime) -> Batch<S, K> {
   require source < @lines.size
-  claim @has_issued(result)
+  claim @has_issued(result) and result.sent == now
 
   @lines[source].take_batch(@plan.names[source], @plan.rules[source].max_batch, now)
 }
@@ -339,6 +364,23 @@ pub fn Scheduler.remember(
 ) {
   require answers.size == batch.keys.size
 
+  // A key only gains the batch's own answer for it, until that's too old, and only if its lookup is
+  // still shared.
+  claim every source, memory in @memories {
+    every key: K, time: MonotonicTime {
+      if memory.answer_at(key, time) is some(answer) {
+        identical((old @memories)[source].answer_at(key, time), answer)
+          or any at in 0..answers.size {
+            @plan.names[source] == batch.name
+              and batch.keys[at] == key
+              and identical(answer, answers[at])
+              and time < batch.sent + @plan.rules[source].max_age
+              and @lines[source].shared_lookup(key) == batch.ids[at]
+          }
+      }
+    }
+  }
+
   source = @plan.position_of(batch.name) else panic("a batch's source is declared")
   edit memory = @memories[source]
   if memory.limit == 0 { return }
@@ -415,6 +457,10 @@ fn Scheduler.settle(
 // Drops the key's answer, and stops sharing any request for it. Returns false if the source is
 // undeclared.
 pub fn Scheduler.forget(edit self, name: S, key: K) -> Bool {
+  claim result == (@plan.position_of(name) is not none)
+  claim every time: MonotonicTime { @remembered(name, key, time) is none }
+  claim not @shares_request(name, key)
+
   source = @plan.position_of(name) else return false
   @memories[source].forget(key)
   edit line = @lines[source]
@@ -424,6 +470,10 @@ pub fn Scheduler.forget(edit self, name: S, key: K) -> Bool {
 
 // The same, for all of a source's keys.
 pub fn Scheduler.forget_all(edit self, name: S) -> Bool {
+  claim result == (@plan.position_of(name) is not none)
+  claim every key: K, time: MonotonicTime { @remembered(name, key, time) is none }
+  claim every key: K { not @shares_request(name, key) }
+
   source = @plan.position_of(name) else return false
   @memories[source].forget_all()
   @lines[source].last_forgotten = @lines[source].last_sent
@@ -433,6 +483,15 @@ pub fn Scheduler.forget_all(edit self, name: S) -> Bool {
 // Forgets the key, and stores this value for it. Returns the waits that are now complete, or none
 // if the source is undeclared.
 pub fn Scheduler.supply(edit self, name: S, key: K, value: V, now: MonotonicTime) -> List<Ticket>? {
+  claim (result is none) == (@plan.position_of(name) is none)
+  claim every time: MonotonicTime {
+    if @remembered(name, key, time) is some(answer) {
+      answer is :found(kept) and identical(kept, value)
+    }
+  }
+
+  claim if result is some(tickets) { @has_just_completed(old self, tickets) }
+
   source = try @plan.position_of(name)
   _ = @forget(name, key)
   @memories[source].store(key, :found(value), since: now, now)
@@ -510,6 +569,8 @@ fn Line.shared_lookup(self, key: K) -> LookupId? {
 
 // Returns the id of the key's lookup. If it has none, this queues one under `new_id`.
 fn Line.open_lookup(edit self, key: K, new_id: LookupId) -> LookupId {
+  claim (old self).shared_lookup(key) == result or (result == new_id and @queue.has(new_id))
+
   if @shared_lookup(key) is some(id) { return id }
   @open[key] = new_id
   _ = @queue.put(new_id, key)
@@ -549,6 +610,7 @@ fn Line.take_batch<K: Key + Copy + Owned, S>(
   now: MonotonicTime,
 ) -> Batch<S, K> {
   claim result.keys.size == min(old @ready.size, limit) and identical(result.name, old name)
+  claim result.sent == now
   claim is_oldest_of(result.ids, old @ready, left: @ready)
 
   var keys = List<K>(), ids = List<LookupId>()
@@ -558,7 +620,7 @@ fn Line.take_batch<K: Key + Copy + Owned, S>(
     entry = @ready.pop_first() else break
     keys.push(entry.value)
     ids.push(entry.key)
-    @last_sent = entry.key
+    @last_sent = max(entry.key, @last_sent else entry.key)
   }
 
   Batch { name, keys, ids, sent: now }
@@ -641,6 +703,31 @@ spec fn Scheduler.has_only_own_answers(
           and @slot(ticket, slot) is some(:settled(answer))
           and identical(answer, answers[at])
       }
+  }
+}
+
+// The answer that a lookup would get from memory at that time.
+spec fn Scheduler.remembered(self, name: S, key: K, time: MonotonicTime) -> Answer<V, E>? {
+  (try @memories.get(try @plan.position_of(name))).answer_at(key, time)
+}
+
+// Whether a lookup would join a request that has been sent.
+spec fn Scheduler.shares_request(self, name: S, key: K) -> Bool {
+  @plan.position_of(name) is some(source)
+    and @lines.get(source) is some(line)
+    and line.shared_lookup(key) is some(id)
+    and not line.queue.has(id)
+    and not line.ready.has(id)
+}
+
+spec fn have_same_answers<K: Key + Copy + Owned, V: Copy + Owned, E: Copy + Owned>(
+  memories: [Memory<K, V, E>],
+  before: [Memory<K, V, E>],
+) -> Bool {
+  memories.size == before.size and every source, memory in memories {
+    every key: K, time: MonotonicTime {
+      identical(memory.answer_at(key, time), before[source].answer_at(key, time))
+    }
   }
 }
 
