@@ -45,6 +45,9 @@ To use it, run `stet add PATH acme/rounds` with this folder's path, and put `may
 | `task.load_many(source, keys)` | The same, for one source. |
 | `task.load(source, key)` | Returns one value, or fails with the reason that there's none. |
 | `task.map(items, work)`, `task.all(f, g)` | Start nested tasks, as `tasks.map` and `tasks.all` do. Each gets its own task to load with. |
+| `task.map_in_waves(items, wave_size, work)` | Like `map`, but starts each wave once all of the last have ended. |
+| `task.forget(source, key)`, `task.forget_all(source)` | After a write, keeps later lookups from getting an older answer. |
+| `task.supply(source, key, value)` | Forgets a key, and gives it a value that you already have. |
 | `task.step_aside(work)` | Waits for something else, without holding any source back. |
 
 `fetch` returns `:found(values)`, `:failed(error)` for the whole request, or `:mixed(answers)` if keys can fail separately. A key's failure is `:missing`, `:reported(error)`, `:crashed` (its fetch panicked or ran out of memory), `:canceled` or `:undeclared_source`.
@@ -64,19 +67,69 @@ It waits for a task upstream even if that task also needs another held source, i
 
 A link that you leave out costs extra requests, and one too many costs time, but neither causes a wrong answer.
 
-Tasks that ask for the same key share its request. Once one of them gives up on a key that has been sent, the next lookup of it gets a new request, so a retry leaves one that's stuck.
+Tasks that ask for the same key share its request. Once one of them gives up on a key that has been sent, or any task forgets it, the next lookup of it gets a new request, so a retry leaves one that's stuck.
 
 A task that's sleeping or doing other I/O might be about to ask for anything, so it holds every source until it's full or due. Put such a wait in `step_aside`. That matters most if it waits for another task, as on a lock or a queue, since with a `max_delay` of `forever` they could otherwise wait for each other.
 
 Tasks share one core, so one that computes without waiting makes a due request late, as it would any timer. That includes `fetch`. When several requests are released, the one that's due first is started first, except that the oldest is never passed over twice in a row.
 
+## Remembering answers
+By default, a key is fetched again once its answer has arrived. Give its source a `max_remembered`, which may be `rounds.unlimited`, and each run keeps that many answers. `max_age` limits how long, and is `forever` by default. With the `fetch` above:
+
+```stet
+fn main() {
+  plan = Plan<Table>.new([
+    Source { name: :posts, max_delay: 100ms, leads_to: [:users] },
+    Source { name: :users, max_delay: 100ms, max_remembered: 1000, max_age: 1m },
+  ])
+
+  rounds.run(plan, fetch, task => {
+    task.supply(:users, 0, 45)  // We already have this user.
+    ages = task.map_in_waves([1, 2, 3, 4], wave_size: 2, (child, post) => {
+      child.load(:users, child.load(:posts, post))
+    })
+
+    Console.print("{ages}")
+    task.forget(:users, 1)  // We've just changed this one.
+    Console.print("{task.load(:users, 1)}")
+  })
+}
+```
+```text
+fetching posts [1, 2]
+fetching users [1]
+fetching posts [3, 4]
+[31, 45, 31, 45]
+fetching users [1]
+31
+```
+
+- **What's kept.** A value is remembered, and so is `:missing`, but no other failure. Nor is the reply for a key that was forgotten, supplied or given up on after it was sent.
+- **Using it.** A remembered key is answered as it's asked for. It isn't sent, and doesn't help fill a request. A task that also asks for other keys waits for those, keeps the answers that it has, and counts as having asked each source. Otherwise it goes straight on, though it lets other tasks run now and then, and whenever a key is due. A canceled task still gets only `:canceled`.
+- **Age** runs from when the request was sent, and use doesn't renew it. An answer expires on reaching `max_age`, and then takes no room.
+- **Past the limit,** the answer that was least recently stored or looked up is dropped. Waiting tasks still get the whole reply.
+
+### Forgetting and supplying
+Call `forget` or `forget_all` after a write, even one that failed or was canceled, since it may have landed. What's remembered is dropped. A request that's already sent answers the tasks that are waiting for it, but no later lookup of a forgotten key joins it. A key that's not yet sent keeps its place.
+
+Call `supply` when you already have a value, as when a post came with its author. It forgets the key, and then stores the value with an age of zero. If the key is waiting to be sent, its tasks get the value at once, and it isn't sent.
+
+All three work for a source that remembers nothing, and in a canceled task. They never wait, and only fail with `:undeclared_source`.
+
+### When to use waves
+Use `map_in_waves` when a list is too long to run all at once, and its tasks ask a source that remembers. With `map` and `max_tasks`, a task that finds its answers remembered ends early, and its replacement is out of step with the rest, so the requests get ever smaller. A wave's tasks start together, and so ask together. The cost is that each wave waits for its slowest task, so keep to `map` if nothing is remembered and some tasks take much longer than others.
+
+The results keep their order, and `wave_size` has to be at least 1. The first failure cancels its wave, and no more start. If a cancel or a deadline keeps a wave from starting, the call fails with `:canceled`.
+
 ## What's proved
-The proofs are about the plan, the scheduler, the count of tasks and the state that a run's tasks share. They stop at the code that starts tasks, waits and calls `fetch`, which is only tested. They cover calls that return, and are checked for `Int` and for the types that the demo and the scripts use.
+The proofs are about the plan, the scheduler and its memory, the count of tasks and the state that a run's tasks share. They stop at the code that starts tasks, waits and calls `fetch`, which is only tested. They cover calls that return, and are checked for `Int` and for the types that the demo and the scripts use.
 
 - **Plans.** A plan is refused just when a name is declared twice, or is led to but not declared, and the failure names it. Each source keeps its limits. Finding what's upstream of each is only tested.
 - **Sizes.** No batch is empty, or larger than its source's limit. That its keys are all different is only tested.
-- **Never another key's answer.** A key gets only what the reply has for it, and is `:missing` only if the reply left it out or said so. When a batch's answers are recorded, each goes only to places that asked that source for that key, and never replaces an earlier answer. Passing the answers from the reply to the scheduler, and that they reach every place that's waiting, are only tested.
+- **Never another key's answer.** From a reply, a key gets only what that has for it, and is `:missing` only if the reply left it out or said so. When a batch's answers are recorded, each goes only to places that asked that source for that key, and never replaces an earlier answer. Passing the answers from the reply to the scheduler, and that they reach every place that's waiting, are only tested.
 - **Resuming once.** A wait is complete just when each of its keys has an answer, and recording the last one wakes its task. Its answers can be collected once. There are as many as it had keys, each in its place, and those that haven't come are `:canceled`. That the task keeps waiting until then is only tested.
+- **Memory.** A source never remembers more answers than its limit, and each is a value or `:missing`. A lookup is answered at once just when its own source has an answer for that key that hasn't expired. That's the latest one stored, and use doesn't renew it. A reply only stores each key's own answer, only if a new lookup could still have joined it, and only until the maximum age after its batch was taken to be sent. That every such answer is stored, which one is dropped past the limit, that expired ones take no room, and the time at which a reply or a value is stored, are only tested.
+- **Forgetting and supplying.** Just after a key or its source is forgotten, nothing is remembered for it, and there's no sent request that a lookup would join. Just after a key is supplied, nothing but that value is remembered for it, and each task that now has all its answers is woken. That a forgotten request is never shared again later, that supplying ends the sharing too and answers a held key, and that an unsent key keeps its place, are only tested.
 - **Delays.** A key that's put in a queue is due after its source's delay. When the scheduler has nothing to send, no key is due or released, and the time that the sender is told to wait ends no later than any key's. That each key is put in its queue, and that the sender then sends on time, are only tested.
 - **Holding back.** While any task is counted as running, a source releases keys only if they fill a request or one of them is due. The count of waiting tasks is exact, and the count of all tasks doesn't drift as groups of children come and go. The sender is woken whenever a task asks, or that count falls. That tasks report when they start, end and step aside is only tested.
 - **Waiting for work upstream.** Once every task is waiting, a source that's neither full nor due is never chosen while a task upstream is only waiting for replies. Here a task that came later on the source's cycle doesn't count as upstream. For the tasks that need held sources, a search puts the sources in order. A source isn't chosen while a task upstream only needs earlier ones, unless another source on its cycle has a task waiting for replies. That the order follows what waits for what, which source a ring or such a cycle sends, and keeping track of what each task has asked and needs, are only tested.
@@ -87,15 +140,16 @@ The proofs are about the plan, the scheduler, the count of tasks and the state t
 "Wakes" here means that the hub calls its one-line `wake` with the right signal. That the waiter then runs is only tested.
 
 ## What's only tested
-- The scheduler follows a plain model of the rules in [NOTES.md](NOTES.md), through random plans and events, with small waits and large ones. It has to release just the model's keys in each round, and never let a lookup join a request that a task has given up on (tests/model.tests).
+- The scheduler follows a plain model of the rules in [NOTES.md](NOTES.md), through random plans and events, with small waits and large ones. It has to release just the model's keys in each round, remember just the model's answers, and never let a lookup join a request for a key that a task has given up on, forgotten or supplied (tests/model.tests).
+- Random trees of tasks that read and write the same keys at once never get an answer from before a write, or a remembered one that's too old (tests/staleness.tests).
 - The exact rounds for tasks that hold each other's sources, in every order of declaring them, and that a busy source doesn't starve its cycle on random plans (tests/holding.tests).
 - Random trees of tasks, run in many orders with failures and deadlines, all finish, and get their own answers from requests that keep to their limits (tests/simulation.tests).
 - In such trees, no key waits without a reason, and each task resumes when its last answer comes. A request that's neither full nor due isn't sent while a task is running, or is only waiting for replies, some of them from upstream and off its cycle. Times are checked to the millisecond, on a simulated clock (tests/timing.tests).
 - With a `fetch` that doesn't wait, a round has the same keys, a busy source doesn't starve its cycle, and a due key isn't kept behind a long list (tests/no_waiting.tests).
 - Spreading a wait over 128 sources less than doubles its cost, counted as memory allocated (tests/shards.tests).
-- The exact rounds for chains and cycles, a due key among many slow requests, and what follows a retry, a cancel or a panic (the rest of tests/).
-- A million keys in one request, 20,000 tasks at once, 20,000 requests at once, and waits and rings of 1,024 sources, on the real clock (test/scale.stet).
+- The exact rounds for chains and cycles, waves, a due key among many slow requests or remembered lookups, and what follows a retry, a cancel or a panic (the rest of tests/).
+- A million keys in one request, 20,000 tasks at once, 20,000 requests at once, waits and rings of 1,024 sources, and a million lookups through a source that remembers 1,000, on the real clock (test/scale.stet). That memory doesn't grow with those lookups was only measured by hand.
 - When requests use up the process's memory, each key still gets a value or `:crashed` (test/low_memory.sh).
 
 ## What's checked at run time
-That each waiting place still has its lookup, each wait its task, each request its batch, each child its group and each blocked wait its place in the index, and that indexes and counts are in range. A bug in those would end the process, or at least fail a request as `:crashed`.
+That each waiting place still has its lookup, each wait its task, each request its batch, each batch its source, each child its group and each blocked wait its place in the index, and that indexes and counts are in range. A bug in those would end the process, or at least fail a request as `:crashed`.
