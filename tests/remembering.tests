@@ -137,3 +137,14 @@ test "many remembered lookups in a row don't keep a due key from being sent" {
 
   expect timeline() == ["0ms users [1]", "{sent}ms comments [1]"]
 }
+
+test "once a run is canceled, a cleanup still gets what's remembered, and nothing else" {
+  sim.set_max_delay(0ms)
+  answers = tasks.limit_waits(20ms, () => rounds.run(users(), fetch, (edit task: Task) => {
+    _ = task.load_many(:users, [1])
+    _ = tasks.sleep(1h)
+    as_cleanup(() => task.load_many(:users, [1, 2]))
+  }))
+
+  expect answers == [:found("users 1"), :failed(:canceled)] and timeline() == ["0ms users [1]"]
+}
