@@ -34,9 +34,9 @@ None.
 - Keys in a reply that weren't in its request are ignored.
 - There's no limit on how many requests are in progress, since waiting for one to end could break rule 3. A fetch function can use a semaphore.
 - When a run's body ends, the requests still in progress are canceled, and the run returns once they've ended.
-- A key's reply is remembered only if a new lookup could still have joined that request for it. One that has already expired when it arrives isn't stored, and pushes nothing out.
-- An answer's age is judged as it's asked for. A task that also waits for other keys keeps it, even if it expires or is forgotten or dropped meanwhile, and counts as having asked its source.
+- An answer that has already expired when it arrives isn't stored, and pushes nothing out.
+- An answer's age is judged as it's asked for. A task that also waits for other keys keeps it, even if it expires or is forgotten or dropped meanwhile.
 - A wait's keys count as used in the order asked, and a reply's in the order of its request.
-- A task whose answers are all remembered never counts as waiting, so it goes on holding every source. It lets the other tasks run, so that a due key is still sent.
+- A task whose answers are all remembered never counts as waiting, so it goes on holding every source.
 - A request counts as sent once it's handed to the task that calls `fetch`, which may be a moment before that call.
 - A wave never starts in a task that's canceled, not even the first, and the list then fails as `:canceled`. A cancel during the last wave leaves the results to its tasks, as in `map`.
