@@ -1,7 +1,7 @@
 # Notes
 
 ## Open questions about the spec
-None.
+- Should pacing hold a key past its source's maximum delay? The ticket on pacing doesn't mention that case, and SPEC.md and rule 3 say that nothing may. So for now a key that's due is sent even if its source has no room, and a long list that comes due all goes at once. Only a maximum delay of `forever` makes the limit strict.
 
 ## Rules that must always hold
 1. My task resumes exactly once for each wait, and not before all of its answers have arrived, unless it's canceled.
@@ -17,6 +17,10 @@ None.
 8. Once any task has forgotten or supplied a key, no lookup that begins later gets an answer that was requested or supplied before that.
 9. An answer from memory is the latest one stored for that same source and key. It's a value or `:missing`, and is younger than the maximum age.
 10. A source never remembers more answers than its limit.
+11. A source has room while it has fewer requests in progress than it declared. Without room it holds its keys, unless one is due (rule 3).
+12. However a request ends, it stops counting as in progress, and not before its fetching has ended.
+13. A full request never waits while its source has room.
+14. So long as every request ends, pacing never leaves my lookup unanswered.
 
 ## Other rules
 - Never starving a cycle outranks saving a request. So a source on a cycle doesn't wait for a task that's stuck behind the cycle's later work, though there's no ring. That counts as taking turns, and may cost an extra request.
@@ -32,7 +36,10 @@ None.
 - If a fetch is canceled, all of its keys are `:canceled`, whatever it returns.
 - A request that fails isn't retried, and only fails its own keys.
 - Keys in a reply that weren't in its request are ignored.
-- There's no limit on how many requests are in progress, since waiting for one to end could break rule 3. A fetch function can use a semaphore.
+- A request that goes without room, because a key is due, still takes the oldest keys up to the batch limit. It counts as in progress, so its source only has room again once it's back under its limit.
+- A request takes its room as its keys are released, which may be a moment before it's sent.
+- A full source that has no room waits for no task, so it isn't in a ring. One that isn't full may be, and then it isn't the one that goes.
+- When a cycle takes turns, a task that's only waiting for room counts as one that's waiting for replies.
 - When a run's body ends, the requests still in progress are canceled, and the run returns once they've ended.
 - An answer that has already expired when it arrives isn't stored, and pushes nothing out.
 - An answer's age is judged as it's asked for. A task that also waits for other keys keeps it, even if it expires or is forgotten or dropped meanwhile.
