@@ -162,7 +162,8 @@ pub RunState<S, K, V, E> is Requests {
   }
 }
 
-// A task holds the sources downstream until it resumes, so this can't make a batch ready either.
+// Ends a request, whatever became of it. A task holds the sources downstream until it resumes, so
+// this can only make a batch ready by making room for it.
 fn RunState.answer(edit self, batch: Batch<S, K>, answers: [Answer<V, E>]) {
   // Each task whose last answer this was is woken.
   claim every ticket: Ticket {
@@ -172,6 +173,7 @@ fn RunState.answer(edit self, batch: Batch<S, K>, answers: [Answer<V, E>]) {
   }
 
   @resume(@scheduler.deliver(batch, answers))
+  if @scheduler.end_request(batch) { wake(@changed) }
 }
 
 fn RunState.resume(self, tickets: [Ticket]) {
@@ -187,8 +189,8 @@ fn RunState.resume(self, tickets: [Ticket]) {
 // Claims can name this function, but not `wake_all`.
 fn wake(signal: tasks.Notify) { signal.wake_all() }
 
-// Sends each batch as soon as it's ready, until it's canceled. A limit on the requests in progress
-// could hold a key past its delay, so there is none.
+// Sends each batch as soon as it's ready, until it's canceled. The scheduler does the pacing. A
+// limit on the workers could hold a key past its delay, so there is none.
 pub fn send_batches<S: Key + Copy + Owned, K: Key + Copy + Owned, V: Copy + Owned, E: Copy + Owned>(
   fetch: concurrent fn(S, [K]) -> Reply<K, V, E>,
 ) {

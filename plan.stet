@@ -6,6 +6,7 @@ import graph
 pub type BatchLimit = Int where it >= 1
 pub type Delay = Duration where it >= 0s
 pub type MemoryLimit = Int where it >= 0
+pub type RequestLimit = Int where it >= 1
 
 // Something that answers many keys in one request, such as a table or a service.
 //
@@ -17,6 +18,9 @@ pub type MemoryLimit = Int where it >= 0
 // - `max_remembered`: how many of its answers a run remembers. By default that's none, and it may
 //   be `unlimited`.
 // - `max_age`: an answer is remembered until this long after its request was sent.
+// - `max_in_progress`: with this many requests in progress, it holds its keys until one ends. By
+//   default there's no limit. A key that's due still goes, so this is only strict if `max_delay` is
+//   `forever`.
 pub data Source<S> {
   name: S,
   max_delay: Delay,
@@ -24,6 +28,7 @@ pub data Source<S> {
   leads_to: List<S> = [],
   max_remembered: MemoryLimit = 0,
   max_age: Delay = forever,
+  max_in_progress: RequestLimit = Int.max_value(),
 }
 
 // Why a list of sources was refused. An `undeclared` name is in a `leads_to`, but isn't a source.
@@ -53,6 +58,7 @@ internal data Rules {
   is_feeder: Bool,
   max_remembered: MemoryLimit = 0,
   max_age: Delay = forever,
+  max_in_progress: RequestLimit = Int.max_value(),
 }
 
 // A checked list of sources. One plan can serve any number of runs.
@@ -132,6 +138,7 @@ pub fn Plan.new(sources: [Source<S>]) -> Plan<S> fails PlanError<S> {
     is_feeder: not sources[position].leads_to.is_empty(),
     max_remembered: sources[position].max_remembered,
     max_age: sources[position].max_age,
+    max_in_progress: sources[position].max_in_progress,
   })
 
   Plan { positions, names: sources.map(source => source.name), rules }

@@ -19,11 +19,12 @@ pub data Queued { size: Size, ticket: Ticket, due: MonotonicTime }
 
 // What's waiting on one source. Of the waiting tasks that have asked it for something, whether or
 // not that has been sent or answered, it has the first that has a key held anywhere, and the first
-// that's only waiting for replies.
+// that's only waiting for replies. It has room if another request would keep to its limit.
 pub data Backlog {
   queued: Queued? = none,
   first_blocked: Ticket? = none,
   first_unblocked: Ticket? = none,
+  has_room: Bool = true,
 }
 
 // `search` means that it depends on which sources the blocked tasks need.
@@ -64,7 +65,7 @@ internal fn choose(
   }
 
   for source, backlog in backlogs {
-    if backlog.queued is some(queued) and must_send(rules[source], queued, now) {
+    if backlog.queued is some(queued) and must_send(rules[source], queued, backlog.has_room, now) {
       return :release(source)
     }
   }
@@ -72,13 +73,17 @@ internal fn choose(
   if not is_quiet { return :hold }
 
   for source, backlog in backlogs {
-    if backlog.queued is some(queued) and not awaits_task(rules, backlogs, source, queued) {
+    if backlog.queued is some(queued)
+        and backlog.has_room
+        and not awaits_task(rules, backlogs, source, queued) {
       return :release(source)
     }
   }
 
   for source, backlog in backlogs {
-    if backlog.queued is some(queued) and not awaits_reply(rules, backlogs, source, queued) {
+    if backlog.queued is some(queued)
+        and backlog.has_room
+        and not awaits_reply(rules, backlogs, source, queued) {
       return :search
     }
   }
@@ -145,7 +150,8 @@ fn choose_by_place(
       continue
     }
 
-    if not awaits_reply(rules, backlogs, source, queued)
+    if backlog.has_room
+        and not awaits_reply(rules, backlogs, source, queued)
         and not awaits_ring_upstream(rules, backlogs, places, source)
         and not awaits_earlier_place(rules, askers, places[source], source, queued) {
       chosen[places[source]] = source
@@ -212,6 +218,7 @@ fn find_starved(rules: [Rules], backlogs: [Backlog], graph: WaitGraph) -> Size? 
     queued = backlogs[source].queued else continue
     stage = rules[source].stage
     if checked.has(stage)
+        or not backlogs[source].has_room
         or awaits_reply(rules, backlogs, source, queued)
         or not is_cycle_busy(rules, backlogs, source) {
       continue
@@ -284,8 +291,9 @@ fn Turns.prefers(self, a: Ready, b: Ready) -> Bool {
   }
 }
 
-fn must_send(rules: Rules, queued: Queued, now: MonotonicTime) -> Bool {
-  queued.size >= rules.max_batch or queued.due <= now
+// The maximum delay outranks pacing, so a key that's due doesn't wait for room.
+fn must_send(rules: Rules, queued: Queued, has_room: Bool, now: MonotonicTime) -> Bool {
+  (has_room and queued.size >= rules.max_batch) or queued.due <= now
 }
 
 // Whether a task that asked `feeder` counts as upstream of a source whose oldest key was queued by

@@ -18,6 +18,7 @@ pub type Source<S> = plans.Source<S>
 pub type BatchLimit = plans.BatchLimit
 pub type Delay = plans.Delay
 pub type MemoryLimit = plans.MemoryLimit
+pub type RequestLimit = plans.RequestLimit
 pub type Plan<S: Key + Copy + Owned> = plans.Plan<S>
 pub type PlanError<S> = plans.PlanError<S>
 pub type Reply<K: Key, V, E> = answers.Reply<K, V, E>
@@ -25,7 +26,7 @@ pub type Answer<V, E> = answers.Answer<V, E>
 pub type Failure<E> = answers.Failure<E>
 pub type WaveSize = Int where it >= 1
 
-// The `max_remembered` of a source that has no limit.
+// The `max_remembered` or `max_in_progress` of a source that has no limit.
 pub const unlimited: MemoryLimit = Int.max_value()
 
 // One task's way to look things up. Its methods edit it, so two tasks can't share one. To
@@ -51,8 +52,9 @@ type Link<S: Key + Copy + Owned, K: Key + Copy + Owned, V: Copy + Owned, E: Copy
 // Calls `body` with a first task, and returns its result or fails with its failure.
 //
 // Meanwhile it calls `fetch` for each batch, with a source's name and some keys, which are all
-// different. Any number of those calls may be in progress at once, each in a task of its own. One
-// that panics only fails its own keys. Those still in progress when `body` ends are canceled.
+// different. Each call has a task of its own, and any number may be in progress at once, unless
+// their source has a `max_in_progress`. One that panics only fails its own keys. Those still in
+// progress when `body` ends are canceled.
 pub fn run<S: Key + Copy + Owned, K: Key + Copy + Owned, V: Copy + Owned, E: Copy + Owned, R: Owned, F>(
   plan: Plan<S>,
   fetch: concurrent fn(S, [K]) -> Reply<K, V, E>,

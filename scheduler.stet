@@ -52,6 +52,7 @@ pub type Scheduler<S: Key + Copy + Owned, K: Key + Copy + Owned, V: Copy + Owned
   plan: Plan<S>,
   lines: List<Line<K>>,
   memories: List<Memory<K, V, E>>,
+  in_progress: List<Int>,  // how many of each source's batches are taken, and haven't ended
   askers: Askers,
   lookups: Map<LookupId, Lookup<K>> = Map(),
   waits: Map<Ticket, Wait<V, E>> = Map(),
@@ -144,7 +145,8 @@ pub fn Scheduler.new(take plan: Plan<S>) -> Scheduler<S, K, V, E> {
 
   memories = plan.rules.map(rules => Memory<K, V, E>.new(rules.max_remembered, rules.max_age))
   askers = Askers.new(lines.size)
-  Scheduler { plan, lines, memories, askers }
+  in_progress = List.filled(lines.size, 0)
+  Scheduler { plan, lines, memories, in_progress, askers }
 }
 
 // Begins a wait for these keys. `now` must not go backward from one call to the next.
@@ -231,7 +233,7 @@ pub fn Scheduler.ask(edit self, wanted: [(S, K)], now: MonotonicTime) -> Ticket 
 }
 
 // Takes a batch that should be sent now, if there is one. `task_count` is how many tasks are
-// either running or waiting here.
+// either running or waiting here. The batch is in progress until `end_request` is called with it.
 pub fn Scheduler.next_batch(edit self, now: MonotonicTime, task_count: Int) -> Batch<S, K>? {
   // No request is empty, or larger than its source's limit.
   claim if result is some(batch) {
@@ -265,7 +267,22 @@ fn Scheduler.take_batch(edit self, source: Size, now: MonotonicTime) -> Batch<S,
   require source < @lines.size
   claim @has_issued(result) and result.sent == now
 
+  @in_progress[source] += 1
   @lines[source].take_batch(@plan.names[source], @plan.rules[source].max_batch, now)
+}
+
+// Notes that a batch's fetching has ended. Returns whether its source had no room until now.
+pub fn Scheduler.end_request(edit self, batch: Batch<S, K>) -> Bool {
+  source = @plan.position_of(batch.name) else panic("a batch's source is declared")
+  had_room = @has_room(source)
+  @in_progress[source] -= 1
+  not had_room
+}
+
+// Keys that are released will be sent, so their requests already count.
+fn Scheduler.has_room(self, source: Size) -> Bool {
+  rules = @plan.rules[source]
+  @in_progress[source] + @lines[source].ready.size.ceil_div(rules.max_batch) < rules.max_in_progress
 }
 
 // Takes one step toward releasing the keys that shouldn't be held any longer. Returns false if
@@ -294,6 +311,7 @@ fn Scheduler.release_next(edit self, now: MonotonicTime, task_count: Int) -> Boo
     queued: @lines[source].queued(),
     first_blocked: @askers.first_blocked(source),
     first_unblocked: @askers.first_unblocked(source),
+    has_room: @has_room(source),
   })
 
   match policy.choose(@plan.rules, backlogs, now, is_quiet: @blocked_count == task_count) {
