@@ -5,7 +5,7 @@
 // all of them could deadlock. Places prevent that. Each source is placed after those that it waits
 // for, and those in a ring share a place. A source is only held for tasks that need nothing at its
 // own place or later. So however the places are given, some queue at the first of them can only be
-// waiting for requests that have been sent.
+// waiting for requests that have been sent, either for their replies or for their room.
 
 import ./plan { Rules }
 import ./rings { Blocked, WaitGraph }
@@ -109,7 +109,12 @@ internal fn search(rules: [Rules], backlogs: [Backlog], blocked: [Blocked]) -> L
 
   claim if is_stuck(backlogs, blocked) { not result.is_empty() }
 
-  oldest = backlogs.map(backlog => backlog.queued?.ticket)
+  // A source that's full is only held for room, so it can't be in a ring.
+  oldest = List.filled_by(rules.size, source => {
+    queued = try backlogs[source].queued
+    if queued.size < rules[source].max_batch { queued.ticket } else { none }
+  })
+
   graph = WaitGraph.new(rules, oldest, blocked)
   places = graph.places()
   sources = choose_by_place(rules, backlogs, blocked, places)

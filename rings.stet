@@ -14,7 +14,7 @@ pub type Blocked { pub ticket: Ticket, pub asked: [Size], pub needs: [Size] }
 // held source to the waits that could add to it. The last three lists have nodes for each source.
 pub type WaitGraph {
   rules: [Rules],
-  oldest: [Ticket?],  // who queued each source's oldest key
+  oldest: [Ticket?],  // who queued each source's oldest key, unless it's full
   waits: [Blocked],
   askers: List<List<Size>>,
   needers: List<List<Size>>,

@@ -185,3 +185,36 @@ test "a source on a busy cycle still waits for a task that needs an unrelated so
   lines = requests(sources, readers + [List.filled_by(5, round => [(Name.posts, round + 2)])])
   expect lines.filter(line => line.contains("users")) == ["20ms users [1, 2]"]
 }
+
+// A full request takes ads' only room. Then users and ads each wait for a task that needs the
+// other.
+fn paced_ring(ads_wanted: [(Name, Int)]) -> List<Text> {
+  ads = Source { name: Name.ads, max_delay: forever, max_batch: 2, max_in_progress: 1 }
+  requests(feed()[..3] + [ads], [
+    [[(:ads, 8), (:ads, 9)]],
+    [ads_wanted + [(Name.posts, 1)], [(:users, 1)]],
+    [[(:campaigns, 1), (:users, 2)], [(:ads, 3)]],
+  ])
+}
+
+test "a ring isn't broken by a source that has no room, though it's the oldest" {
+  expect paced_ring([(:ads, 1)]) == [
+    "0ms ads [8, 9]",
+    "0ms campaigns [1]",
+    "0ms posts [1]",
+    "0ms users [2]",
+    "10ms ads [1, 3]",
+    "20ms users [1]",
+  ]
+}
+
+test "a full source that's waiting for room isn't in a ring" {
+  expect paced_ring([(:ads, 1), (:ads, 2)]) == [
+    "0ms ads [8, 9]",
+    "0ms campaigns [1]",
+    "0ms posts [1]",
+    "10ms ads [1, 2]",
+    "20ms users [1, 2]",
+    "30ms ads [3]",
+  ]
+}

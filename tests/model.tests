@@ -36,7 +36,8 @@ type Model {
   now: MonotonicTime = MonotonicTime.distant_past(),
   wanted: List<Wanted> = [],
   waiters: List<Waiter> = [],
-  kept: List<Kept> = [],  // the least recently used is first
+  kept: List<Kept> = [],         // the least recently used is first
+  in_progress: List<Name> = [],  // the source of each request, from its release until it ends
   is_a_task_running: Bool = false,
 }
 
@@ -59,9 +60,14 @@ fn Model.due(self, wanted: Wanted) -> MonotonicTime {
   wanted.since + @sources[Int(wanted.name)].max_delay
 }
 
+fn Model.has_room(self, name: Name) -> Bool {
+  @in_progress.count(each => each == name) < @sources[Int(name)].max_in_progress
+}
+
+fn Model.is_full(self, name: Name) -> Bool { @queue(name).size >= @sources[Int(name)].max_batch }
+
 fn Model.must_send(self, name: Name) -> Bool {
-  queue = @queue(name)
-  queue.size >= @sources[Int(name)].max_batch or queue.any(each => @due(each) <= @now)
+  (@is_full(name) and @has_room(name)) or @queue(name).any(each => @due(each) <= @now)
 }
 
 fn Model.is_quiet(self) -> Bool {
@@ -81,7 +87,7 @@ fn Model.needs(self, waiter: Waiter) -> List<Name> {
 
 // The tasks that a source waits for, unless it's in a ring with them.
 fn Model.holders(self, name: Name) -> List<Waiter> {
-  if @queue(name).is_empty() { return [] }
+  if @queue(name).is_empty() or @is_full(name) { return [] }
   @waiters.filter(waiter => @is_upstream(waiter, name) and not @needs(waiter).has(name))
 }
 
@@ -131,12 +137,14 @@ fn Model.next_to_release(self) -> Name? {
     Name.all.filter(name => not @queue(name).is_empty()).sorted_by(name => @queue(name)[0].ticket)
   if held.first_where(name => @must_send(name)) is some(name) { return name }
   if not @is_quiet() { return none }
-  if held.first_where(name => @only_waits_for_ring(name)) is some(name) { return name }
-  held.first_where(name => @is_starved(name))
+  with_room = held.filter(name => @has_room(name))
+  if with_room.first_where(name => @only_waits_for_ring(name)) is some(name) { return name }
+  with_room.first_where(name => @is_starved(name))
 }
 
 fn Model.release_round(edit self) {
   while @next_to_release() is some(name) {
+    @in_progress.push(name)
     keys = @queue(name).first_items(@sources[Int(name)].max_batch).map(each => each.key)
     for edit each in @wanted {
       if each.name == name and keys.has(each.key) { each.is_released = true }
@@ -205,11 +213,21 @@ fn Model.expect_all_held(self) {
   expect @wanted.all(each => each.is_released == (each.request is not none))
   for name in Name.all.filter(name => not @queue(name).is_empty()) {
     expect not @must_send(name)
-    if @is_quiet() {
+    if @is_quiet() and @has_room(name) {
       expect not @holders(name).is_empty()
-      expect @waiters.any(waiter => @needs(waiter).is_empty())  // Some reply will resume a task.
+
+      // Some reply will resume a task, or make room for its keys.
+      expect @waiters.any(waiter => @needs(waiter).is_empty())
+        or Name.all.any(other => not @queue(other).is_empty() and not @has_room(other))
     }
   }
+}
+
+// Returns whether the source had no room until now.
+fn Model.end_request(edit self, name: Name) -> Bool {
+  had_room = @has_room(name)
+  _ = @in_progress.remove(@in_progress.find(name) else panic("it has one"))
+  not had_room
 }
 
 // Returns the tickets that this completes.
@@ -302,6 +320,7 @@ fn Pair.reply(edit self, request: Int) {
   @scheduler.remember(batch, answers, @model.now)
   completed = @scheduler.deliver(batch, answers)
   expect completed.sorted() == @model.deliver(request).keys().sorted()
+  expect @scheduler.end_request(batch) == @model.end_request(batch.name)
 }
 
 fn Pair.collect(edit self, at: Size) {
@@ -326,6 +345,18 @@ fn Pair.reply_to_any(edit self, edit rng: random.Rng) {
 
 fn Pair.collect_complete(edit self) {
   while @model.waiters.find_where(each => each.is_complete()) is some(at) { @collect(at) }
+}
+
+// Ends every request, in any order. That has to answer every task.
+fn Pair.finish(edit self, edit rng: random.Rng) {
+  @send_all()
+  while not @unanswered.is_empty() {
+    @reply_to_any(edit rng)
+    @collect_complete()
+    @send_all()
+  }
+
+  expect @model.waiters.is_empty()
 }
 
 fn Pair.take_step(edit self, edit rng: random.Rng, most_asked: Int, key_count: Int) {
@@ -379,16 +410,25 @@ fn with_random_memory(edit rng: random.Rng, source: Source<Name>) -> Source<Name
   }
 }
 
+fn with_random_pacing(edit rng: random.Rng, source: Source<Name>) -> Source<Name> {
+  Source { ..source, max_in_progress: [1, 1, 2, 3, Int.max_value()][rng.below(5)] }
+}
+
 fn follow_model(
   edit rng: random.Rng,
   steps: Int,
   most_asked: Int,
   key_count: Int,
   remembers: Bool = false,
+  is_paced: Bool = false,
 ) {
   var sources = random_sources(edit rng)
   if remembers {
     sources = sources.map(source => with_random_memory(edit rng, source))
+  }
+
+  if is_paced {
+    sources = sources.map(source => with_random_pacing(edit rng, source))
   }
 
   var pair = Pair { scheduler: Scheduler.new(Plan.new(sources)), model: Model { sources } }
@@ -423,6 +463,36 @@ test "it also follows them when sources remember their answers, and tasks write"
   var rng = random.new(seed)
   for most_asked in [3, 10] {
     follow_model(edit rng, steps: 150, most_asked, key_count: 4, remembers: true)
+  }
+}
+
+test "it also follows them when sources are paced" (seed: u64) {
+  var rng = random.new(seed)
+  for remembers in [false, true] {
+    follow_model(edit rng, steps: 100, most_asked: 4, key_count: 6, remembers, is_paced: true)
+  }
+}
+
+test "it also follows them when a crowd of tasks hold each other's paced sources" (seed: u64) {
+  var rng = random.new(seed)
+  for _ in 0..3 {
+    sources = random_sources(edit rng).map(source => {
+      with_random_pacing(edit rng, Source {
+        ..source,
+        max_delay: forever,
+        max_batch: [2, 100][rng.below(2)],
+      })
+    })
+
+    var pair = Pair { scheduler: Scheduler.new(Plan.new(sources)), model: Model { sources } }
+    for _ in 0..4 {
+      for _ in 0..1 + rng.below(4) { pair.ask(edit rng, most_asked: 3, key_count: 20) }
+      pair.send_all()
+      for _ in 0..rng.below(3) { pair.reply_to_any(edit rng) }
+      pair.collect_complete()
+    }
+
+    pair.finish(edit rng)
   }
 }
 
