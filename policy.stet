@@ -119,7 +119,10 @@ internal fn search(rules: [Rules], backlogs: [Backlog], blocked: [Blocked]) -> L
   places = graph.places()
   sources = choose_by_place(rules, backlogs, blocked, places)
   proof first_place_is_free(rules, backlogs, blocked, places)
-  if sources.is_empty() and find_starved(rules, backlogs, graph) is some(source) { return [source] }
+  if sources.is_empty() and find_starved(rules, backlogs, blocked, graph) is some(source) {
+    return [source]
+  }
+
   sources
 }
 
@@ -208,7 +211,12 @@ fn last_place(needs: [Size], places: [Size]) -> Size {
 
 // A later task on a cycle holds the sources downstream. If the cycle's oldest queue waited for
 // tasks that need those, a source that's always busy would starve it. This returns such a queue.
-fn find_starved(rules: [Rules], backlogs: [Backlog], graph: WaitGraph) -> Size? {
+fn find_starved(
+  rules: [Rules],
+  backlogs: [Backlog],
+  blocked: [Blocked],
+  graph: WaitGraph,
+) -> Size? {
   require backlogs.size == rules.size
   claim if result is some(source) {
     source < rules.size
@@ -218,6 +226,8 @@ fn find_starved(rules: [Rules], backlogs: [Backlog], graph: WaitGraph) -> Size? 
   }
 
   sources = List.filled_by(rules.size, source => Size(source))
+  only_lack_room = sources.map(source => only_lacks_room(rules, backlogs, graph, source))
+  busy = busy_sources(backlogs, blocked, only_lack_room)
   var checked = Set<Size>()  // the stages whose oldest queue isn't starved
   for source in sources.sorted_by(each => backlogs[each].queued?.ticket else -1) {
     queued = backlogs[source].queued else continue
@@ -225,7 +235,7 @@ fn find_starved(rules: [Rules], backlogs: [Backlog], graph: WaitGraph) -> Size? 
     if checked.has(stage)
         or not backlogs[source].has_room
         or awaits_reply(rules, backlogs, source, queued)
-        or not is_cycle_busy(rules, backlogs, source) {
+        or not is_cycle_busy(rules, busy, source) {
       continue
     }
 
@@ -233,7 +243,9 @@ fn find_starved(rules: [Rules], backlogs: [Backlog], graph: WaitGraph) -> Size? 
 
     var obstacles: List<Size> = [source]
     for other, each in rules {
-      if each.stage > stage and each.feeders.has(source) { obstacles.push(other) }
+      if each.stage > stage and not only_lack_room[other] and each.feeders.has(source) {
+        obstacles.push(other)
+      }
     }
 
     if graph.only_waits_for(source, obstacles) { return source }
@@ -242,12 +254,29 @@ fn find_starved(rules: [Rules], backlogs: [Backlog], graph: WaitGraph) -> Size? 
   none
 }
 
-// Whether a task that has asked another source on this one's cycle is only waiting for replies.
-fn is_cycle_busy(rules: [Rules], backlogs: [Backlog], source: Size) -> Bool {
+// Whether a source has keys, and holds them for nothing but room.
+fn only_lacks_room(rules: [Rules], backlogs: [Backlog], graph: WaitGraph, source: Size) -> Bool {
+  queued = backlogs[source].queued else return false
+  not backlogs[source].has_room
+    and (queued.size >= rules[source].max_batch
+      or not (awaits_reply(rules, backlogs, source, queued) or graph.waits_for_any(source)))
+}
+
+// For each source, whether a task that has asked it is only waiting for replies or for room.
+fn busy_sources(backlogs: [Backlog], blocked: [Blocked], only_lack_room: [Bool]) -> List<Bool> {
+  var busy = backlogs.map(backlog => backlog.first_unblocked is not none)
+  for wait in blocked {
+    if not wait.needs.all(source => only_lack_room[source]) { continue }
+    for source in wait.asked { busy[source] = true }
+  }
+
+  busy
+}
+
+// Whether another source on this one's cycle is busy.
+fn is_cycle_busy(rules: [Rules], busy: [Bool], source: Size) -> Bool {
   rules[source].feeders.any(feeder => {
-    feeder != source
-      and rules[feeder].stage == rules[source].stage
-      and backlogs[feeder].first_unblocked is not none
+    feeder != source and rules[feeder].stage == rules[source].stage and busy[feeder]
   })
 }
 

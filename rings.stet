@@ -65,6 +65,11 @@ internal fn WaitGraph.only_waits_for(self, source: Size, obstacles: [Size]) -> B
   })
 }
 
+// Whether a source waits for any of these tasks.
+internal fn WaitGraph.waits_for_any(self, source: Size) -> Bool {
+  @rules[source].feeders.any(feeder => @askers[feeder].any(node => @holds(node, feeder, source)))
+}
+
 // Whether a wait that has asked this feeder holds the source.
 fn WaitGraph.holds(self, node: Size, feeder: Size, source: Size) -> Bool {
   wait = @waits[node - @rules.size]

@@ -218,3 +218,51 @@ test "a full source that's waiting for room isn't in a ring" {
     "30ms ads [3]",
   ]
 }
+
+// As above, users would wait for the first task, which needs orgs. The last task holds orgs, and
+// gives up each time while it still has keys waiting for room, so it's never only waiting for
+// replies.
+test "a task that keeps waiting for room doesn't starve its cycle" {
+  sim.set_max_delay(0ms)
+  paced = each(Name.posts, Name.tags)
+  var sources = [
+    source(:posts, [:users]),
+    source(:users, [:posts, :orgs]),
+    source(:orgs),
+    source(:tags),
+  ].map(each => if each.name == paced {
+    Source { ..each, max_batch: 1, max_in_progress: 1 }
+  } else {
+    each
+  })
+
+  _ = rounds.run(Plan.new(sources), fetch, (edit task: Task) => task.map([1, 2, 3], (child, id) => {
+    match id {
+      1 => _ = child.load_all([(:posts, 0), (:orgs, 1)])
+      2 => _ = child.load_all([(:users, 1), (:orgs, 2)])
+      else => for round in 1..10 {
+        wanted = [(Name.posts, round)] + List.filled_by(4, at => (paced, round * 10 + at))
+        _ = tasks.limit_waits(15ms, () => child.load_all(wanted))
+      }
+    }
+  }))
+
+  expect Journal.lines().filter(line => line.contains("users")) == ["0ms users [1]"]
+}
+
+// The last task keeps the cycle busy, but it's only room that the first task lacks in orgs.
+test "a source on a busy cycle still waits for a task whose keys downstream will go anyway" {
+  sources = [
+    Source { name: Name.posts, max_delay: 0s, leads_to: [:users] },
+    source(:users, [:posts, :orgs]),
+    Source { name: Name.orgs, max_delay: forever, max_batch: 1, max_in_progress: 1 },
+  ]
+
+  lines = requests(sources, [
+    [[(:posts, 0), (:orgs, 1), (:orgs, 2)], [(:users, 1)]],
+    [[(:users, 2)]],
+    List.filled_by(5, round => [(Name.posts, round + 1)]),
+  ])
+
+  expect lines.filter(line => line.contains("users")) == ["20ms users [1, 2]"]
+}

@@ -117,18 +117,23 @@ fn Model.only_waits_for_ring(self, name: Name) -> Bool {
   })
 }
 
-// Whether a later task on its cycle has had a turn, and the rest of its holders are stuck behind
-// sources downstream, which that task holds.
+fn Model.only_lacks_room(self, name: Name) -> Bool {
+  not @has_room(name) and @holders(name).is_empty()
+}
+
+// Whether a later task on its cycle has had a turn, or only needs room to, and the rest of its
+// holders are stuck behind sources downstream, which that task holds.
 fn Model.is_starved(self, name: Name) -> Bool {
   is_busy = @waiters.any(waiter => {
-    @needs(waiter).is_empty()
+    @needs(waiter).all(other => @only_lacks_room(other))
       and waiter.asked.any(
         ((other, _)) => other != name and @leads(other, name) and @leads(name, other)
       )
   })
 
   is_busy and @holders(name).all(holder => {
-    @obstacles(holder).any(other => other == name or @is_above(name, other))
+    @obstacles(holder)
+      .any(other => other == name or (@is_above(name, other) and not @only_lacks_room(other)))
   })
 }
 
@@ -526,5 +531,30 @@ test "it also follows them when a cycle is busy, and leads to a source that many
 
     pair.ask_for([(:a, 1)])
     pair.send_all()
+  }
+}
+
+test "it also follows them when that cycle, or a source that its tasks need, is paced" (seed: u64) {
+  var rng = random.new(seed)
+  for _ in 0..5 {
+    var sources = Name.all.map(name => {
+      with_random_pacing(edit rng, Source {
+        name,
+        max_delay: forever,
+        max_batch: [1, 2, 100][rng.below(3)],
+      })
+    })
+
+    sources[0].leads_to = [:b]
+    sources[1].leads_to = [:a, :c]
+    sources[rng.below(4)].leads_to.push(Name.all[rng.below(4)])
+    var pair = Pair { scheduler: Scheduler.new(Plan.new(sources)), model: Model { sources } }
+    for key in 0..3 + rng.below(4) {
+      names = [[Name.a, Name.b][rng.below(2)], [Name.a, Name.c, Name.c, Name.d][rng.below(4)]]
+      pair.ask_for([(names[0], key), (names[1], key)])
+      if rng.below(2) == 0 { pair.send_all() }
+    }
+
+    pair.finish(edit rng)
   }
 }
