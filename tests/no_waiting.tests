@@ -2,7 +2,7 @@
 // come, and time passes, between one request of a round and the next.
 
 import random
-import rounds { Plan, Reply, Source }
+import rounds { Plan, Reply, Source, unlimited }
 import sim
 import tasks
 import ./backend { Backend, Name, Problem, Recorder, Task, fetch, fetch_at_once, timeline }
@@ -88,7 +88,7 @@ test "a round has the same keys, however quickly its replies come" (seed: u32) {
   expect first_round(plan, waits, quick_sources) == first_round(plan, waits, [])
 }
 
-test "tasks that keep one source on a cycle busy never starve another" (seed: u32) {
+fn expect_no_starving(seed: u32, max_in_progress: Int) {
   sim.set_max_delay(0ms)
   var rng = random.new(seed)
   (busy, other) = if rng.below(2) == 0 {
@@ -102,6 +102,7 @@ test "tasks that keep one source on a cycle busy never starve another" (seed: u3
     max_delay: if name == busy { [0ms, 5ms, forever][rng.below(3)] } else { forever },
     max_batch: if name == busy { [1, 2, 100][rng.below(3)] } else { [1, 100][rng.below(2)] },
     leads_to: [:posts, :users],
+    max_in_progress,
   }))
 
   (task_count, key_count, work) = (1 + rng.below(5), 1 + rng.below(3), 1ms * rng.below(3))
@@ -127,6 +128,14 @@ test "tasks that keep one source on a cycle busy never starve another" (seed: u3
     if request.name == other { break }
     expect request.keys.all(key => key % 1000 < 100)
   }
+}
+
+test "tasks that keep one source on a cycle busy never starve another" (seed: u32) {
+  expect_no_starving(seed, max_in_progress: unlimited)
+}
+
+test "nor do they when the sources are paced" (seed: u32) {
+  expect_no_starving(seed, max_in_progress: each(1, 2))
 }
 
 test "a key that's due doesn't wait for another source's long list" {

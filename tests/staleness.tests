@@ -100,7 +100,7 @@ fn act(edit task: Task, sources: [Source<Name>], seed: Int, depth: Int)
 }
 
 // A stall fails this as a deadlock, since most of the sources have no maximum delay.
-test "no lookup gets an answer from before a write, or one that's too old" (seed: u32) {
+fn read_and_write(seed: u32, is_paced: Bool) {
   sim.set_max_delay(0ms)
   var rng = random.new(seed)
   sources = Name.all.map(name => Source {
@@ -110,6 +110,7 @@ test "no lookup gets an answer from before a write, or one that's too old" (seed
     leads_to: Name.all.filter(_ => rng.below(3) == 0),
     max_remembered: [0, 2, unlimited][rng.below(3)],
     max_age: [5ms, 15ms, forever][rng.below(3)],
+    max_in_progress: if is_paced { 1 + rng.below(2) } else { unlimited },
   })
 
   seeds = List.filled_by(5, _ => rng.below(1 << 32))
@@ -117,3 +118,9 @@ test "no lookup gets an answer from before a write, or one that's too old" (seed
     task.map(seeds, (child, each) => act(edit child, sources, each, depth: 1))
   }))
 }
+
+test "no lookup gets an answer from before a write, or one that's too old" (seed: u32) {
+  read_and_write(seed, is_paced: false)
+}
+
+test "nor does one whose source is paced" (seed: u32) { read_and_write(seed, is_paced: true) }

@@ -6,7 +6,7 @@
 // doesn't say in what order things happened within one.
 
 import random
-import rounds { Plan, Reply, Source }
+import rounds { Plan, Reply, Source, unlimited }
 import sim
 import tasks
 
@@ -132,7 +132,16 @@ fn Judge.unsent(self, wait: Wait, name: Name, now: Int) -> List<Int> {
     .map(slot => slot.key)
 }
 
-// Rules 3 and 6: each key that's left in a queue has a reason to wait.
+// How many requests a source has in progress, once the time `now` is over.
+fn Judge.in_progress(self, name: Name, now: Int) -> Int {
+  @record.requests.count(request => request.name == name and request.sent <= now < request.answered)
+}
+
+fn Judge.has_room(self, name: Name, now: Int) -> Bool {
+  @in_progress(name, now) < @sources[Int(name)].max_in_progress
+}
+
+// Rules 3, 6 and 12 to 14: each key that's left in a queue has a reason to wait.
 fn Judge.expect_nothing_late(self, now: Int) {
   waits = @record.waits.filter(wait => wait.start <= now < wait.end)
   is_a_task_running = @record.sleeps.any(each => each.start <= now < each.end)
@@ -140,8 +149,9 @@ fn Judge.expect_nothing_late(self, now: Int) {
     name = source.name
     queued = waits.filter(wait => not @unsent(wait, name, now).is_empty())
     if queued.is_empty() { continue }
-    expect Set.of(queued.flat_map(wait => @unsent(wait, name, now))).size < source.max_batch
     expect queued.all(wait => 1ms * (now - wait.start) < source.max_delay)
+    if not @has_room(name, now) { continue }
+    expect Set.of(queued.flat_map(wait => @unsent(wait, name, now))).size < source.max_batch
     if is_a_task_running { continue }
 
     // Some task upstream could still add to it. On a cycle, that task has to have come first.
@@ -153,9 +163,27 @@ fn Judge.expect_nothing_late(self, now: Int) {
         )
     })
 
-    // And some task is only waiting for replies.
-    expect waits.any(wait => Name.all.all(each => @unsent(wait, each, now).is_empty()))
+    // And some task is only waiting for replies, or is waiting for room.
+    expect waits.any(wait => {
+      needs = Name.all.filter(each => not @unsent(wait, each, now).is_empty())
+      needs.is_empty() or needs.any(each => not @has_room(each, now))
+    })
   }
+}
+
+fn Judge.is_due(self, request: Request) -> Bool {
+  @record.waits.any(wait => {
+    1ms * (request.sent - wait.start) == @sources[Int(request.name)].max_delay
+      and wait.slots.any(slot => slot.name == request.name and request.keys.has(slot.key))
+  })
+}
+
+// Rule 11: only a key that's due takes a source past its limit.
+fn Judge.expect_paced(self, request: Request) {
+  expect @in_progress(request.name, request.sent) <= @sources[Int(request.name)].max_in_progress
+    or @record.requests.any(
+      other => other.name == request.name and other.sent == request.sent and @is_due(other)
+    )
 }
 
 // Rules 4 and 5: a request that's neither full nor due was sent when nothing could add to it.
@@ -164,12 +192,7 @@ fn Judge.expect_not_early(self, request: Request) {
   expect 1 <= request.keys.size <= source.max_batch
   expect Set.of(request.keys).size == request.keys.size
 
-  is_due = @record.waits.any(wait => {
-    1ms * (now - wait.start) == source.max_delay
-      and wait.slots.any(slot => slot.name == source.name and request.keys.has(slot.key))
-  })
-
-  if is_due or request.keys.size == source.max_batch { return }
+  if @is_due(request) or request.keys.size == source.max_batch { return }
   expect not @record.sleeps.any(each => each.start < now < each.end)
   for wait in @record.waits.filter(wait => wait.start < now < wait.end) {
     if not wait.slots.all(slot => slot.request is some(own) and own.sent < now) { continue }
@@ -192,7 +215,7 @@ fn expect_resumed_on_time(wait: Wait) {
   }
 }
 
-test "requests are sent, and tasks resume, neither early nor late" (seed: u32) {
+fn play_and_judge(seed: u32, is_paced: Bool) {
   sim.set_max_delay(0ms)
   var rng = random.new(seed)
   sources = Name.all.map(name => Source {
@@ -200,6 +223,7 @@ test "requests are sent, and tasks resume, neither early nor late" (seed: u32) {
     max_delay: [0ms, 5ms, 20ms, forever, forever, forever][rng.below(6)],
     max_batch: [1, 2, 5, 100, 100][rng.below(5)],
     leads_to: Name.all.filter(_ => rng.below(4) == 0),
+    max_in_progress: if is_paced { [1, 1, 2, unlimited][rng.below(4)] } else { unlimited },
   })
 
   seeds = List.filled_by(1 + rng.below(8), _ => rng.below(1 << 32))
@@ -210,5 +234,14 @@ test "requests are sent, and tasks resume, neither early nor late" (seed: u32) {
   judge = Judge { sources, record: Journal.record() }
   for now in 0..Journal.now() { judge.expect_nothing_late(now) }
   for request in judge.record.requests { judge.expect_not_early(request) }
+  for request in judge.record.requests { judge.expect_paced(request) }
   for wait in judge.record.waits { expect_resumed_on_time(wait) }
+}
+
+test "requests are sent, and tasks resume, neither early nor late" (seed: u32) {
+  play_and_judge(seed, is_paced: false)
+}
+
+test "that holds when sources are paced, and they keep to their limits" (seed: u32) {
+  play_and_judge(seed, is_paced: true)
 }
