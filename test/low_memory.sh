@@ -7,8 +7,8 @@ trap 'rm -rf "$folder"' EXIT
 stet build test/low_memory/main.stet -o "$folder/load"
 
 load() {
-  printf '%s MB, %s keys and %s bytes for each request: ' "$1" "$2" "$3"
-  STET_MEMORY=$(($1 << 20)) timeout 60 "$folder/load" "$2" "$3" 2> "$folder/log" || {
+  printf '%s MB, %s keys and %s bytes for each request, %s at once: ' "$1" "$2" "$3" "${4:-all}"
+  STET_MEMORY=$(($1 << 20)) timeout 60 "$folder/load" "$2" "$3" $4 2> "$folder/log" || {
     tail -n 1 "$folder/log"
     exit 1
   }
@@ -22,3 +22,7 @@ for megabytes in 48 64; do
     done
   done
 done
+
+# Paced, where only some of the requests fit at once, and where none does.
+load 48 100 4000000 20
+load 48 1000 100000000 1

@@ -9,17 +9,28 @@ data Down {}
 type Task = rounds.Task<Name, Int, Int, Down>
 data WrongResult { load: Text, requests: Int }
 
-shared port Requests = Counter { add, total }
+shared port Requests = Counter { add, total, change_in_progress, most_in_progress }
 
-type Counter { count: Int = 0 }
+type Counter { count: Int = 0, in_progress: Map<Name, Int> = Map(), peak: Int = 0 }
 
 fn Counter.add(edit self) { @count += 1 }
 
 fn Counter.total(self) -> Int { @count }
 
-fn fetch(_name: Name, keys: [Int]) -> Reply<Int, Int, Down> {
+fn Counter.change_in_progress(edit self, name: Name, change: Int) {
+  edit count = @in_progress.get_or_insert(name, 0)
+  count += change
+  @peak = max(@peak, count)
+}
+
+// The most requests that one source has had at once.
+fn Counter.most_in_progress(self) -> Int { @peak }
+
+fn fetch(name: Name, keys: [Int]) -> Reply<Int, Int, Down> {
   Requests.add()
+  Requests.change_in_progress(name, 1)
   _ = tasks.sleep(1ms)
+  Requests.change_in_progress(name, -1)
   :found(Map.of(keys, key => (key, key + 1)))
 }
 
@@ -30,17 +41,35 @@ fn measure(
   expected_requests: Int,
   shards: [Name] = [],
   max_remembered: Int = 0,
+  max_in_progress: Int = rounds.unlimited,
   load: fn(edit Task) -> Bool fails rounds.Failure<Down>,
 ) {
   followers = [Name.users] + shards
   plan = Plan<Name>.new(
-    [Source { name: Name.posts, max_delay: forever, max_batch, leads_to: followers }]
-      + followers.map(name => Source { name, max_delay: forever, max_batch, max_remembered })
+    [
+      Source {
+        name: Name.posts,
+        max_delay: forever,
+        max_batch,
+        max_in_progress,
+        leads_to: followers,
+      },
+    ]
+      + followers.map(name => Source {
+        name,
+        max_delay: forever,
+        max_batch,
+        max_remembered,
+        max_in_progress,
+      })
   )
 
   start = Clock.monotonic()
   (is_right, requests) = with Requests = Counter {} {
-    (rounds.run(plan, fetch, load), Requests.total())
+    (
+      rounds.run(plan, fetch, load) and Requests.most_in_progress() <= max_in_progress,
+      Requests.total(),
+    )
   }
 
   Console.print("{title}: {requests} requests in {(Clock.monotonic() - start).ms()} ms")
@@ -71,7 +100,7 @@ fn fetch_together(keys: [Int], count: Size, all_sent: tasks.Notify) -> Reply<Int
   :found(Map.of(keys, key => (key, key + 1)))
 }
 
-// A limit on the requests in progress would leave some keys in their queue until the deadline.
+// A limit that the source didn't declare would leave some keys in their queue until the deadline.
 fn send_all_at_once(count: Size) {
   plan = Plan<Name>.new([Source { name: :users, max_delay: 0s, max_batch: 1 }])
   all_sent = tasks.Notify.new()
@@ -158,6 +187,65 @@ fn measure_remembering() {
   })
 }
 
+// Tasks keep a paced source busy, with requests that never wait, until the other source on its
+// cycle has answered. Returns the most lookups that any of them made, which stops at 1,000.
+fn most_lookups_before_turn() -> Int {
+  plan = Plan<Name>.new([
+    Source {
+      name: :posts,
+      max_delay: forever,
+      max_batch: 1,
+      max_in_progress: 1,
+      leads_to: [:users],
+    },
+    Source { name: :users, max_delay: forever, leads_to: [:posts] },
+  ])
+
+  with Requests = Counter {} {
+    counts = rounds.run(
+      plan,
+      (name, keys) => {
+        if name == :users { Requests.add() }
+        :found(Map.of(keys, key => (key, 1)))
+      },
+      (edit task: Task) => task.map(numbers(100), (child, id) => {
+        if id == 99 { _ = child.load(:users, 1) }
+        var count = 0
+        while Requests.total() == 0 and count < 1000 { count += child.load(:posts, id) }
+        count
+      }),
+    )
+
+    counts.max() else panic("there are tasks")
+  }
+}
+
+fn measure_pacing(shards: [Name]) {
+  lookups = most_lookups_before_turn()
+  Console.print("100 paced tasks: {lookups} lookups each before their cycle's next turn")
+  if lookups > 10 { fail WrongResult { load: "100 paced tasks", requests: 1 } }
+
+  measure("1,000,000 keys, 40 requests at a time", 25, 40_000, max_in_progress: 40, task => {
+    load_list(edit task, 1_000_000)
+  })
+
+  measure("20,000 tasks, two rounds, 4 requests at a time", 25, 1600, max_in_progress: 4, task => {
+    authors = task.map(numbers(20_000), (child, id) => child.load(:users, child.load(:posts, id)))
+    authors == numbers(20_000).map(id => id + 2)
+  })
+
+  measure(
+    "20,000 tasks, on 1,024 paced sources and their feeder",
+    10,
+    4048,
+    shards,
+    max_in_progress: 1,
+    task => {
+      load_across(edit task, 20_000, id => [shards[id % 1024], Name.posts])
+    },
+  )
+}
+
 fn main() {
   send_all_at_once(20_000)
   measure("1,000,000 keys in one request", 1_000_000, 1, task => load_list(edit task, 1_000_000))
@@ -188,4 +276,5 @@ fn main() {
   })
 
   measure_remembering()
+  measure_pacing(shards)
 }

@@ -1,6 +1,6 @@
 // Loads 20,000 keys through requests that each hold a buffer while they wait, and fails unless
 // every key gets its value or `:crashed`. Its arguments are the size of a request and of its
-// buffer.
+// buffer, and perhaps a limit on the requests in progress.
 
 import rounds { Plan, Reply, Source }
 import tasks
@@ -19,8 +19,19 @@ fn fetch(keys: [Int], buffer_size: Size) -> Reply<Int, Int, Down> {
 fn main() {
   sizes = Env.args().map(arg => arg.to_int() else panic("each argument is a number"))
   (max_batch, buffer_size) = (sizes[0], sizes[1])
+  source = match sizes.get(2) {
+    none => Source { name: Name.users, max_delay: 1s, max_batch }
+    // With no maximum delay, room that a crash didn't give back would stall the run.
+    some(max_in_progress) => Source {
+      name: Name.users,
+      max_delay: forever,
+      max_batch,
+      max_in_progress,
+    }
+  }
+
   answers = rounds.run(
-    Plan<Name>.new([Source { name: :users, max_delay: 1s, max_batch }]),
+    Plan.new([source]),
     (_, keys) => fetch(keys, buffer_size),
     (edit task: Task) => task.load_many(:users, List.filled_by(20_000, key => key)),
   )
