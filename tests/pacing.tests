@@ -148,6 +148,32 @@ test "a request that fails or crashes makes room too" {
   expect Backend.elapsed() == 30ms
 }
 
+port Pool {
+  close(key: Int) within forever -> Bool
+}
+
+type SlowPool {}
+
+SlowPool is Pool {
+  fn close(self, _key: Int) -> Pool.close { :ok(tasks.sleep(5ms) is :woke) }
+}
+
+unique type Connection { key: Int } cleanup Pool.close(key)
+
+fn unreliable_with_cleanup(name: Name, keys: [Int]) -> Reply<Int, Text, Problem> {
+  _connection = Connection { key: keys[0] }
+  unreliable(name, keys)
+}
+
+test "a request that crashes keeps its room until it has cleaned up" with Pool = SlowPool {} {
+  sim.set_max_delay(0ms)
+  sim.allow_panics(1)
+  _ = rounds.run(users(1, max_batch: 1), unreliable_with_cleanup, task => task.load_many(:users, [
+    2, 3,
+  ]))
+  expect timeline() == ["0ms users [2]", "15ms users [3]"]
+}
+
 test "a request that nobody wants keeps its room, and a held key can be given up or supplied" {
   play(users(1), 4, (task, number) => match number {
     1 => give_up_at(edit task, 2ms, key: 1)
