@@ -137,6 +137,8 @@ pub RunState<S, K, V, E> is Hub<S, K, V, E> {
 
   fn deliver(edit self, request: RequestId, answers: [Answer<V, E>]) {
     claim RunState.answer called and not @requests.has(request)
+    claim (old @requests).get(request) is some(ended)
+      and @scheduler.has_one_request_fewer(old @scheduler, ended.name)
 
     batch = @requests.swap_remove(request) else panic("a request is answered once")
     @scheduler.remember(batch, answers, Clock.monotonic())
@@ -157,6 +159,12 @@ pub RunState<S, K, V, E> is Requests {
     claim if (old @requests).has(request) { RunState.answer called }
     claim not @requests.has(request)
 
+    // It makes room just once.
+    claim match (old @requests).get(request) {
+      some(ended) => @scheduler.has_one_request_fewer(old @scheduler, ended.name)
+      none => identical(@scheduler, old @scheduler)
+    }
+
     batch = @requests.swap_remove(request) else return
     @answer(batch, batch.keys.map(_ => :failed(if was_canceled { :canceled } else { :crashed })))
   }
@@ -171,6 +179,9 @@ fn RunState.answer(edit self, batch: Batch<S, K>, answers: [Answer<V, E>]) {
       @resumed.get(ticket) is some(resumed) and wake(resumed) called
     }
   }
+
+  // So is the sender, if the request's end gave its source room.
+  claim after Scheduler.end_request(_, _) returned true { wake(@changed) called }
 
   @resume(@scheduler.deliver(batch, answers))
   if @scheduler.end_request(batch) { wake(@changed) }

@@ -69,6 +69,7 @@ pub type Plan<S: Key + Copy + Owned> {
 }
   claim @names.size == @rules.size
   claim every name, position in @positions { @names.get(position) == name }
+  claim every position, name in @names { @positions.get(name) == position }
 
 pub fn Plan.new(sources: [Source<S>]) -> Plan<S> fails PlanError<S> {
   // Each source keeps the limits that it was declared with.
@@ -81,6 +82,7 @@ pub fn Plan.new(sources: [Source<S>]) -> Plan<S> fails PlanError<S> {
           and result.rules[position].max_delay == source.max_delay
           and result.rules[position].max_remembered == source.max_remembered
           and result.rules[position].max_age == source.max_age
+          and result.rules[position].max_in_progress == source.max_in_progress
       }
   }
 

@@ -51,16 +51,23 @@ internal fn choose(
 
   claim if result is :search { is_quiet }
 
-  // A source is never held once it's full or due, or for no reason.
+  // Only a key that's due goes without room.
+  claim if result is :release(source) and backlogs.get(source)?.queued is some(queued) {
+    backlogs[source].has_room or queued.due <= now
+  }
+
+  // A source is never held once it's due, or full with room, or for no reason.
   claim if result is not :release(_) {
     every source, backlog in backlogs {
-      if backlog.queued is some(queued) { not is_full_or_due(rules[source], queued, now) }
+      if backlog.queued is some(queued) {
+        now < queued.due and (queued.size < rules[source].max_batch or not backlog.has_room)
+      }
     }
   }
 
   claim if result is :hold and is_quiet {
     every source, backlog in backlogs {
-      backlog.queued is none or has_reply_upstream(rules, backlogs, source)
+      backlog.queued is none or not backlog.has_room or has_reply_upstream(rules, backlogs, source)
     }
   }
 
@@ -104,8 +111,13 @@ internal fn search(rules: [Rules], backlogs: [Backlog], blocked: [Blocked]) -> L
         and backlogs[source].queued is not none
         and not has_reply_upstream(rules, backlogs, source)
         and (not may_grow(rules, backlogs, blocked, places, source)
-          or has_reply_on_cycle(rules, backlogs, source))
+          or has_work_on_cycle(rules, backlogs, blocked, source))
     }
+
+  // Each has room for the one request that it's to release.
+  claim every at, source in result {
+    backlogs.get(source)?.has_room == true and not result[..at].has(source)
+  }
 
   claim if is_stuck(backlogs, blocked) { not result.is_empty() }
 
@@ -142,9 +154,15 @@ fn choose_by_place(
       and not may_grow(rules, backlogs, blocked, places, source)
   }
 
+  claim every at, source in result {
+    backlogs.get(source)?.has_room == true and not result[..at].has(source)
+  }
+
   claim if result.is_empty() {
     every source, backlog in backlogs {
-      backlog.queued is none or may_grow(rules, backlogs, blocked, places, source)
+      backlog.queued is none
+        or not backlog.has_room
+        or may_grow(rules, backlogs, blocked, places, source)
     }
   }
 
@@ -222,7 +240,8 @@ fn find_starved(
     source < rules.size
       and backlogs[source].queued is not none
       and not has_reply_upstream(rules, backlogs, source)
-      and has_reply_on_cycle(rules, backlogs, source)
+      and backlogs[source].has_room
+      and has_work_on_cycle(rules, backlogs, blocked, source)
   }
 
   sources = List.filled_by(rules.size, source => Size(source))
@@ -256,6 +275,8 @@ fn find_starved(
 
 // Whether a source has keys, and holds them for nothing but room.
 fn only_lacks_room(rules: [Rules], backlogs: [Backlog], graph: WaitGraph, source: Size) -> Bool {
+  claim if result { backlogs.get(source)?.has_room == false }
+
   queued = backlogs[source].queued else return false
   not backlogs[source].has_room
     and (queued.size >= rules[source].max_batch
@@ -264,6 +285,14 @@ fn only_lacks_room(rules: [Rules], backlogs: [Backlog], graph: WaitGraph, source
 
 // For each source, whether a task that has asked it is only waiting for replies or for room.
 fn busy_sources(backlogs: [Backlog], blocked: [Blocked], only_lack_room: [Bool]) -> List<Bool> {
+  claim result.size == backlogs.size and every source, is_busy in result {
+    if is_busy and backlogs[source].first_unblocked is none {
+      any wait in blocked {
+        wait.asked.has(source) and every need in wait.needs { only_lack_room.get(need) == true }
+      }
+    }
+  }
+
   var busy = backlogs.map(backlog => backlog.first_unblocked is not none)
   for wait in blocked {
     if not wait.needs.all(source => only_lack_room[source]) { continue }
@@ -395,14 +424,24 @@ spec fn has_reply_upstream(rules: [Rules], backlogs: [Backlog], source: Int) -> 
   }
 }
 
-spec fn has_reply_on_cycle(rules: [Rules], backlogs: [Backlog], source: Int) -> Bool {
+// Whether a task that has asked another source on this one's cycle is only waiting for replies, or
+// for sources that have no room.
+spec fn has_work_on_cycle(
+  rules: [Rules],
+  backlogs: [Backlog],
+  blocked: [Blocked],
+  source: Int,
+) -> Bool {
   require 0 <= source < rules.size, backlogs.size == rules.size
 
   any feeder in rules[source].feeders {
     feeder < rules.size
       and feeder != source
       and rules[feeder].stage == rules[source].stage
-      and backlogs[feeder].first_unblocked is not none
+      and (backlogs[feeder].first_unblocked is not none or any wait in blocked {
+        wait.asked.has(feeder)
+          and every need in wait.needs { need < backlogs.size and not backlogs[need].has_room }
+      })
   }
 }
 
@@ -456,10 +495,12 @@ spec fn place_of(needs: [Size], places: [Size]) -> Size {
   max(place_of(needs[..needs.size - 1], places), places.get(last) else 0)
 }
 
-// Whether there are keys to send, and no task will resume until some are.
+// Whether there are keys to send, and until some are, no task will resume and no request will make
+// room for them.
 spec fn is_stuck(backlogs: [Backlog], blocked: [Blocked]) -> Bool {
   (any backlog in backlogs { backlog.queued is not none })
     and (every backlog in backlogs { backlog.first_unblocked is none })
+    and (every backlog in backlogs { backlog.queued is none or backlog.has_room })
     and every wait in blocked {
       any source in wait.needs {
         source < backlogs.size and backlogs[source].queued is not none
@@ -468,7 +509,8 @@ spec fn is_stuck(backlogs: [Backlog], blocked: [Blocked]) -> Bool {
 }
 
 // There's no deadlock, whatever the feeders are. If every task is waiting, and each one has a key
-// in some queue, then a source is released, either at once or by the search.
+// in some queue, and no queue is waiting for room, then a source is released, either at once or by
+// the search.
 internal proof fn never_deadlocks(
   rules: [Rules],
   backlogs: [Backlog],

@@ -63,6 +63,13 @@ pub type Scheduler<S: Key + Copy + Owned, K: Key + Copy + Owned, V: Copy + Owned
 }
   claim @lines.size == @plan.names.size and @asked.size == @next_ticket
 
+  // A request only starts to count as it's taken, and stops as it ends. Nothing else uses up room.
+  claim @in_progress.size == @lines.size
+  claim every pub method except [next_batch, end_request] {
+    @in_progress == old @in_progress
+      and every source, line in @lines { line.ready.size <= (old @lines)[source].ready.size }
+  }
+
   // Each source's memory has the limits that it was declared with.
   claim @memories.size == @plan.rules.size and every source, memory in @memories {
     memory.limit == @plan.rules[source].max_remembered
@@ -140,6 +147,8 @@ pub type Scheduler<S: Key + Copy + Owned, K: Key + Copy + Owned, V: Copy + Owned
   }
 
 pub fn Scheduler.new(take plan: Plan<S>) -> Scheduler<S, K, V, E> {
+  claim every source in 0..result.lines.size { result.load(source) == 0 }
+
   lines =
     plan.rules.map(_ => Line<K> { queue: SortedMap.new(), ready: SortedMap.new(), open: Map() })
 
@@ -158,13 +167,7 @@ pub fn Scheduler.ask(edit self, wanted: [(S, K)], now: MonotonicTime) -> Ticket 
   // Each key waits for an answer, unless its source is undeclared or remembers one for that key. No
   // other wait is touched.
   claim @waits.get(result) is some(wait) and every at, slot in wait.slots {
-    if @plan.position_of(wanted[at].0) is none {
-      slot is :settled(:failed(:undeclared_source))
-    } else if (old self).remembered(wanted[at].0, wanted[at].1, now) is some(answer) {
-      slot is :settled(given) and identical(given, answer)
-    } else {
-      slot is :pending(_)
-    }
+    (old self).is_new_slot(slot, wanted[at].0, wanted[at].1, now)
   }
 
   // Asking doesn't change or renew what's remembered.
@@ -190,8 +193,13 @@ pub fn Scheduler.ask(edit self, wanted: [(S, K)], now: MonotonicTime) -> Ticket 
   var held = Map<Size, Int>()
   for slot, (name, key) in wanted {
     invariant wait.slots.size == slot
+    invariant wait.pending_count == wait.slots.count(each => each is :pending(_))
     invariant @lines.size == (old @lines).size
     invariant have_same_answers(@memories, old @memories)
+    invariant every at, each in wait.slots {
+      (old self).is_new_slot(each, wanted[at].0, wanted[at].1, now)
+    }
+
     invariant every source, line in @lines {
       every entry in line.queue.entries() {
         (old @lines)[source].queue.has(entry.key)
@@ -249,6 +257,21 @@ pub fn Scheduler.next_batch(edit self, now: MonotonicTime, task_count: Int) -> B
     }
   }
 
+  // A full request never waits while its source has room.
+  claim if result is none {
+    every source, line in @lines {
+      line.queue.size < @plan.rules[source].max_batch
+        or @in_progress[source] >= @plan.rules[source].max_in_progress
+    }
+  }
+
+  // A batch counts against its own source, and only a key that's due takes one past its limit.
+  claim every source, count in old @in_progress {
+    @in_progress[source] == count + if result?.name == @plan.names[source] { 1 } else { 0 }
+  }
+
+  claim @keeps_pace(old self, now)
+
   // Its keys are ones that were asked of its source, and taking it answers nothing.
   claim if result is some(batch) { @has_issued(batch) and batch.sent == now }
   claim every ticket: Ticket {
@@ -257,7 +280,9 @@ pub fn Scheduler.next_batch(edit self, now: MonotonicTime, task_count: Int) -> B
 
   // The whole round is released before any of it is sent. Otherwise a reply that came at once would
   // resume a task, which would hold the rest.
-  while @release_next(now, task_count) {}
+  while @release_next(now, task_count) {
+    invariant @keeps_pace(old self, now) and @has_no_new_keys(old self)
+  }
 
   source = try @turns.next(@lines.map(line => line.first_ready()))
   @take_batch(source, now)
@@ -266,6 +291,9 @@ pub fn Scheduler.next_batch(edit self, now: MonotonicTime, task_count: Int) -> B
 fn Scheduler.take_batch(edit self, source: Size, now: MonotonicTime) -> Batch<S, K> {
   require source < @lines.size
   claim @has_issued(result) and result.sent == now
+  claim @lines.size == (old @lines).size and every other in 0..@lines.size {
+    @load(other) == (old self).load(other) or (old @lines)[source].ready.is_empty()
+  }
 
   @in_progress[source] += 1
   @lines[source].take_batch(@plan.names[source], @plan.rules[source].max_batch, now)
@@ -273,6 +301,10 @@ fn Scheduler.take_batch(edit self, source: Size, now: MonotonicTime) -> Batch<S,
 
 // Notes that a batch's fetching has ended. Returns whether its source had no room until now.
 pub fn Scheduler.end_request(edit self, batch: Batch<S, K>) -> Bool {
+  claim @has_one_request_fewer(old self, batch.name)
+  claim if @has_gained_room(old self) { result }
+  claim identical(self, Scheduler { ..old self, in_progress: @in_progress })
+
   source = @plan.position_of(batch.name) else panic("a batch's source is declared")
   had_room = @has_room(source)
   @in_progress[source] -= 1
@@ -294,6 +326,15 @@ fn Scheduler.release_next(edit self, now: MonotonicTime, task_count: Int) -> Boo
       @lines[source].queue.size == line.queue.size
         or @lines[source].queue.size == line.queue.size - @plan.rules[source].max_batch
         or (line.queue.first() is some(oldest) and oldest.key.due <= now)
+    }
+  }
+
+  claim @keeps_pace(old self, now) and @in_progress == old @in_progress
+  claim @has_no_new_keys(old self)
+  claim if not result {
+    every source, line in @lines {
+      line.queue.size < @plan.rules[source].max_batch
+        or @load(source) >= @plan.rules[source].max_in_progress
     }
   }
 
@@ -323,7 +364,14 @@ fn Scheduler.release_next(edit self, now: MonotonicTime, task_count: Int) -> Boo
     :search => {
       @askers.regroup()
       sources = policy.search(@plan.rules, backlogs, @askers.blocked())
-      for source in sources { @release(source) }
+      for at, source in sources {
+        invariant @has_no_new_keys(old self) and every other in 0..@lines.size {
+          @load(other) <= (old self).load(other) + if sources[..at].has(other) { 1 } else { 0 }
+        }
+
+        @release(source)
+      }
+
       not sources.is_empty()
     }
   }
@@ -335,6 +383,13 @@ fn Scheduler.release(edit self, source: Size) {
   claim every other, line in old @lines {
     released = if other == source { @plan.rules[source].max_batch } else { 0 }
     @lines[other].queue.size == max(line.queue.size - released, 0)
+  }
+
+  claim @has_no_new_keys(old self)
+
+  // It adds at most one request, and only to this source.
+  claim @in_progress == old @in_progress and every other in 0..@lines.size {
+    @load(other) <= (old self).load(other) + if other == source { 1 } else { 0 }
   }
 
   for id in @lines[source].release(@plan.rules[source].max_batch) { @note_released(id) }
@@ -602,13 +657,14 @@ fn Line.stop_sharing(edit self, key: K, id: LookupId) {
 
 // Makes the queue's oldest keys ready, and returns their ids.
 fn Line.release(edit self, limit: BatchLimit) -> List<LookupId> {
-  claim @queue.size == max(old @queue.size - limit, 0)
+  claim @queue.size == max(old @queue.size - limit, 0) and @ready.size <= old @ready.size + limit
   claim is_oldest_of(result, old @queue, left: @queue)
   claim every id in result { @ready.has(id) }
 
   var ids = List<LookupId>()
   while ids.size < limit {
     invariant ids.size <= limit and ids.size + @queue.size == old @queue.size
+    invariant @ready.size <= old @ready.size + ids.size
     invariant is_oldest_of(ids, old @queue, left: @queue)
     invariant every id in ids { @ready.has(id) }
 
@@ -686,6 +742,39 @@ pub spec fn Scheduler.can_wait(self, now: MonotonicTime, time: Duration) -> Bool
   }
 }
 
+// A source's requests in progress, and those that its released keys will make.
+spec fn Scheduler.load(self, source: Int) -> Int {
+  require 0 <= source < @lines.size
+
+  @in_progress[source] + @lines[source].ready.size.ceil_div(@plan.rules[source].max_batch)
+}
+
+// Whether each source that had no key due has kept to its limit, or gone no further past it.
+spec fn Scheduler.keeps_pace(self, before: Scheduler<S, K, V, E>, now: MonotonicTime) -> Bool {
+  @lines.size == before.lines.size and every source, line in before.lines {
+    @load(source) <= max(before.load(source), @plan.rules[source].max_in_progress)
+      or any entry in line.queue.entries() { entry.key.due <= now }
+  }
+}
+
+spec fn Scheduler.has_no_new_keys(self, before: Scheduler<S, K, V, E>) -> Bool {
+  @lines.size == before.lines.size and every source, line in @lines {
+    every entry in line.queue.entries() { before.lines[source].queue.has(entry.key) }
+  }
+}
+
+pub spec fn Scheduler.has_one_request_fewer(self, before: Scheduler<S, K, V, E>, name: S) -> Bool {
+  @lines.size == before.lines.size and every source, count in before.in_progress {
+    @in_progress[source] == count - if @plan.position_of(name) == source { 1 } else { 0 }
+  }
+}
+
+pub spec fn Scheduler.has_gained_room(self, before: Scheduler<S, K, V, E>) -> Bool {
+  any source in 0..min(@lines.size, before.lines.size) {
+    @load(source) < @plan.rules[source].max_in_progress <= before.load(source)
+  }
+}
+
 pub spec fn Scheduler.has_all_answers(self, ticket: Int) -> Bool {
   @waits.get(ticket) is some(wait) and wait.slots.count(slot => slot is :pending(_)) == 0
 }
@@ -727,6 +816,23 @@ spec fn Scheduler.has_only_own_answers(
 // The answer that a lookup would get from memory at that time.
 spec fn Scheduler.remembered(self, name: S, key: K, time: MonotonicTime) -> Answer<V, E>? {
   (try @memories.get(try @plan.position_of(name))).answer_at(key, time)
+}
+
+// Whether this is how a slot should begin, if it asks for that key at that time.
+spec fn Scheduler.is_new_slot(
+  self,
+  slot: Slot<V, E>,
+  name: S,
+  key: K,
+  time: MonotonicTime,
+) -> Bool {
+  if @plan.position_of(name) is none {
+    slot is :settled(:failed(:undeclared_source))
+  } else if @remembered(name, key, time) is some(answer) {
+    slot is :settled(given) and identical(given, answer)
+  } else {
+    slot is :pending(_)
+  }
 }
 
 // Whether a lookup would join a request that has been sent.
