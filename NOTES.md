@@ -36,10 +36,9 @@
 - If a fetch is canceled, all of its keys are `:canceled`, whatever it returns.
 - A request that fails isn't retried, and only fails its own keys.
 - Keys in a reply that weren't in its request are ignored.
-- A request that goes without room, because a key is due, still takes the oldest keys up to the batch limit. It counts as in progress, so its source only has room again once it's back under its limit.
+- A request that goes without room, because a key is due, still takes the oldest keys up to the batch limit. Its source only has room again once it's back under its limit.
 - A request takes its room as its keys are released, which may be a moment before it's sent.
-- A full source that has no room waits for no task, so it isn't in a ring. One that isn't full may be, and then it isn't the one that goes.
-- When a cycle takes turns, a task that's only waiting for room counts as one that's waiting for replies.
+- When a cycle takes turns, a task that's only waiting for room counts as one that's waiting for replies. A task whose keys downstream only lack room isn't stuck behind the cycle, so it's still waited for.
 - When a run's body ends, the requests still in progress are canceled, and the run returns once they've ended.
 - An answer that has already expired when it arrives isn't stored, and pushes nothing out.
 - An answer's age is judged as it's asked for. A task that also waits for other keys keeps it, even if it expires or is forgotten or dropped meanwhile.

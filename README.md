@@ -60,6 +60,8 @@ A source releases its oldest keys as soon as one of these is true:
 - **It's due,** since a key has waited for `max_delay`.
 - **Nothing could add to it.** Every task is waiting for answers, and none has asked a source upstream.
 
+A source that's [paced](#pacing-requests) also needs room for the request, unless it's due.
+
 It waits for a task upstream even if that task also needs another held source, in whatever order you declare them. There are three exceptions:
 - **Its own tasks.** It doesn't wait for a task that has a key held in this same source.
 - **Cycles.** Sources on a cycle take turns. Of the tasks that have asked the cycle, each waits only for those that began waiting before its oldest key was queued. While a later one waits for replies, it holds the sources downstream, so the cycle doesn't wait for a task that's stuck behind those either.
@@ -72,6 +74,20 @@ Tasks that ask for the same key share its request. Once one of them gives up on 
 A task that's sleeping or doing other I/O might be about to ask for anything, so it holds every source until it's full or due. Put such a wait in `step_aside`. That matters most if it waits for another task, as on a lock or a queue, since with a `max_delay` of `forever` they could otherwise wait for each other.
 
 Tasks share one core, so one that computes without waiting makes a due request late, as it would any timer. That includes `fetch`. When several requests are released, the one that's due first is started first, except that the oldest is never passed over twice in a row.
+
+## Pacing requests
+By default, all of a source's requests may be in progress at once. Give it a `max_in_progress`, which is at least 1, and it holds its keys while it has that many:
+
+```stet
+Source { name: :users, max_delay: forever, max_batch: 25, max_in_progress: 4 }
+```
+
+A lookup of 5,000 users then goes four requests at a time. When one ends, the rules above say whether the next goes. It takes the oldest keys, including any that were asked for meanwhile. Until then a key hasn't been sent, so it can be shared, supplied or given up on, and its answer's age hasn't begun.
+
+- **`max_delay` outranks it.** A key that's due is sent even without room, so the limit is only strict with `forever`. With a delay of 100 ms, all that's left of those 5,000 would go at 100 ms. Such requests count as in progress too.
+- **A request keeps its room until `fetch` ends,** however it ends, and even if every task has given up on it. So give `fetch` a time limit, or a retry may wait behind the request that's stuck.
+- **Each source and each run counts only its own.** Two runs side by side may have eight in progress.
+- **A task that's waiting for room holds the sources downstream,** as it would for any held key. A source without room is never the one that breaks a ring, and if it's full it isn't in one.
 
 ## Remembering answers
 By default, a key is fetched again once its answer has arrived. Give its source a `max_remembered`, which may be `rounds.unlimited`, and each run keeps that many answers. `max_age` limits how long, and is `forever` by default. With the `fetch` above:
@@ -131,25 +147,26 @@ The proofs are about the plan, the scheduler and its memory, the count of tasks 
 - **Memory.** A source never remembers more answers than its limit, and each is a value or `:missing`. A lookup is answered at once just when its own source has an answer for that key that hasn't expired. That's the latest one stored, and use doesn't renew it. A reply only stores each key's own answer, only if a new lookup could still have joined it, and only until the maximum age after its batch was taken to be sent. That every such answer is stored, which one is dropped past the limit, that expired ones take no room, and the time at which a reply or a value is stored, are only tested.
 - **Forgetting and supplying.** Just after a key or its source is forgotten, nothing is remembered for it, and there's no sent request that a lookup would join. Just after a key is supplied, nothing but that value is remembered for it, and each task that now has all its answers is woken. That a forgotten request is never shared again later, that supplying ends the sharing too and answers a held key, and that an unsent key keeps its place, are only tested.
 - **Delays.** A key that's put in a queue is due after its source's delay. When the scheduler has nothing to send, no key is due or released, and the time that the sender is told to wait ends no later than any key's. That each key is put in its queue, and that the sender then sends on time, are only tested.
+- **Pacing.** The scheduler never takes a source past its `max_in_progress`, or further past it, unless one of its keys is due. When it has nothing to send, a source that's full has no room. A batch counts against its own source from when it's released. Answering or abandoning its request takes one off that count, and wakes the sender if that gave the source room. That a request is answered or abandoned however its `fetch` ends, and no sooner, is only tested.
 - **Holding back.** While any task is counted as running, a source releases keys only if they fill a request or one of them is due. The count of waiting tasks is exact, and the count of all tasks doesn't drift as groups of children come and go. The sender is woken whenever a task asks, or that count falls. That tasks report when they start, end and step aside is only tested.
-- **Waiting for work upstream.** Once every task is waiting, a source that's neither full nor due is never chosen while a task upstream is only waiting for replies. Here a task that came later on the source's cycle doesn't count as upstream. For the tasks that need held sources, a search puts the sources in order. A source isn't chosen while a task upstream only needs earlier ones, unless another source on its cycle has a task waiting for replies. That the order follows what waits for what, which source a ring or such a cycle sends, and keeping track of what each task has asked and needs, are only tested.
-- **No deadlock.** If every task is waiting, and each has a key in some queue, then the search ends and a source is chosen, whatever the links and whatever order the search gives. That it's shown the real tasks and queues is only tested, as is that a cycle's sources don't starve.
+- **Waiting for work upstream.** Once every task is waiting, a source that's neither full nor due is never chosen while a task upstream is only waiting for replies. Here a task that came later on the source's cycle doesn't count as upstream. For the tasks that need held sources, a search puts the sources in order. A source isn't chosen while a task upstream only needs earlier ones, unless another source on its cycle has a task waiting for replies, or only for sources that have no room. That the order follows what waits for what, which source a ring or such a cycle sends, and keeping track of what each task has asked and needs, are only tested.
+- **No deadlock.** If every task is waiting, each has a key in some queue, and each source with keys has room, then the search ends and a source is chosen, whatever the links and whatever order the search gives. That it's shown the real tasks and queues is only tested, as is that a cycle's sources don't starve, and that pacing leaves no lookup unanswered.
 - **Oldest first.** The keys that a source releases, and those that it puts in a request, are its oldest, in the order that they were asked for.
 - **Which goes first.** Of the released requests that it's shown, the scheduler's policy never passes over the most urgent twice in a row, nor the oldest. That it's shown the right ones is only tested.
 
 "Wakes" here means that the hub calls its one-line `wake` with the right signal. That the waiter then runs is only tested.
 
 ## What's only tested
-- The scheduler follows a plain model of the rules in [NOTES.md](NOTES.md), through random plans and events, with small waits and large ones. It has to release just the model's keys in each round, remember just the model's answers, and never let a lookup join a request for a key that a task has given up on, forgotten or supplied (tests/model.tests).
+- The scheduler follows a plain model of the rules in [NOTES.md](NOTES.md), through random plans and events, with small waits and large ones, paced or not. It has to release just the model's keys in each round, remember just the model's answers, and never let a lookup join a request for a key that a task has given up on, forgotten or supplied (tests/model.tests).
 - Random trees of tasks that read and write the same keys at once never get an answer from before a write, or a remembered one that's too old (tests/staleness.tests).
 - The exact rounds for tasks that hold each other's sources, in every order of declaring them, and that a busy source doesn't starve its cycle on random plans (tests/holding.tests).
 - Random trees of tasks, run in many orders with failures and deadlines, all finish, and get their own answers from requests that keep to their limits (tests/simulation.tests).
-- In such trees, no key waits without a reason, and each task resumes when its last answer comes. A request that's neither full nor due isn't sent while a task is running, or is only waiting for replies, some of them from upstream and off its cycle. Times are checked to the millisecond, on a simulated clock (tests/timing.tests).
+- In such trees, no key waits without a reason, only a due key takes a source past its limit on requests, and each task resumes when its last answer comes. A request that's neither full nor due isn't sent while a task is running, or is only waiting for replies, some of them from upstream and off its cycle. Times are checked to the millisecond, on a simulated clock (tests/timing.tests).
 - With a `fetch` that doesn't wait, a round has the same keys, a busy source doesn't starve its cycle, and a due key isn't kept behind a long list (tests/no_waiting.tests).
 - Spreading a wait over 128 sources less than doubles its cost, counted as memory allocated (tests/shards.tests).
-- The exact rounds for chains and cycles, waves, a due key among many slow requests or remembered lookups, and what follows a retry, a cancel or a panic (the rest of tests/).
-- A million keys in one request, 20,000 tasks at once, 20,000 requests at once, waits and rings of 1,024 sources, and a million lookups through a source that remembers 1,000, on the real clock (test/scale.stet). That memory doesn't grow with those lookups was only measured by hand.
-- When requests use up the process's memory, each key still gets a value or `:crashed` (test/low_memory.sh).
+- The exact rounds for chains and cycles, waves, pacing, a due key among many slow requests or remembered lookups, and what follows a retry, a cancel or a panic (the rest of tests/).
+- A million keys in one request, 20,000 tasks at once, 20,000 requests at once, waits and rings of 1,024 sources, a million paced keys, and a million lookups through a source that remembers 1,000, on the real clock (test/scale.stet). That memory doesn't grow with those lookups was only measured by hand.
+- When requests use up the process's memory, each key still gets a value or `:crashed`, even if its source is paced (test/low_memory.sh).
 
 ## What's checked at run time
 That each waiting place still has its lookup, each wait its task, each request its batch, each batch its source, each child its group and each blocked wait its place in the index, and that indexes and counts are in range. A bug in those would end the process, or at least fail a request as `:crashed`.
