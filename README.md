@@ -147,7 +147,7 @@ The proofs are about the plan, the scheduler and its memory, the count of tasks 
 - **Memory.** A source never remembers more answers than its limit, and each is a value or `:missing`. A lookup is answered at once just when its own source has an answer for that key that hasn't expired. That's the latest one stored, and use doesn't renew it. A reply only stores each key's own answer, only if a new lookup could still have joined it, and only until the maximum age after its batch was taken to be sent. That every such answer is stored, which one is dropped past the limit, that expired ones take no room, and the time at which a reply or a value is stored, are only tested.
 - **Forgetting and supplying.** Just after a key or its source is forgotten, nothing is remembered for it, and there's no sent request that a lookup would join. Just after a key is supplied, nothing but that value is remembered for it, and each task that now has all its answers is woken. That a forgotten request is never shared again later, that supplying ends the sharing too and answers a held key, and that an unsent key keeps its place, are only tested.
 - **Delays.** A key that's put in a queue is due after its source's delay. When the scheduler has nothing to send, no key is due or released, and the time that the sender is told to wait ends no later than any key's. That each key is put in its queue, and that the sender then sends on time, are only tested.
-- **Pacing.** The scheduler never takes a source past its `max_in_progress`, or further past it, unless one of its keys is due. When it has nothing to send, a source that's full has no room. A batch counts against its own source from when it's released. Answering or abandoning its request takes one off that count, and wakes the sender if that gave the source room. That a request is answered or abandoned however its `fetch` ends, and no sooner, is only tested.
+- **Pacing.** The scheduler never takes a source past its `max_in_progress`, or further past it, unless one of its keys is due. When it has nothing to send, a source that's full has no room. A batch counts against its own source once it's taken to be sent. Answering or abandoning its request takes one off that count, and wakes the sender if that gave the source room. That a request is answered or abandoned however its `fetch` ends, and no sooner, is only tested.
 - **Holding back.** While any task is counted as running, a source releases keys only if they fill a request or one of them is due. The count of waiting tasks is exact, and the count of all tasks doesn't drift as groups of children come and go. The sender is woken whenever a task asks, or that count falls. That tasks report when they start, end and step aside is only tested.
 - **Waiting for work upstream.** Once every task is waiting, a source that's neither full nor due is never chosen while a task upstream is only waiting for replies. Here a task that came later on the source's cycle doesn't count as upstream. For the tasks that need held sources, a search puts the sources in order. A source isn't chosen while a task upstream only needs earlier ones, unless another source on its cycle has a task waiting for replies, or only for sources that have no room. That the order follows what waits for what, which source a ring or such a cycle sends, and keeping track of what each task has asked and needs, are only tested.
 - **No deadlock.** If every task is waiting, each has a key in some queue, and each source with keys has room, then the search ends and a source is chosen, whatever the links and whatever order the search gives. That it's shown the real tasks and queues is only tested, as is that a cycle's sources don't starve, and that pacing leaves no lookup unanswered.

@@ -219,22 +219,15 @@ test "a full source that's waiting for room isn't in a ring" {
   ]
 }
 
-// As above, users would wait for the first task, which needs orgs. The last task holds orgs, and
-// gives up each time while it still has keys waiting for room, so it's never only waiting for
-// replies.
+// Users would wait for the first task, which needs orgs. The last task holds orgs, and gives up
+// each time while it still has keys waiting for room, so it's never only waiting for replies.
 test "a task that keeps waiting for room doesn't starve its cycle" {
   sim.set_max_delay(0ms)
   paced = each(Name.posts, Name.tags)
-  var sources = [
-    source(:posts, [:users]),
-    source(:users, [:posts, :orgs]),
-    source(:orgs),
-    source(:tags),
-  ].map(each => if each.name == paced {
-    Source { ..each, max_batch: 1, max_in_progress: 1 }
-  } else {
-    each
-  })
+  var sources = Name.all.map(name => source(name))
+  sources[Int(paced)] = Source { name: paced, max_delay: forever, max_batch: 1, max_in_progress: 1 }
+  sources[Int(Name.posts)].leads_to = [:users]
+  sources[Int(Name.users)].leads_to = [:posts, :orgs]
 
   _ = rounds.run(Plan.new(sources), fetch, (edit task: Task) => task.map([1, 2, 3], (child, id) => {
     match id {
