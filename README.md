@@ -138,23 +138,22 @@ Use `map_in_waves` when a list is too long to run all at once, and its tasks ask
 The results keep their order, and `wave_size` has to be at least 1. The first failure cancels its wave, and no more start. If a cancel or a deadline keeps a wave from starting, the call fails with `:canceled`.
 
 ## What's proved
-The proofs are about the plan, the scheduler and its memory, the count of tasks and the state that a run's tasks share. They stop at the code that starts tasks, waits and calls `fetch`, which is only tested. They cover calls that return, and are checked for `Int` and for the types that the demo and the scripts use.
+Each rule here is proved of the function that decides it. The code that joins those functions up is only tested. That includes passing your calls to the scheduler and its answers back, showing each decision the real tasks and queues, and acting on it. So is all the code that starts tasks, waits, wakes them and calls `fetch`. The proofs cover calls that return, and are checked for `Int` and for the types that the demo and the scripts use.
 
 - **Plans.** A plan is refused just when a name is declared twice, or is led to but not declared, and the failure names it. Each source keeps its limits. Finding what's upstream of each is only tested.
 - **Sizes.** No batch is empty, or larger than its source's limit. That its keys are all different is only tested.
-- **Never another key's answer.** From a reply, a key gets only what that has for it, and is `:missing` only if the reply left it out or said so. When a batch's answers are recorded, each goes only to places that asked that source for that key, and never replaces an earlier answer. Passing the answers from the reply to the scheduler, and that they reach every place that's waiting, are only tested.
-- **Resuming once.** A wait is complete just when each of its keys has an answer, and recording the last one wakes its task. Its answers can be collected once. There are as many as it had keys, each in its place, and those that haven't come are `:canceled`. That the task keeps waiting until then is only tested.
-- **Memory.** A source never remembers more answers than its limit, and each is a value or `:missing`. A lookup is answered at once just when its own source has an answer for that key that hasn't expired. That's the latest one stored, and use doesn't renew it. A reply only stores each key's own answer, only if a new lookup could still have joined it, and only until the maximum age after its batch was taken to be sent. That every such answer is stored, which one is dropped past the limit, that expired ones take no room, and the time at which a reply or a value is stored, are only tested.
-- **Forgetting and supplying.** Just after a key or its source is forgotten, nothing is remembered for it, and there's no sent request that a lookup would join. Just after a key is supplied, nothing but that value is remembered for it, and each task that now has all its answers is woken. That a forgotten request is never shared again later, that supplying ends the sharing too and answers a held key, and that an unsent key keeps its place, are only tested.
-- **Delays.** A key that's put in a queue is due after its source's delay. When the scheduler has nothing to send, no key is due or released, and the time that the sender is told to wait ends no later than any key's. That each key is put in its queue, and that the sender then sends on time, are only tested.
-- **Pacing.** The scheduler never takes a source past its `max_in_progress`, or further past it, unless one of its keys is due. When it has nothing to send, a source that's full has no room. A batch counts against its own source once it's taken to be sent. Answering or abandoning its request takes one off that count, and wakes the sender if that gave the source room. That a request is answered or abandoned however its `fetch` ends, and no sooner, is only tested.
-- **Holding back.** While any task is counted as running, a source releases keys only if they fill a request or one of them is due. The count of waiting tasks is exact, and the count of all tasks doesn't drift as groups of children come and go. The sender is woken whenever a task asks, or that count falls. That tasks report when they start, end and step aside is only tested.
-- **Waiting for work upstream.** Once every task is waiting, a source that's neither full nor due is never chosen while a task upstream is only waiting for replies. Here a task that came later on the source's cycle doesn't count as upstream. For the tasks that need held sources, a search puts the sources in order. A source isn't chosen while a task upstream only needs earlier ones, unless another source on its cycle has a task waiting for replies, or only for sources that have no room. That the order follows what waits for what, which source a ring or such a cycle sends, and keeping track of what each task has asked and needs, are only tested.
-- **No deadlock.** If every task is waiting, each has a key in some queue, and each source with keys has room, then the search ends and a source is chosen, whatever the links and whatever order the search gives. That it's shown the real tasks and queues is only tested, as is that a cycle's sources don't starve, and that pacing leaves no lookup unanswered.
+- **Never another key's answer.** From a reply, a key gets only what the reply has for it, and is `:missing` only if the reply left it out or said so. That answer goes only to lookups of the same source and key, and never replaces an earlier one. That it reaches all of them, and that a supplied value goes only to its own key, are only tested.
+- **Resuming once.** A wait is complete just when each of its keys has an answer, and the last answer signals its task. The answers can be collected once. There's one for each key, in its place, and those that haven't come are `:canceled`.
+- **Memory.** A source never remembers more answers than its limit, and each is a value or `:missing`. A lookup is answered from memory just when its own source has an answer for that key that hasn't expired. That's the latest one stored, and use doesn't renew it. A reply stores only each key's own answer, and only if a new lookup could still have joined that request. The answer expires no later than `max_age` after the request was sent. That every such answer is stored, which one is dropped past the limit, and that expired ones take no room, are only tested.
+- **Forgetting.** Just after a key or its source is forgotten, nothing is remembered for it, and there's no sent request that a lookup would join. That the old request stays unshared later, and that an unsent key keeps its place, are only tested.
+- **Supplying.** Just after a key is supplied, no other value is remembered for it, and each task that now has all its answers is signaled. That the value is stored with an age of zero, answers a held key, and ends the sharing of a sent one, is only tested.
+- **Delays.** A key that's put in a queue is due after its source's delay. The scheduler never says that there's nothing to send while a key is due or released, and never asks to sleep past a key's time. That each key is put in its queue, and is then sent on time, is only tested.
+- **Pacing.** A source never goes past its `max_in_progress`, or further past it, unless one of its keys is due. The scheduler never says that there's nothing to send while a full source has room. Each request counts against its own source. Answering or abandoning it frees one place, and signals the sender if that made room. How far past its limit a due source goes, and that a request frees its place however its `fetch` ends and no sooner, are only tested.
+- **Holding back.** While any task is counted as running, a source releases keys only if they fill a request or one of them is due. The count of waiting tasks is exact, and a group of children that has ended leaves the count of all tasks as it was. The sender is signaled whenever a task asks, or that count falls. That the count is right while children run or tasks step aside is only tested.
+- **Waiting for work upstream.** A source that's neither full nor due is never chosen while a task upstream is only waiting for replies. On a cycle, that covers just the tasks that asked before the source's oldest key. A task upstream may also need another held source. That it's still waited for, and which source of a ring or a busy cycle goes, rest on a search whose answer is only tested.
+- **No deadlock.** If every task is waiting, each has a key in some queue, and each source with keys has room, then some source is chosen to send, whatever the links. This doesn't say that every source gets a turn. That a cycle's sources don't starve, and that pacing leaves no lookup unanswered, are only tested. Both can fail while other tasks keep asking, as [REVIEWS.md](REVIEWS.md) shows.
 - **Oldest first.** The keys that a source releases, and those that it puts in a request, are its oldest, in the order that they were asked for.
-- **Which goes first.** Of the released requests that it's shown, the scheduler's policy never passes over the most urgent twice in a row, nor the oldest. That it's shown the right ones is only tested.
-
-"Wakes" here means that the hub calls its one-line `wake` with the right signal. That the waiter then runs is only tested.
+- **Which goes first.** When several requests are ready to send, the one that's due first is never passed over twice in a row, and nor is the oldest.
 
 ## What's only tested
 - The scheduler follows a plain model of the rules in [NOTES.md](NOTES.md), through random plans and events, with small waits and large ones, paced or not. It has to release just the model's keys in each round, remember just the model's answers, and never let a lookup join a request for a key that a task has given up on, forgotten or supplied (tests/model.tests).
