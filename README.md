@@ -149,7 +149,7 @@ Each rule here is proved of the function that decides it. The code that joins th
 - **Supplying.** Just after a key is supplied, no other value is remembered for it, and each task that now has all its answers is signaled. That the value is stored with an age of zero, answers a held key, and ends the sharing of a sent one, is only tested.
 - **Delays.** A key that's put in a queue is due after its source's delay. The scheduler never says that there's nothing to send while a key is due or released, and never asks to sleep past a key's time. That each key is put in its queue, and is then sent on time, is only tested.
 - **Pacing.** A source never goes past its `max_in_progress`, or further past it, unless one of its keys is due. The scheduler never says that there's nothing to send while a full source has room. Each request counts against its own source. Answering or abandoning it frees one place, and signals the sender if that made room. How far past its limit a due source goes, and that a request frees its place however its `fetch` ends and no sooner, are only tested.
-- **Holding back.** While any task is counted as running, a source releases keys only if they fill a request or one of them is due. The count of waiting tasks is exact, and a group of children that has ended leaves the count of all tasks as it was. The sender is signaled whenever a task asks, or that count falls. That the count is right while children run or tasks step aside is only tested.
+- **Holding back.** While any task is counted as running, a source releases keys only if they fill a request or one of them is due. That doesn't cover the requests that they're then sent in, and one of those can be neither full nor due ([REVIEWS.md](REVIEWS.md)). The count of waiting tasks is exact, and a group of children that has ended leaves the count of all tasks as it was. The sender is signaled whenever a task asks, or that count falls. That the count is right while children run or tasks step aside is only tested.
 - **Waiting for work upstream.** A source that's neither full nor due is never chosen while a task upstream is only waiting for replies. On a cycle, that covers just the tasks that asked before the source's oldest key. A task upstream may also need another held source. That it's still waited for, and which source of a ring or a busy cycle goes, rest on a search whose answer is only tested.
 - **No deadlock.** If every task is waiting, each has a key in some queue, and each source with keys has room, then some source is chosen to send, whatever the links. This doesn't say that every source gets a turn. That a cycle's sources don't starve, and that pacing leaves no lookup unanswered, are only tested. Both can fail while other tasks keep asking, as [REVIEWS.md](REVIEWS.md) shows.
 - **Oldest first.** The keys that a source releases, and those that it puts in a request, are its oldest, in the order that they were asked for.
