@@ -10,8 +10,15 @@ type Task = rounds.Task<Name, Int, Text, Down>
 type Answer = rounds.Answer<Text, Down>
 data WrongResult { origin: Origin }
 
-// Where user 1's answer comes from.
-type Origin = fetched | supplied
+// Each way in which several tasks come to have the same answer.
+type Origin =
+  | fetched
+  | remembered
+  | supplied
+  | supplied_while_held
+  | asked_repeatedly  // in one wait
+  | key_failed
+  | request_failed  // Each task has a key of its own.
 
 shared port Requests = Journal { add, lines }
 
@@ -21,10 +28,27 @@ fn Journal.add(edit self, line: Text) { @log.push(line) }
 
 fn Journal.lines(self) -> List<Text> { @log }
 
-fn fetch(name: Name, keys: [Int], size: Size) -> Reply<Int, Text, Down> {
-  Requests.add("{name} {keys}")
+fn fetch(name: Name, keys: [Int], origin: Origin, size: Size) -> Reply<Int, Text, Down> {
+  Requests.add("{keys.size} of {name}")
   _ = tasks.sleep(10ms)
-  :found(Map.of(keys, key => (key, if name == :users { "x".repeat(size) } else { "a post" })))
+  if name == :posts { return :found(Map.of(keys, key => (key, "a post"))) }
+
+  text = "x".repeat(size)
+  match origin {
+    :key_failed => :mixed(Map.of(keys, key => (key, :failed(:reported(Down { reason: text })))))
+    :request_failed => :failed(Down { reason: text })
+    else => :found(Map.of(keys, key => (key, text)))
+  }
+}
+
+// The first key has the shared answer. A post keeps the task waiting once it has that.
+fn wanted(origin: Origin, id: Int, task_count: Size) -> List<(Name, Int)> {
+  match origin {
+    :fetched | :supplied_while_held | :key_failed => [(:users, 1)]
+    :remembered | :supplied => [(:users, 1), (:posts, 1)]
+    :asked_repeatedly => List.filled(if id == 0 { min(task_count, 400) } else { 1 }, (:users, 1))
+    :request_failed => [(:users, id)]
+  }
 }
 
 // Each task gets an answer of `size` bytes, and returns what `finish` makes of it.
@@ -34,42 +58,50 @@ fn share<R: Owned>(
   size: Size,
   finish: concurrent fn(take Answer) -> R,
 ) -> List<R> {
+  max_remembered = if origin is :remembered | :supplied { rounds.unlimited } else { 0 }
   plan = Plan<Name>.new([
     Source { name: :posts, max_delay: forever, leads_to: [:users] },
-    Source {
-      name: :users,
-      max_delay: forever,
-      max_remembered: if origin == :supplied { rounds.unlimited } else { 0 },
-    },
+    Source { name: :users, max_delay: forever, max_remembered },
   ])
 
   rounds.run(
     plan,
-    (name, keys) => fetch(name, keys, size),
+    (name, keys) => fetch(name, keys, origin, size),
     (edit task: Task) => {
+      if origin == :remembered { _ = task.load_many(:users, [1]) }
       if origin == :supplied { task.supply(:users, 1, "x".repeat(size)) }
-      task.map(List.filled_by(task_count, id => id), (child, _) => {
-        var answers = child.load_all(match origin {
-          :fetched => [(Name.users, 1)]
-          :supplied => [(Name.users, 1), (Name.posts, 1)]
-        })
+      (results, _) = task.all(
+        parent => parent.map(List.filled_by(task_count, id => id), (child, id) => {
+          var answers = child.load_all(wanted(origin, id, task_count))
+          finish(answers.remove(0))
+        }),
+        child => if origin == :supplied_while_held {
+          // The post is only sent once all the others are waiting.
+          _ = child.load_many(:posts, [1])
+          child.supply(:users, 1, "x".repeat(size))
+        },
+      )
 
-        finish(answers.remove(0))
-      })
+      results
     },
   )
 }
 
 fn size_of(answer: Answer) -> Int? {
-  if answer is :found(text) { text.size } else { none }
+  match answer {
+    :found(text) | :failed(:reported(Down { reason: text })) => text.size
+    else => none
+  }
 }
 
 fn return_sizes(origin: Origin) {
   with Requests = Journal {} {
     sizes = share(origin, 20_000, size: 50_000, answer => size_of(answer))
     requests: List<Text> = match origin {
-      :fetched => ["users [1]"]
-      :supplied => ["posts [1]"]
+      :fetched | :asked_repeatedly | :key_failed => ["1 of users"]
+      :remembered => ["1 of users", "1 of posts"]
+      :supplied | :supplied_while_held => ["1 of posts"]
+      :request_failed => ["20000 of users"]
     }
 
     if sizes != List.filled(20_000, some(50_000)) or Requests.lines() != requests {
@@ -79,15 +111,15 @@ fn return_sizes(origin: Origin) {
 }
 
 // The answers can't fit, so the run has to be stopped, or fail some keys. A small one then works.
-fn keep_answers(origin: Origin) {
+fn keep_answers(origin: Origin, limits: tasks.Limits, size: Size) {
   with Requests = Journal {} {
-    has_failed = tasks.isolated(limits: tasks.Limits { memory: 32 << 20 }, () => {
-      share(origin, 400, size: 1 << 20, answer => answer).has(:failed(:crashed))
+    has_failed = tasks.isolated(limits, () => {
+      share(origin, 400, size, answer => answer).has(:failed(:crashed))
     }) catch tasks.StopReport(stop) {
       stop.reason is :memory
     }
 
-    if not has_failed or share(origin, 1, size: 1 << 20, answer => size_of(answer)) != [1 << 20] {
+    if not has_failed or share(origin, 1, size, answer => size_of(answer)) != [size] {
       fail WrongResult { origin }
     }
   }
@@ -95,7 +127,18 @@ fn keep_answers(origin: Origin) {
 
 fn main() {
   for origin in Origin.all {
-    if Env.args() == ["keep"] { keep_answers(origin) } else { return_sizes(origin) }
+    if Env.args() == ["keep"] {
+      keep_answers(origin, tasks.Limits { memory: 32 << 20 }, size: 1 << 20)
+      keep_answers(origin, tasks.Limits {}, size: 1 << 20)
+
+      // If a run that's stopped left its answer behind, these would fill the process.
+      for _ in 0..40 {
+        keep_answers(origin, tasks.Limits { memory: 32 << 20 }, size: 8 << 20)
+      }
+    } else {
+      return_sizes(origin)
+    }
+
     Console.print("{origin}: as expected")
   }
 }
