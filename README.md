@@ -54,6 +54,8 @@ To use it, run `stet add PATH acme/rounds` with this folder's path, and put `may
 
 A run has one type of key, one of value and one of error. If your sources differ, make those variants, as the demo does for its values.
 
+A run keeps one copy of each value or error, however many tasks are waiting for it, and each task gets its own copy as it resumes. If your tasks keep more than fits, only the `tasks.isolated` call or the server's request that the run is in is stopped, or some keys fail as `:crashed`. Outside one of those, running out of memory ends the program, as it would without this package.
+
 ## When a request is sent
 A source releases its oldest keys as soon as one of these is true:
 - **It's full,** with `max_batch` different keys.
@@ -142,7 +144,7 @@ Each rule here is proved of the function that decides it. The code that joins th
 
 - **Plans.** A plan is refused just when a name is declared twice, or is led to but not declared, and the failure names it. Each source keeps its limits. Finding what's upstream of each is only tested.
 - **Sizes.** No batch is empty, or larger than its source's limit. That its keys are all different is only tested.
-- **Never another key's answer.** From a reply, a key gets only what the reply has for it, and is `:missing` only if the reply left it out or said so. That answer goes only to lookups of the same source and key, and never replaces an earlier one. That it reaches all of them, and that a supplied value goes only to its own key, are only tested.
+- **Never another key's answer.** From a reply, a key gets only what the reply has for it, and is `:missing` only if the reply left it out or said so. The run's shared copy, and the one that a task is given, are the same answer. That answer goes only to lookups of the same source and key, and never replaces an earlier one. That it reaches all of them, and that a supplied value goes only to its own key, are only tested.
 - **Resuming once.** A wait is complete just when each of its keys has an answer, and the last answer signals its task. The answers can be collected once. There's one for each key, in its place, and those that haven't come are `:canceled`.
 - **Memory.** A source never remembers more answers than its limit, and each is a value or `:missing`. A lookup is answered from memory just when its own source has an answer for that key that hasn't expired. That's the latest one stored, and use doesn't renew it. A reply stores only each key's own answer, and only if a new lookup could still have joined that request. The answer expires no later than `max_age` after the request was sent. That every such answer is stored, which one is dropped past the limit, and that expired ones take no room, are only tested.
 - **Forgetting.** Just after a key or its source is forgotten, nothing is remembered for it, and there's no sent request that a lookup would join. That the old request stays unshared later, and that an unsent key keeps its place, are only tested.
@@ -166,6 +168,7 @@ Each rule here is proved of the function that decides it. The code that joins th
 - The exact rounds for chains and cycles, waves, pacing, a due key among many slow requests or remembered lookups, and what follows a retry, a cancel or a panic (the rest of tests/).
 - A million keys in one request, 20,000 tasks at once, 20,000 requests at once, waits and rings of 1,024 sources, a million paced keys, and a million lookups through a source that remembers 1,000, on the real clock (test/scale.stet). That memory doesn't grow with those lookups was only measured by hand.
 - When requests use up the process's memory, each key still gets a value or `:crashed`, even if its source is paced (test/low_memory.sh).
+- 20,000 tasks can share a large value or error, whether it's fetched, remembered or supplied. If a contained run keeps or remembers too much, the process goes on (test/shared_value.sh).
 
 ## What's checked at run time
 That each waiting place still has its lookup, each wait its task, each request its batch, each batch its source, each child its group and each blocked wait its place in the index, and that indexes and counts are in range. A bug in those would end the process, or at least fail a request as `:crashed`.

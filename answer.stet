@@ -32,6 +32,37 @@ pub fn Answer.value<V, E: Owned>(take self) -> V fails Failure<E> {
   }
 }
 
+// An answer as a run keeps it. Copying it doesn't copy its value or its error, so any number of
+// tasks can share one.
+pub type SharedAnswer<V: Owned, E: Owned> = Answer<Frozen<V>, Frozen<E>>
+
+fn Answer.share<V: Owned, E: Owned>(take self) -> SharedAnswer<V, E> {
+  claim is_same(result, old self)
+
+  match take self {
+    :found(value) => :found(Frozen.of(value))
+    :failed(:reported(error)) => :failed(:reported(Frozen.of(error)))
+    :failed(:missing) => :failed(:missing)
+    :failed(:crashed) => :failed(:crashed)
+    :failed(:canceled) => :failed(:canceled)
+    :failed(:undeclared_source) => :failed(:undeclared_source)
+  }
+}
+
+// Returns a copy for one task to keep.
+internal fn unshare<V: Copy + Owned, E: Copy + Owned>(shared: SharedAnswer<V, E>) -> Answer<V, E> {
+  claim is_same(shared, result)
+
+  match shared {
+    :found(value) => :found(value.value)
+    :failed(:reported(error)) => :failed(:reported(error.value))
+    :failed(:missing) => :failed(:missing)
+    :failed(:crashed) => :failed(:crashed)
+    :failed(:canceled) => :failed(:canceled)
+    :failed(:undeclared_source) => :failed(:undeclared_source)
+  }
+}
+
 // What a fetch function returns for one request. A key that a Map leaves out is `:missing`, and one
 // that wasn't asked for is ignored.
 //
@@ -40,7 +71,21 @@ pub fn Answer.value<V, E: Owned>(take self) -> V fails Failure<E> {
 // - `mixed`: an answer for each key, for a source whose keys can fail separately.
 pub type Reply<K: Key, V, E> = found(Map<K, V>) | failed(E) | mixed(Map<K, Answer<V, E>>)
 
-internal fn Reply.answer_for<K: Key, V: Copy, E: Copy>(self, key: K) -> Answer<V, E> {
+// Returns each key's answer. The keys of a request that failed share one copy of its error.
+internal fn Reply.answers_for<K: Key, V: Copy + Owned, E: Copy + Owned>(
+  self,
+  keys: [K],
+) -> List<SharedAnswer<V, E>> {
+  claim result.size == keys.size and every at, key in keys { is_same(result[at], @answer_for(key)) }
+
+  if self is :failed(error) {
+    return List.filled(keys.size, :failed(:reported(Frozen.of(error))))
+  }
+
+  keys.map(key => @answer_for(key).share())
+}
+
+fn Reply.answer_for<K: Key, V: Copy, E: Copy>(self, key: K) -> Answer<V, E> {
   // A key only gets what the reply has for that key, and is only missing if it was left out.
   claim if self is :found(values) {
     match result {
@@ -58,5 +103,16 @@ internal fn Reply.answer_for<K: Key, V: Copy, E: Copy>(self, key: K) -> Answer<V
     :found(values) => if values.get(key) is some(value) { :found(value) } else { :failed(:missing) }
     :failed(error) => :failed(:reported(error))
     :mixed(answers) => answers.get(key) else :failed(:missing)
+  }
+}
+
+spec fn is_same<V: Owned, E: Owned>(shared: SharedAnswer<V, E>, answer: Answer<V, E>) -> Bool {
+  match answer {
+    :found(value) => shared is :found(kept) and identical(kept.value, value)
+    :failed(:reported(error)) => shared is :failed(:reported(kept)) and identical(kept.value, error)
+    :failed(:missing) => shared is :failed(:missing)
+    :failed(:crashed) => shared is :failed(:crashed)
+    :failed(:canceled) => shared is :failed(:canceled)
+    :failed(:undeclared_source) => shared is :failed(:undeclared_source)
   }
 }

@@ -1,24 +1,24 @@
 // Shares a run's scheduler among its tasks, and sends the batches that the scheduler releases.
 
 import tasks
-import ./answer { Answer, Reply }
+import ./answer { Reply, SharedAnswer }
 import ./census { Census, Event }
 import ./plan { Plan }
 import ./policy { Ticket }
 import ./scheduler { Batch, Scheduler }
 
-pub port Hub<S: Key + Copy + Owned, K: Key + Copy + Owned, V: Copy + Owned, E: Copy + Owned> {
+pub port Hub<S: Key + Copy + Owned, K: Key + Copy + Owned, V: Owned, E: Owned> {
   ask(wanted: [(S, K)], resumed: tasks.Notify) -> Ticket
   is_complete(ticket: Ticket) -> Bool
   has_due_key() -> Bool
-  collect(ticket: Ticket) -> List<Answer<V, E>>?
+  collect(ticket: Ticket) -> List<SharedAnswer<V, E>>?
   forget(source: S, key: K) -> Bool
   forget_all(source: S) -> Bool
-  supply(source: S, key: K, value: V) -> Bool
+  supply(source: S, key: K, value: Frozen<V>) -> Bool
   record(event: Event)
   poll() -> Poll
   contents(request: RequestId) -> (S, List<K>)?
-  deliver(request: RequestId, answers: [Answer<V, E>])
+  deliver(request: RequestId, answers: [SharedAnswer<V, E>])
   close()
 }
 
@@ -36,8 +36,10 @@ pub type Poll = send(RequestId) | wait(tasks.Notify, Duration)
 // then only a cleanup runs. So the hub keeps the batch, and this needs no memory to give it up.
 unique type Request { id: RequestId } cleanup Requests.abandon(id, false)
 
-pub shared type RunState<S: Key + Copy + Owned, K: Key + Copy + Owned, V: Copy + Owned, E: Copy + Owned> {
-  scheduler: Scheduler<S, K, V, E>,
+// Running out of memory in one of these methods would end the process. So V and E aren't `Copy`
+// here, and values and errors are only copied outside, where that stops just a request or the run.
+pub shared type RunState<S: Key + Copy + Owned, K: Key + Copy + Owned, V: Owned, E: Owned> {
+  scheduler: Scheduler<S, K, Frozen<V>, Frozen<E>>,
   census: Census = Census.new(),
   resumed: Map<Ticket, tasks.Notify> = Map(),     // how to wake each waiting task
   changed: tasks.Notify,                          // woken whenever a batch may have become ready
@@ -72,7 +74,7 @@ pub RunState<S, K, V, E> is Hub<S, K, V, E> {
   fn has_due_key(self) -> Bool { @scheduler.has_due_key(Clock.monotonic()) }
 
   // The task is running again after this, so it can't make a batch ready.
-  fn collect(edit self, ticket: Ticket) -> List<Answer<V, E>>? {
+  fn collect(edit self, ticket: Ticket) -> List<SharedAnswer<V, E>>? {
     claim not @resumed.has(ticket)
     claim every other: Ticket {
       other == ticket or @resumed.get(other) == (old @resumed).get(other)
@@ -87,7 +89,7 @@ pub RunState<S, K, V, E> is Hub<S, K, V, E> {
   fn forget_all(edit self, source: S) -> Bool { @scheduler.forget_all(source) }
 
   // The task that supplies is running, so this can't make a batch ready.
-  fn supply(edit self, source: S, key: K, value: V) -> Bool {
+  fn supply(edit self, source: S, key: K, value: Frozen<V>) -> Bool {
     // Each task whose last answer this was is woken.
     claim every ticket: Ticket {
       if @scheduler.has_all_answers(ticket) and not (old @scheduler).has_all_answers(ticket) {
@@ -135,7 +137,7 @@ pub RunState<S, K, V, E> is Hub<S, K, V, E> {
     @requests.get(request).map(batch => (batch.name, batch.keys))
   }
 
-  fn deliver(edit self, request: RequestId, answers: [Answer<V, E>]) {
+  fn deliver(edit self, request: RequestId, answers: [SharedAnswer<V, E>]) {
     claim RunState.answer called and not @requests.has(request)
     claim (old @requests).get(request) is some(ended)
       and @scheduler.has_one_request_fewer(old @scheduler, ended.name)
@@ -172,7 +174,7 @@ pub RunState<S, K, V, E> is Requests {
 
 // Ends a request, whatever became of it. A task holds the sources downstream until it resumes, so
 // this can only make a batch ready by making room for it.
-fn RunState.answer(edit self, batch: Batch<S, K>, answers: [Answer<V, E>]) {
+fn RunState.answer(edit self, batch: Batch<S, K>, answers: [SharedAnswer<V, E>]) {
   // Each task whose last answer this was is woken.
   claim every ticket: Ticket {
     if @scheduler.has_all_answers(ticket) and not (old @scheduler).has_all_answers(ticket) {
@@ -230,7 +232,7 @@ fn send<S: Key + Copy + Owned, K: Key + Copy + Owned, V: Copy + Owned, E: Copy +
   if tasks.is_canceled() {
     Requests.abandon(request, was_canceled: true)
   } else {
-    Hub<S, K, V, E>.deliver(request, keys.map(key => reply.answer_for(key)))
+    Hub<S, K, V, E>.deliver(request, reply.answers_for(keys))
   }
 }
 

@@ -8,7 +8,7 @@ pub module
 
 import runs
 import tasks
-import ./answer as answers
+import ./answer as answers { SharedAnswer }
 import ./census { Event, Group }
 import ./hub { Hub, Requests, RunState }
 import ./plan as plans
@@ -42,10 +42,10 @@ type Link<S: Key + Copy + Owned, K: Key + Copy + Owned, V: Copy + Owned, E: Copy
   ask: later nonblocking fn([(S, K)], tasks.Notify) -> Ticket,
   is_complete: later nonblocking fn(Ticket) -> Bool,
   has_due_key: later nonblocking fn() -> Bool,
-  collect: later nonblocking fn(Ticket) -> List<Answer<V, E>>?,
+  collect: later nonblocking fn(Ticket) -> List<SharedAnswer<V, E>>?,
   forget: later nonblocking fn(S, K) -> Bool,
   forget_all: later nonblocking fn(S) -> Bool,
-  supply: later nonblocking fn(S, K, V) -> Bool,
+  supply: later nonblocking fn(S, K, Frozen<V>) -> Bool,
   record: later nonblocking fn(Event),
 }
 
@@ -101,7 +101,7 @@ pub fn Task.load_all(edit self, wanted: [(S, K)]) -> List<Answer<V, E>> uses tas
     _ = tasks.yield_now()  // Another task may be about to ask for a key.
   }
 
-  @link.collect(ticket) else panic("only this call ends its wait")
+  (@link.collect(ticket) else panic("only this call ends its wait")).map(answers.unshare)
 }
 
 // Like `load_all`, for keys that all have the same source.
@@ -130,7 +130,7 @@ pub fn Task.forget_all(edit self, source: S) fails Failure<E> {
 // Forgets the key as `forget` does, and then remembers this value for it, with an age of zero. If
 // the key is waiting to be sent, its tasks get the value at once, and it isn't sent.
 pub fn Task.supply(edit self, source: S, key: K, value: V) fails Failure<E> {
-  if not @link.supply(source, key, value) { fail :undeclared_source }
+  if not @link.supply(source, key, Frozen.of(value)) { fail :undeclared_source }
 }
 
 // Calls `work` on each item in a task of its own, and returns the results in the same order. Their

@@ -125,20 +125,48 @@ fn keep_answers(origin: Origin, limits: tasks.Limits, size: Size) {
   }
 }
 
-fn main() {
-  for origin in Origin.all {
-    if Env.args() == ["keep"] {
-      keep_answers(origin, tasks.Limits { memory: 32 << 20 }, size: 1 << 20)
-      keep_answers(origin, tasks.Limits {}, size: 1 << 20)
+// One task has its source remember more than fits, though it keeps nothing itself.
+fn remember_too_much(origin: Origin, limits: tasks.Limits) {
+  plan =
+    Plan<Name>.new([Source { name: :users, max_delay: forever, max_remembered: rounds.unlimited }])
 
-      // If a run that's stopped left its answer behind, these would fill the process.
-      for _ in 0..40 {
-        keep_answers(origin, tasks.Limits { memory: 32 << 20 }, size: 8 << 20)
-      }
-    } else {
-      return_sizes(origin)
+  size = 4 << 20
+  with Requests = Journal {} {
+    has_failed = tasks.isolated(limits, () => {
+      rounds.run(
+        plan,
+        (name, keys) => fetch(name, keys, origin, size),
+        (edit task: Task) => {
+          List.filled_by(100, key => key).any(key => {
+            if origin == :supplied { task.supply(:users, key, "x".repeat(size)) }
+            task.load_many(:users, [key]) == [:failed(:crashed)]
+          })
+        },
+      )
+    }) catch tasks.StopReport(stop) {
+      stop.reason is :memory
     }
 
+    if not has_failed or share(origin, 1, size, answer => size_of(answer)) != [size] {
+      fail WrongResult { origin }
+    }
+  }
+}
+
+fn keep_too_much(origin: Origin) {
+  small = tasks.Limits { memory: 32 << 20 }
+  for limits in [small, tasks.Limits {}] {
+    keep_answers(origin, limits, size: 1 << 20)
+    if origin is :remembered | :supplied { remember_too_much(origin, limits) }
+  }
+
+  // If a run that's stopped left its answer behind, these would fill the process.
+  for _ in 0..40 { keep_answers(origin, small, size: 8 << 20) }
+}
+
+fn main() {
+  for origin in Origin.all {
+    if Env.args() == ["keep"] { keep_too_much(origin) } else { return_sizes(origin) }
     Console.print("{origin}: as expected")
   }
 }
