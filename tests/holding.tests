@@ -12,13 +12,17 @@ type Task = rounds.Task<Name, Int, Int, Down>
 // The waits that a task makes, one after another.
 type Script = List<List<(Name, Int)>>
 
-shared port Journal = Notebook { add, lines }
+shared port Journal = Notebook { add, lines, lines_before }
 
 type Notebook { start: MonotonicTime, log: List<(Int, Text)> = [] }
 
 fn Notebook.add(edit self, line: Text) { @log.push(((Clock.monotonic() - @start).ms(), line)) }
 
 fn Notebook.lines(self) -> List<Text> { @log.sorted().map(((ms, line)) => "{ms}ms {line}") }
+
+fn Notebook.lines_before(self, time: Duration) -> List<Text> {
+  @lines().first_items(@log.count(((ms, _)) => ms < time.ms()))
+}
 
 with Journal = Notebook { start: Clock.monotonic() }
 
@@ -32,12 +36,19 @@ fn source(name: Name, leads_to: [Name] = []) -> Source<Name> {
   Source { name, max_delay: forever, leads_to }
 }
 
-// The tasks first ask in the order of `scripts`.
-fn play(sources: [Source<Name>], scripts: [Script]) {
+// The tasks first ask in the order of `scripts`. Another counts as running until `running_for`.
+fn play(sources: [Source<Name>], scripts: [Script], running_for: Duration = 0s) {
   sim.set_max_delay(0ms)
-  rounds.run(Plan.new(sources), fetch, (edit task: Task) => {
-    _ = task.map(scripts, (child, script) => for wanted in script { _ = child.load_all(wanted) })
-  })
+  _ = rounds.run(
+    Plan.new(sources),
+    fetch,
+    (edit task: Task) => task.all(
+      parent => parent.map(scripts, (child, script) => {
+        for wanted in script { _ = child.load_all(wanted) }
+      }),
+      _ => if running_for > 0s { _ = tasks.sleep(running_for) },
+    ),
+  )
 }
 
 // Plays the scripts for every order of the sources. Returns the requests by time, and then by name.
@@ -171,6 +182,35 @@ test "whatever else the tasks need, a busy source never starves its cycle" (seed
   expect List
     .filled_by(7, round => "{round * 10}ms users [1]")
     .any(line => Journal.lines().has(line))
+}
+
+test "each source on a busy cycle gets its turn, even if a task is always running" (seed: u32) {
+  var rng = random.new(seed)
+  var sources = Name.all.map(name => Source {
+    ..source(name, Name.all.filter(_ => rng.below(8) == 0)),
+    max_in_progress: [1, rounds.unlimited][rng.below(2)],
+  })
+
+  rng.shuffle(edit sources)
+  cycle = sources[..2 + rng.below(3)].map(each => each.name)
+  for at, _ in cycle { sources[at].leads_to.push(cycle[(at + 1) % cycle.size]) }
+  if rng.below(2) == 0 { sources[0].max_delay = 0s } else { sources[0].max_batch = 1 }
+
+  // A task asks each of the cycle's other sources. They and the rest may need anything else.
+  var scripts: List<Script> = cycle[1..].map(name => [[(name, 1)]])
+  scripts.grow_by(rng.below(4), [[]])
+  for edit script in scripts {
+    for _ in 0..rng.below(3) { script[0].push((Name.all[rng.below(6)], 1)) }
+  }
+
+  scripts.push(List.filled_by(30, round => [(cycle[0], round + 2)]))
+  rng.shuffle(edit sources)
+  rng.shuffle(edit scripts)
+  play(sources, scripts, running_for: [15ms, 1s, 1s][rng.below(3)])
+
+  for name in cycle[1..] {
+    expect Journal.lines_before(100ms).any(line => line.ends_with("{name} [1]"))
+  }
 }
 
 // Users waits for the first task, which needs ads, which posts has nothing to do with.
