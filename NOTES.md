@@ -10,9 +10,9 @@
 4. No request is empty, or larger than its source's limit.
 5. However I order my sources, a request that's neither full nor due waits for each task that has asked a source upstream, even one that also needs another held source. There are three exceptions:
    - It doesn't wait for a task that has a key held in that same source.
-   - Sources on a cycle take turns.
+   - Sources on a cycle take turns, and one that's passed over doesn't wait for a task that running tasks hold up.
    - If held sources wait for each other in a ring, one of them stops waiting for the others, and never one that has another of them upstream. The rest stay held while work could add to them, and so does a source that only waits for the ring.
-6. My lookups never deadlock, and a cycle's sources never starve one another, even with no maximum delay.
+6. My lookups never deadlock, and a cycle's sources never starve one another, even with no maximum delay. However busy my tasks keep one source on a cycle, the others get their turns.
 7. My lookup never joins a request after a task has given up waiting for that key from it.
 8. Once any task has forgotten or supplied a key, no lookup that begins later gets an answer that was requested or supplied before that.
 9. An answer from memory is the latest one stored for that same source and key. It's a value or `:missing`, and is younger than the maximum age.
@@ -27,7 +27,8 @@
 - Never starving a cycle outranks saving a request. So a source on a cycle doesn't wait for a task that's stuck behind the cycle's later work, though there's no ring. That counts as taking turns, and may cost an extra request.
 - A slow request may hold the next source on its cycle, up to that source's maximum delay. With `forever`, a request that never ends holds it for good.
 - The maximum delay runs from when a key is queued until it's sent. The fetch function sets its own time limit.
-- A task that's busy with something else holds every source unless it steps aside, whatever it has asked before.
+- A task that's busy with something else holds every source unless it steps aside, whatever it has asked before. Only a source that its cycle has passed over stops waiting for it.
+- Sources that are passed over at the same time all go, without waiting for each other.
 - A key that's asked for after its answer has arrived is fetched again, unless its source remembers that answer.
 - A key that's already queued or sent isn't requested again, except as rules 7 and 8 say. A later task shares that answer, so it may come from a request that began before the task asked.
 - A key that every task has given up on isn't sent.
@@ -44,6 +45,6 @@
 - An answer that has already expired when it arrives isn't stored, and pushes nothing out.
 - An answer's age is judged as it's asked for. A task that also waits for other keys keeps it, even if it expires or is forgotten or dropped meanwhile.
 - A wait's keys count as used in the order asked, and a reply's in the order of its request.
-- A task whose answers are all remembered never counts as waiting, so it goes on holding every source.
+- A task whose answers are all remembered never counts as waiting, so it goes on holding every source. Nor do its lookups take a cycle round.
 - A request counts as sent once it's handed to the task that calls `fetch`, which may be a moment before that call.
 - A wave never starts in a task that's canceled, not even the first, and the list then fails as `:canceled`. A cancel during the last wave leaves the results to its tasks, as in `map`.

@@ -61,6 +61,7 @@ A source releases its oldest keys as soon as one of these is true:
 - **It's full,** with `max_batch` different keys.
 - **It's due,** since a key has waited for `max_delay`.
 - **Nothing could add to it.** Every task is waiting for answers, and none has asked a source upstream.
+- **Its cycle keeps passing it over,** as [described below](#busy-cycles).
 
 A source that's [paced](#pacing-requests) also needs room for the request, unless it's due.
 
@@ -73,9 +74,14 @@ A link that you leave out costs extra requests, and one too many costs time, but
 
 Tasks that ask for the same key share its request. Once one of them gives up on a key that has been sent, or any task forgets it, the next lookup of it gets a new request, so a retry leaves one that's stuck.
 
-A task that's sleeping or doing other I/O might be about to ask for anything, so it holds every source until it's full or due. Put such a wait in `step_aside`. That matters most if it waits for another task, as on a lock or a queue, since with a `max_delay` of `forever` they could otherwise wait for each other.
+A task that's sleeping or doing other I/O might be about to ask for anything, so it holds every source until it's full, due or passed over. Put such a wait in `step_aside`. That matters most if it waits for another task, as on a lock or a queue, since with a `max_delay` of `forever` they could otherwise wait for each other.
 
 Tasks share one core, so one that computes without waiting makes a due request late, as it would any timer. That includes `fetch`. When several requests are released, the one that's due first is started first, except that the oldest is never passed over twice in a row.
+
+### Busy cycles
+Tasks that keep one source on a cycle busy might never all be waiting. So **a source stops waiting for running tasks once its cycle has gone round three times while it held a key.** A cycle goes round when one of its sources releases a key that was asked for since it last did, so a long list only counts once. The count starts again whenever every task is waiting.
+
+Such a source still waits for room, and for each task upstream that's only waiting for replies or for room. It doesn't wait for one that needs a source which the running tasks are holding. This may cost an extra request. It never applies to a source that's on no cycle.
 
 ## Pacing requests
 By default, all of a source's requests may be in progress at once. Give it a `max_in_progress`, which is at least 1, and it holds its keys while it has that many:
@@ -151,22 +157,23 @@ Each rule here is proved of the function that decides it. The code that joins th
 - **Supplying.** Just after a key is supplied, no other value is remembered for it, and each task that now has all its answers is signaled. That the value is stored with an age of zero, answers a held key, and ends the sharing of a sent one, is only tested.
 - **Delays.** A key that's put in a queue is due after its source's delay. The scheduler never says that there's nothing to send while a key is due or released, and never asks to sleep past a key's time. That each key is put in its queue, and is then sent on time, is only tested.
 - **Pacing.** A source never goes past its `max_in_progress`, or further past it, unless one of its keys is due. The scheduler never says that there's nothing to send while a full source has room. Each request counts against its own source. Answering or abandoning it frees one place, and signals the sender if that made room. How far past its limit a due source goes, and that a request frees its place however its `fetch` ends and no sooner, are only tested.
-- **Holding back.** While any task is counted as running, a source releases keys only if they fill a request or one of them is due. That doesn't cover the requests that they're then sent in, and one of those can be neither full nor due ([REVIEWS.md](REVIEWS.md)). The count of waiting tasks is exact, and a group of children that has ended leaves the count of all tasks as it was. The sender is signaled whenever a task asks, or that count falls. That the count is right while children run or tasks step aside is only tested.
+- **Holding back.** While any task is counted as running, a source releases keys only if they fill a request, or one of them is due, or it's on a cycle and is marked as passed over. That doesn't cover the requests that they're then sent in, and one of those can be neither full nor due. The count of waiting tasks is exact, and a group of children that has ended leaves the count of all tasks as it was. The sender is signaled whenever a task asks or resumes, or that count falls. That the count is right while children run or tasks step aside is only tested.
 - **Waiting for work upstream.** A source that's neither full nor due is never chosen while a task upstream is only waiting for replies. On a cycle, that covers just the tasks that asked before the source's oldest key. A task upstream may also need another held source. That it's still waited for, and which source of a ring or a busy cycle goes, rest on a search whose answer is only tested.
-- **No deadlock.** If every task is waiting, each has a key in some queue, and each source with keys has room, then some source is chosen to send, whatever the links. This doesn't say that every source gets a turn. That a cycle's sources don't starve, and that pacing leaves no lookup unanswered, are only tested. Both can fail while other tasks keep asking, as [REVIEWS.md](REVIEWS.md) shows.
+- **No deadlock.** If every task is waiting, each has a key in some queue, and each source with keys has room, then some source is chosen to send, whatever the links. This doesn't say that every source gets a turn. That a cycle's sources don't starve, and that pacing leaves no lookup unanswered, are only tested.
+- **Busy cycles.** While tasks are running, a source on a cycle that's marked as passed over is chosen if it has room, and no task upstream is only waiting for replies or for room. Otherwise it has to be full or due. Counting the times that its cycle has gone round is only tested.
 - **Oldest first.** The keys that a source releases, and those that it puts in a request, are its oldest, in the order that they were asked for.
 - **Which goes first.** When several requests are ready to send, the one that's due first is never passed over twice in a row, and nor is the oldest.
 
 ## What's only tested
 - The scheduler follows a plain model of the rules in [NOTES.md](NOTES.md), through random plans and events, with small waits and large ones, paced or not. It has to release just the model's keys in each round, remember just the model's answers, and never let a lookup join a request for a key that a task has given up on, forgotten or supplied (tests/model.tests).
 - Random trees of tasks that read and write the same keys at once never get an answer from before a write, or a remembered one that's too old (tests/staleness.tests).
-- The exact rounds for tasks that hold each other's sources, in every order of declaring them, and that a busy source doesn't starve its cycle on random plans (tests/holding.tests).
+- The exact rounds for tasks that hold each other's sources, in every order of declaring them, and that a busy source doesn't starve its cycle on random plans, even if a task is always running (tests/holding.tests).
 - Random trees of tasks, run in many orders with failures and deadlines, all finish, and get their own answers from requests that keep to their limits (tests/simulation.tests).
-- In such trees, no key waits without a reason, only a due key takes a source past its limit on requests, and each task resumes when its last answer comes. A request that's neither full nor due isn't sent while a task is running, or is only waiting for replies, some of them from upstream and off its cycle. Times are checked to the millisecond, on a simulated clock (tests/timing.tests).
+- In such trees, no key waits without a reason, only a due key takes a source past its limit on requests, and each task resumes when its last answer comes. A request that's neither full nor due isn't sent while a task is running, unless its cycle has sent three others, or while one is only waiting for replies, some of them from upstream and off its cycle. Times are checked to the millisecond, on a simulated clock (tests/timing.tests).
 - With a `fetch` that doesn't wait, a round has the same keys, a busy source doesn't starve its cycle, and a due key isn't kept behind a long list (tests/no_waiting.tests).
 - Spreading a wait over 128 sources less than doubles its cost, counted as memory allocated (tests/shards.tests).
 - The exact rounds for chains and cycles, waves, pacing, a due key among many slow requests or remembered lookups, and what follows a retry, a cancel or a panic (the rest of tests/).
-- A million keys in one request, 20,000 tasks at once, 20,000 requests at once, waits and rings of 1,024 sources, a million paced keys, and a million lookups through a source that remembers 1,000, on the real clock (test/scale.stet). That memory doesn't grow with those lookups was only measured by hand.
+- A million keys in one request, 20,000 tasks at once, 20,000 requests at once, waits and rings of 1,024 sources, a million paced keys, a cycle whose tasks never all wait, and a million lookups through a source that remembers 1,000, on the real clock (test/scale.stet). That memory doesn't grow with those lookups was only measured by hand.
 - When requests use up the process's memory, each key still gets a value or `:crashed`, even if its source is paced (test/low_memory.sh).
 - 20,000 tasks can share a large value or error, whether it's fetched, remembered or supplied. If a contained run keeps or remembers too much, the process goes on (test/shared_value.sh).
 

@@ -73,14 +73,17 @@ pub RunState<S, K, V, E> is Hub<S, K, V, E> {
 
   fn has_due_key(self) -> Bool { @scheduler.has_due_key(Clock.monotonic()) }
 
-  // The task is running again after this, so it can't make a batch ready.
+  // The task is running again after this, and a source that's been passed over doesn't wait for
+  // that.
   fn collect(edit self, ticket: Ticket) -> List<SharedAnswer<V, E>>? {
+    claim wake(@changed) called
     claim not @resumed.has(ticket)
     claim every other: Ticket {
       other == ticket or @resumed.get(other) == (old @resumed).get(other)
     }
 
     @resumed.swap_remove(ticket)
+    wake(@changed)
     @scheduler.collect(ticket)
   }
 

@@ -19,12 +19,14 @@ pub data Queued { size: Size, ticket: Ticket, due: MonotonicTime }
 
 // What's waiting on one source. Of the waiting tasks that have asked it for something, whether or
 // not that has been sent or answered, it has the first that has a key held anywhere, and the first
-// that's only waiting for replies. It has room if another request would keep to its limit.
+// that's only waiting for replies. It has room if another request would keep to its limit. It's
+// lapped if its cycle has kept going round while it held its oldest key.
 pub data Backlog {
   queued: Queued? = none,
   first_blocked: Ticket? = none,
   first_unblocked: Ticket? = none,
   has_room: Bool = true,
+  is_lapped: Bool = false,
 }
 
 // `search` means that it depends on which sources the blocked tasks need.
@@ -49,7 +51,7 @@ internal fn choose(
         or (is_quiet and not has_task_upstream(rules, backlogs, source)))
   }
 
-  claim if result is :search { is_quiet }
+  claim if result is :search { is_quiet or backlogs.any(backlog => backlog.is_lapped) }
 
   // Only a key that's due goes without room.
   claim if result is :release(source) and backlogs.get(source)?.queued is some(queued) {
@@ -71,13 +73,23 @@ internal fn choose(
     }
   }
 
+  claim if result is :hold {
+    every source in 0..rules.size { not is_owed_turn(rules, backlogs, source) }
+  }
+
   for source, backlog in backlogs {
     if backlog.queued is some(queued) and must_send(rules[source], queued, backlog.has_room, now) {
       return :release(source)
     }
   }
 
-  if not is_quiet { return :hold }
+  if not is_quiet {
+    for source in 0..rules.size {
+      if is_passed_over(rules, backlogs, source) { return :search }
+    }
+
+    return :hold
+  }
 
   for source, backlog in backlogs {
     if backlog.queued is some(queued)
@@ -136,6 +148,80 @@ internal fn search(rules: [Rules], backlogs: [Backlog], blocked: [Blocked]) -> L
   }
 
   sources
+}
+
+// Returns sources that should release their keys although tasks are running, since those might keep
+// a cycle busy for good. A task that needs a held source with room is stuck behind them too.
+internal fn find_passed_over(
+  rules: [Rules],
+  backlogs: [Backlog],
+  blocked: [Blocked],
+) -> List<Size> {
+  require backlogs.size == rules.size
+
+  // A source goes just when it's owed a turn, and no task upstream is only waiting for room.
+  claim every source in result { source < rules.size }
+  claim every source in 0..rules.size {
+    result.has(source)
+      == (is_owed_turn(rules, backlogs, source)
+        and not has_paced_task_upstream(rules, backlogs, blocked, source))
+  }
+
+  claim every at, source in result { not result[..at].has(source) }
+
+  paced = first_paced_askers(backlogs, blocked)
+  var sources = List<Size>()
+  for source, backlog in backlogs {
+    queued = backlog.queued else continue
+    if is_passed_over(rules, backlogs, source) and not rules[source].feeders.any(feeder => {
+      paced[feeder] is some(ticket)
+        and is_upstream(rules[feeder], ticket, rules[source], queued.ticket)
+    }) {
+      sources.push(source)
+    }
+  }
+
+  sources
+}
+
+// Whether a source on a cycle is lapped, and isn't waiting for room or for replies.
+fn is_passed_over(rules: [Rules], backlogs: [Backlog], source: Size) -> Bool {
+  backlog = backlogs[source]
+  backlog.is_lapped
+    and backlog.has_room
+    and backlog.queued is some(queued)
+    and rules[source].feeders.has(source)
+    and not awaits_reply(rules, backlogs, source, queued)
+}
+
+// For each source, the first task that has asked it and only needs sources that have no room.
+fn first_paced_askers(backlogs: [Backlog], blocked: [Blocked]) -> List<Ticket?> {
+  claim result.size == backlogs.size
+  claim every wait in blocked {
+    if needs_only_room(backlogs, wait) {
+      every source in wait.asked {
+        source < result.size and result[source] is some(ticket) and ticket <= wait.ticket
+      }
+    }
+  }
+
+  claim every source, first in result {
+    if first is some(ticket) {
+      any wait in blocked {
+        wait.ticket == ticket and wait.asked.has(source) and needs_only_room(backlogs, wait)
+      }
+    }
+  }
+
+  var firsts = List<Ticket?>.filled(backlogs.size, none)
+  for wait in blocked {
+    if wait.needs.any(source => backlogs[source].has_room) { continue }
+    for source in wait.asked {
+      firsts[source] = min(firsts[source] else wait.ticket, wait.ticket)
+    }
+  }
+
+  firsts
 }
 
 // Returns the oldest source at each place that has one which isn't held.
@@ -424,6 +510,40 @@ spec fn has_reply_upstream(rules: [Rules], backlogs: [Backlog], source: Int) -> 
   }
 }
 
+// Whether a source on a cycle has been lapped and has room, and no task upstream is only waiting
+// for replies.
+spec fn is_owed_turn(rules: [Rules], backlogs: [Backlog], source: Int) -> Bool {
+  require 0 <= source < rules.size, backlogs.size == rules.size
+
+  rules[source].feeders.has(source)
+    and backlogs[source].queued is not none
+    and backlogs[source].is_lapped
+    and backlogs[source].has_room
+    and not has_reply_upstream(rules, backlogs, source)
+}
+
+// Whether a task upstream is only waiting for room.
+spec fn has_paced_task_upstream(
+  rules: [Rules],
+  backlogs: [Backlog],
+  blocked: [Blocked],
+  source: Int,
+) -> Bool {
+  require 0 <= source < rules.size, backlogs.size == rules.size
+
+  any feeder in rules[source].feeders {
+    feeder < rules.size and any wait in blocked {
+      wait.asked.has(feeder)
+        and may_add(rules, backlogs, wait.ticket, feeder, source)
+        and needs_only_room(backlogs, wait)
+    }
+  }
+}
+
+spec fn needs_only_room(backlogs: [Backlog], wait: Blocked) -> Bool {
+  every need in wait.needs { need < backlogs.size and not backlogs[need].has_room }
+}
+
 // Whether a task that has asked another source on this one's cycle is only waiting for replies, or
 // for sources that have no room.
 spec fn has_work_on_cycle(
@@ -438,10 +558,8 @@ spec fn has_work_on_cycle(
     feeder < rules.size
       and feeder != source
       and rules[feeder].stage == rules[source].stage
-      and (backlogs[feeder].first_unblocked is not none or any wait in blocked {
-        wait.asked.has(feeder)
-          and every need in wait.needs { need < backlogs.size and not backlogs[need].has_room }
-      })
+      and (backlogs[feeder].first_unblocked is not none
+        or any wait in blocked { wait.asked.has(feeder) and needs_only_room(backlogs, wait) })
   }
 }
 

@@ -5,6 +5,7 @@
 import sorted { SortedMap }
 import ./answer { Answer }
 import ./askers { Askers }
+import ./laps { Laps }
 import ./memory { Memory }
 import ./plan { BatchLimit, Plan }
 import ./policy { Backlog, Queued, Ready, Ticket, Turns }
@@ -54,6 +55,7 @@ pub type Scheduler<S: Key + Copy + Owned, K: Key + Copy + Owned, V: Copy + Owned
   memories: List<Memory<K, V, E>>,
   in_progress: List<Int>,  // how many of each source's batches are taken, and haven't ended
   askers: Askers,
+  laps: List<Laps>,  // for each stage, since every task was last waiting
   lookups: Map<LookupId, Lookup<K>> = Map(),
   waits: Map<Ticket, Wait<V, E>> = Map(),
   next_ticket: Ticket = 0,
@@ -155,7 +157,8 @@ pub fn Scheduler.new(take plan: Plan<S>) -> Scheduler<S, K, V, E> {
   memories = plan.rules.map(rules => Memory<K, V, E>.new(rules.max_remembered, rules.max_age))
   askers = Askers.new(lines.size)
   in_progress = List.filled(lines.size, 0)
-  Scheduler { plan, lines, memories, in_progress, askers }
+  laps = List.filled(lines.size, Laps.new())
+  Scheduler { plan, lines, memories, in_progress, askers, laps }
 }
 
 // Begins a wait for these keys. `now` must not go backward from one call to the next.
@@ -320,12 +323,14 @@ fn Scheduler.has_room(self, source: Size) -> Bool {
 // Takes one step toward releasing the keys that shouldn't be held any longer. Returns false if
 // there are none.
 fn Scheduler.release_next(edit self, now: MonotonicTime, task_count: Int) -> Bool {
-  // While any task is running, keys are only released if they fill a request or one of them is due.
+  // While any task is running, keys are only released if they fill a request, or one of them is
+  // due, or their source is on a cycle that has lapped it.
   claim if old @blocked_count != task_count {
     every source, line in old @lines {
       @lines[source].queue.size == line.queue.size
         or @lines[source].queue.size == line.queue.size - @plan.rules[source].max_batch
         or (line.queue.first() is some(oldest) and oldest.key.due <= now)
+        or (@plan.rules[source].feeders.has(source) and (old self).is_lapped(source))
     }
   }
 
@@ -348,14 +353,19 @@ fn Scheduler.release_next(edit self, now: MonotonicTime, task_count: Int) -> Boo
     identical(@waits.get(ticket)?.slots, (old @waits).get(ticket)?.slots)
   }
 
+  // When every task is waiting, a cycle's sources take turns without being lapped.
+  is_quiet = @blocked_count == task_count
+  if is_quiet { @laps.fill(Laps.new()) }
+
   backlogs = List.filled_by(@lines.size, source => Backlog {
     queued: @lines[source].queued(),
     first_blocked: @askers.first_blocked(source),
     first_unblocked: @askers.first_unblocked(source),
     has_room: @has_room(source),
+    is_lapped: @is_lapped(source),
   })
 
-  match policy.choose(@plan.rules, backlogs, now, is_quiet: @blocked_count == task_count) {
+  match policy.choose(@plan.rules, backlogs, now, is_quiet) {
     :hold => false
     :release(source) => {
       @release(source)
@@ -363,7 +373,12 @@ fn Scheduler.release_next(edit self, now: MonotonicTime, task_count: Int) -> Boo
     }
     :search => {
       @askers.regroup()
-      sources = policy.search(@plan.rules, backlogs, @askers.blocked())
+      sources = if is_quiet {
+        policy.search(@plan.rules, backlogs, @askers.blocked())
+      } else {
+        policy.find_passed_over(@plan.rules, backlogs, @askers.blocked())
+      }
+
       for at, source in sources {
         invariant @has_no_new_keys(old self) and every other in 0..@lines.size {
           @load(other) <= (old self).load(other) + if sources[..at].has(other) { 1 } else { 0 }
@@ -375,6 +390,11 @@ fn Scheduler.release_next(edit self, now: MonotonicTime, task_count: Int) -> Boo
       not sources.is_empty()
     }
   }
+}
+
+fn Scheduler.is_lapped(self, source: Size) -> Bool {
+  @lines[source].queued() is some(queued)
+    and @laps[@plan.rules[source].stage].have_passed(queued.ticket)
 }
 
 fn Scheduler.release(edit self, source: Size) {
@@ -392,7 +412,11 @@ fn Scheduler.release(edit self, source: Size) {
     @load(other) <= (old self).load(other) + if other == source { 1 } else { 0 }
   }
 
-  for id in @lines[source].release(@plan.rules[source].max_batch) { @note_released(id) }
+  ids = @lines[source].release(@plan.rules[source].max_batch)
+  for id in ids { @note_released(id) }
+  if ids.last() is some(newest) {
+    @laps[@plan.rules[source].stage].note_release(newest.ticket, @next_ticket)
+  }
 }
 
 // The lookup's source no longer holds its tasks.

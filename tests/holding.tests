@@ -213,6 +213,55 @@ test "each source on a busy cycle gets its turn, even if a task is always runnin
   }
 }
 
+fn busy_cycle() -> List<Source<Name>> {
+  [
+    Source { name: Name.posts, max_delay: forever, max_batch: 1, leads_to: [:users] },
+    source(:users, [:posts, :orgs]),
+    source(:orgs),
+    Source {
+      name: Name.tags,
+      max_delay: forever,
+      max_batch: 1,
+      leads_to: [:posts],
+      max_in_progress: 1,
+    },
+    source(:ads),
+  ]
+}
+
+// A task asks for a post every 10 ms until 200 ms, and another is running until 1 s. Returns the
+// requests that aren't for posts or tags.
+fn beside_busy_posts(scripts: [Script]) -> List<Text> {
+  play(
+    busy_cycle(),
+    scripts + [List.filled_by(20, round => [(Name.posts, round)])],
+    running_for: 1s,
+  )
+  Journal.lines().filter(line => not line.contains("posts") and not line.contains("tags"))
+}
+
+test "while a task is running, a source goes once its cycle has gone round three times" {
+  expect beside_busy_posts([[[(:users, 1)]], [[(:orgs, 1)]], [[(:ads, 1)]]])
+    == ["20ms users [1]", "1000ms ads [1]", "1000ms orgs [1]"]
+}
+
+test "it doesn't wait for a task upstream that the running task holds up" {
+  expect beside_busy_posts([[[(each(Name.posts, Name.tags), 100), (:ads, 1)]], [[(:users, 1)]]])
+    == ["20ms users [1]", "1000ms ads [1]"]
+}
+
+test "it still waits for replies or room upstream, and goes as soon as that work ends" {
+  tags = List.filled_by(each(10, 30), key => (Name.tags, key))
+  reader: Script = each([tags], tags.map(tag => [tag]))
+  expect beside_busy_posts([reader, [[(:users, 1)]]]) == ["{tags.size * 10}ms users [1]"]
+}
+
+test "one long list doesn't take its cycle round more than once" {
+  posts = List.filled_by(50, key => (Name.posts, key))
+  play(busy_cycle(), [[[(:users, 1)]], [posts, posts]], running_for: 1s)
+  expect Journal.lines().last() == "1000ms users [1]"
+}
+
 // Users waits for the first task, which needs ads, which posts has nothing to do with.
 test "a source on a busy cycle still waits for a task that needs an unrelated source" {
   sources = [

@@ -16,7 +16,8 @@ data Value { name: Name, key: Int, request: Int }
 data Kept { name: Name, key: Int, answer: Answer<Value, Down>, since: MonotonicTime }
 
 // A key that the tasks in `sharers` are waiting for. `request` is none until it's sent, and
-// `is_closed` says that a task has left it or forgotten it since then.
+// `is_closed` says that a task has left it or forgotten it since then. `laps` counts the times that
+// its cycle has gone round while it was held, since every task was last waiting.
 data Wanted {
   name: Name,
   key: Int,
@@ -27,6 +28,7 @@ data Wanted {
   request: Int? = none,
   sent: MonotonicTime? = none,
   is_closed: Bool = false,
+  laps: Int = 0,
 }
 
 data Waiter { ticket: Int, asked: List<(Name, Int)>, answers: List<Answer<Value, Down>?> }
@@ -137,23 +139,46 @@ fn Model.is_starved(self, name: Name) -> Bool {
   })
 }
 
-fn Model.next_to_release(self) -> Name? {
-  held =
-    Name.all.filter(name => not @queue(name).is_empty()).sorted_by(name => @queue(name)[0].ticket)
-  if held.first_where(name => @must_send(name)) is some(name) { return name }
-  if not @is_quiet() { return none }
-  with_room = held.filter(name => @has_room(name))
-  if with_room.first_where(name => @only_waits_for_ring(name)) is some(name) { return name }
-  with_room.first_where(name => @is_starved(name))
+// Whether its cycle has gone round three times, and no task upstream is only waiting for replies or
+// for room.
+fn Model.is_passed_over(self, name: Name) -> Bool {
+  @queue(name).any(each => each.laps >= 3) and not @waiters.any(waiter => {
+    @is_upstream(waiter, name) and @needs(waiter).all(other => not @has_room(other))
+  })
+}
+
+fn Model.next_to_release(self) -> List<Name> {
+  if Name.all.first_where(name => @must_send(name)) is some(name) { return [name] }
+  with_room = Name.all
+    .filter(name => not @queue(name).is_empty() and @has_room(name))
+    .sorted_by(name => @queue(name)[0].ticket)
+
+  if not @is_quiet() { return with_room.filter(name => @is_passed_over(name)) }
+  if with_room.first_where(name => @only_waits_for_ring(name)) is some(name) { return [name] }
+  if with_room.first_where(name => @is_starved(name)) is some(name) { [name] } else { [] }
+}
+
+fn Model.release(edit self, name: Name) {
+  @in_progress.push(name)
+  oldest =
+    @queue(name).first_items(@sources[Int(name)].max_batch).map(each => (each.key, each.laps))
+  cycle = Name.all.filter(other => @leads(name, other) and @leads(other, name))
+  goes_round = oldest.any(((_, laps)) => laps == 0)
+  for edit each in @wanted {
+    if each.name == name and oldest.any(((key, _)) => key == each.key) { each.is_released = true }
+    if goes_round and cycle.has(each.name) { each.laps += 1 }
+  }
 }
 
 fn Model.release_round(edit self) {
-  while @next_to_release() is some(name) {
-    @in_progress.push(name)
-    keys = @queue(name).first_items(@sources[Int(name)].max_batch).map(each => each.key)
-    for edit each in @wanted {
-      if each.name == name and keys.has(each.key) { each.is_released = true }
-    }
+  loop {
+    names = @next_to_release()
+    if names.is_empty() { break }
+    for name in names { @release(name) }
+  }
+
+  if @is_quiet() {
+    for edit each in @wanted { each.laps = 0 }
   }
 }
 
@@ -556,5 +581,34 @@ test "it also follows them when that cycle, or a source that its tasks need, is 
     }
 
     pair.finish(edit rng)
+  }
+}
+
+test "it also follows them when a cycle is busy while a task is running" (seed: u64) {
+  var rng = random.new(seed)
+  for _ in 0..3 {
+    var sources = random_sources(edit rng).map(source => {
+      with_random_pacing(edit rng, Source { ..source, max_delay: forever })
+    })
+
+    sources[0] = Source {
+      name: :a,
+      max_delay: forever,
+      max_batch: 1 + rng.below(2),
+      leads_to: [:b],
+    }
+
+    sources[1].leads_to.push([Name.a, Name.c][rng.below(2)])
+    sources[2].leads_to.push(:a)
+    var pair = Pair { scheduler: Scheduler.new(Plan.new(sources)), model: Model { sources } }
+    for key in 0..20 {
+      if rng.below(3) == 0 { pair.ask(edit rng, most_asked: 3, key_count: 20) }
+      pair.ask_for([(:a, 100 + key)])
+      pair.model.is_a_task_running = rng.below(10) > 0
+      pair.send_all()
+      for _ in 0..rng.below(4) { pair.reply_to_any(edit rng) }
+      pair.collect_complete()
+      if rng.below(8) == 0 and pair.model.waiters.size > 0 { pair.collect(0) }
+    }
   }
 }

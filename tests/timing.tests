@@ -178,6 +178,18 @@ fn Judge.is_due(self, request: Request) -> Bool {
   })
 }
 
+// Whether its source's cycle has sent three requests since one of its keys was asked for.
+fn Judge.may_be_passed_over(self, request: Request) -> Bool {
+  on_cycle = @record.requests.filter(other => {
+    other != request and @leads(other.name, request.name) and @leads(request.name, other.name)
+  })
+
+  @record.waits.any(wait => {
+    wait.slots.any(slot => slot.name == request.name and request.keys.has(slot.key))
+      and on_cycle.count(other => wait.start <= other.sent <= request.sent) >= 3
+  })
+}
+
 // Rule 11: only a key that's due takes a source past its limit.
 fn Judge.expect_paced(self, request: Request) {
   expect @in_progress(request.name, request.sent) <= @sources[Int(request.name)].max_in_progress
@@ -193,7 +205,7 @@ fn Judge.expect_not_early(self, request: Request) {
   expect Set.of(request.keys).size == request.keys.size
 
   if @is_due(request) or request.keys.size == source.max_batch { return }
-  expect not @record.sleeps.any(each => each.start < now < each.end)
+  expect not @record.sleeps.any(each => each.start < now < each.end) or @may_be_passed_over(request)
   for wait in @record.waits.filter(wait => wait.start < now < wait.end) {
     if not wait.slots.all(slot => slot.request is some(own) and own.sent < now) { continue }
     expect not wait.slots.any(
