@@ -7,6 +7,7 @@
 
 import random
 import rounds { Plan, Reply, Source, unlimited }
+import semaphore
 import sim
 import tasks
 
@@ -40,7 +41,9 @@ fn Notebook.add_sleep(edit self, sleep: Sleep) { @contents.sleeps.push(sleep) }
 
 fn Notebook.record(self) -> Record { @contents }
 
-with Journal = Notebook { start: Clock.monotonic() }
+shared port Lock = semaphore.Semaphore
+
+with Journal = Notebook { start: Clock.monotonic() }, Lock = semaphore.Semaphore.new(1)
 
 fn fetch(name: Name, keys: [Int]) -> Reply<Int, Request, GaveUp> {
   (sent, time) = (Journal.now(), keys.sum() % 9)
@@ -75,6 +78,14 @@ fn give_up_after(time: Duration) fails GaveUp {
   fail GaveUp {}
 }
 
+// Waits up to `timeout` for the lock, and then loads and sleeps while it holds it.
+fn act_under_lock(edit task: Task, timeout: Duration, wanted: [(Name, Int)], time: Duration) {
+  semaphore.with_permit(Lock, timeout, () => {
+    load(edit task, wanted)
+    sleep(time)
+  }) catch tasks.CancelReason(_) {}
+}
+
 fn act(edit task: Task, seed: Int, depth: Int) fails GaveUp {
   var rng = random.new(u64(seed))
   for _ in 0..1 + rng.below(3) {
@@ -82,7 +93,7 @@ fn act(edit task: Task, seed: Int, depth: Int) fails GaveUp {
     seeds = List.filled_by(rng.below(5), _ => rng.below(1 << 32))
     time = 1ms * rng.below(12)
     max_tasks = [0, 2, 3, tasks.unlimited][rng.below(4)]
-    match rng.below(16) {
+    match rng.below(18) {
       0..=2 if depth < 3 => task.map(seeds, max_tasks, (child, each) => {
         act(edit child, each, depth + 1)
       }) catch GaveUp(_) {}
@@ -98,6 +109,8 @@ fn act(edit task: Task, seed: Int, depth: Int) fails GaveUp {
       8 => tasks.limit_waits(time, () => load(edit task, wanted))
       9 | 10 => as_cleanup(() => load(edit task, wanted))
       11 if depth > 1 => fail GaveUp {}
+      16 => act_under_lock(edit task, timeout: forever, wanted, time)
+      17 => act_under_lock(edit task, timeout: time, wanted, 0s)
       else => load(edit task, wanted)
     }
   }
