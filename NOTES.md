@@ -29,6 +29,7 @@
 - The maximum delay runs from when a key is queued until it's sent. The fetch function sets its own time limit.
 - A task that's busy with something else holds every source unless it steps aside, whatever it has asked before. Only a source that its cycle has passed over stops waiting for it.
 - Sources that are passed over at the same time all go, without waiting for each other.
+- A task that's handed a lock counts again once it runs. If the last holder was in the same run, that one counts until then, so long as woken tasks run in order.
 - A key that's asked for after its answer has arrived is fetched again, unless its source remembers that answer.
 - A key that's already queued or sent isn't requested again, except as rules 7 and 8 say. A later task shares that answer, so it may come from a request that began before the task asked.
 - A key that every task has given up on isn't sent.

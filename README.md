@@ -49,6 +49,7 @@ To use it, run `stet add PATH acme/rounds` with this folder's path, and put `may
 | `task.forget(source, key)`, `task.forget_all(source)` | After a write, keeps later lookups from getting an older answer. |
 | `task.supply(source, key, value)` | Forgets a key, and gives it a value that you already have. |
 | `task.step_aside(work)` | Waits for something else, without holding any source back. |
+| `task.with_permit(Lock, work)` | Waits for a semaphore in the same way, and then calls `work`, which may look things up. |
 
 `fetch` returns `:found(values)`, `:failed(error)` for the whole request, or `:mixed(answers)` if keys can fail separately. A key's failure is `:missing`, `:reported(error)`, `:crashed` (its fetch panicked or ran out of memory), `:canceled` or `:undeclared_source`.
 
@@ -74,7 +75,7 @@ A link that you leave out costs extra requests, and one too many costs time, but
 
 Tasks that ask for the same key share its request. Once one of them gives up on a key that has been sent, or any task forgets it, the next lookup of it gets a new request, so a retry leaves one that's stuck.
 
-A task that's sleeping or doing other I/O might be about to ask for anything, so it holds every source until it's full, due or passed over. Put such a wait in `step_aside`. That matters most if it waits for another task, as on a lock or a queue, since with a `max_delay` of `forever` they could otherwise wait for each other.
+A task that's sleeping or doing other I/O might be about to ask for anything, so it holds every source until it's full, due or passed over. Put such a wait in `step_aside`. That matters most if it waits for another task, as on a queue, since with a `max_delay` of `forever` they could otherwise wait for each other. For a lock, see [below](#looking-things-up-under-a-lock).
 
 Tasks share one core, so one that computes without waiting makes a due request late, as it would any timer. That includes `fetch`. When several requests are released, the one that's due first is started first, except that the oldest is never passed over twice in a row.
 
@@ -82,6 +83,33 @@ Tasks share one core, so one that computes without waiting makes a due request l
 Tasks that keep one source on a cycle busy might never all be waiting. So **a source stops waiting for running tasks once its cycle has gone round three times while it held a key.** A cycle goes round when one of its sources releases a key that was asked for since it last did, so a long list only counts once. The count starts again whenever every task is waiting.
 
 Such a source still waits for room, and for each task upstream that's only waiting for replies or for room. It doesn't wait for one that needs a source which the running tasks are holding. This may cost an extra request. It never applies to a source that's on no cycle.
+
+## Looking things up under a lock
+Call `task.with_permit` in place of `semaphore.with_permit`. The task holds no source while it waits for the lock. Once it has the lock, it counts like any other. With the `fetch` above:
+
+```stet
+import semaphore
+
+shared port Lock = semaphore.Semaphore
+
+fn main() {
+  plan = Plan<Table>.new([Source { name: :users, max_delay: forever }])
+  ages = with Lock = semaphore.Semaphore.new(1) {
+    rounds.run(plan, fetch, task => task.map([1, 2], (child, user) => {
+      child.with_permit(Lock, holder => holder.load(:users, user))
+    }))
+  }
+
+  Console.print("{ages}")
+}
+```
+```text
+fetching users [1]
+fetching users [2]
+[31, 32]
+```
+
+It takes the same `timeout` as the semaphore's own call, and also fails with a `tasks.CancelReason` if that runs out or the task is canceled first. Use it wherever the run's tasks take that lock, even if they look nothing up, since a task that waits for it in any other way holds up the holder's lookups.
 
 ## Pacing requests
 By default, all of a source's requests may be in progress at once. Give it a `max_in_progress`, which is at least 1, and it holds its keys while it has that many:
@@ -169,10 +197,10 @@ Each rule here is proved of the function that decides it. The code that joins th
 - Random trees of tasks that read and write the same keys at once never get an answer from before a write, or a remembered one that's too old (tests/staleness.tests).
 - The exact rounds for tasks that hold each other's sources, in every order of declaring them, and that a busy source doesn't starve its cycle on random plans, even if a task is always running (tests/holding.tests).
 - Random trees of tasks, run in many orders with failures and deadlines, all finish, and get their own answers from requests that keep to their limits (tests/simulation.tests).
-- In such trees, no key waits without a reason, only a due key takes a source past its limit on requests, and each task resumes when its last answer comes. A request that's neither full nor due isn't sent while a task is running, unless its cycle has sent three others, or while one is only waiting for replies, some of them from upstream and off its cycle. Times are checked to the millisecond, on a simulated clock (tests/timing.tests).
+- In such trees, whose tasks also take a lock, no key waits without a reason, only a due key takes a source past its limit on requests, and each task resumes when its last answer comes. A request that's neither full nor due isn't sent while a task is running, unless its cycle has sent three others, or while one is only waiting for replies, some of them from upstream and off its cycle. Times are checked to the millisecond, on a simulated clock (tests/timing.tests).
 - With a `fetch` that doesn't wait, a round has the same keys, a busy source doesn't starve its cycle, and a due key isn't kept behind a long list (tests/no_waiting.tests).
 - Spreading a wait over 128 sources less than doubles its cost, counted as memory allocated (tests/shards.tests).
-- The exact rounds for chains and cycles, waves, pacing, a due key among many slow requests or remembered lookups, and what follows a retry, a cancel or a panic (the rest of tests/).
+- The exact rounds for chains and cycles, waves, pacing, locks, a due key among many slow requests or remembered lookups, and what follows a retry, a cancel or a panic (the rest of tests/).
 - A million keys in one request, 20,000 tasks at once, 20,000 requests at once, waits and rings of 1,024 sources, a million paced keys, a cycle whose tasks never all wait, and a million lookups through a source that remembers 1,000, on the real clock (test/scale.stet). That memory doesn't grow with those lookups was only measured by hand.
 - When requests use up the process's memory, each key still gets a value or `:crashed`, even if its source is paced (test/low_memory.sh).
 - 20,000 tasks can share a large value or error, whether it's fetched, remembered or supplied. If a contained run keeps or remembers too much, the process goes on (test/shared_value.sh).

@@ -7,6 +7,7 @@
 pub module
 
 import runs
+import semaphore
 import tasks
 import ./answer as answers { SharedAnswer }
 import ./census { Event, Group }
@@ -184,14 +185,54 @@ pub fn Task.all<S: Key + Copy + Owned, K: Key + Copy + Owned, V: Copy + Owned, E
 }
 
 // Calls `work` without holding any source back for this task. Otherwise a task that's waiting for
-// something else, such as a timer, a lock or another task, holds each request that isn't full until
-// its `max_delay`, in case the task is about to add to it.
+// something else, such as a timer, a queue or another task, holds each request that isn't full
+// until its `max_delay`, in case the task is about to add to it.
 pub fn Task.step_aside<S: Key + Copy + Owned, K: Key + Copy + Owned, V: Copy + Owned, E: Copy + Owned, R: Owned, F>(
   edit self,
   work: fn() -> R fails F,
 ) -> R fails F uses tasks {
   @link.record(:stepped_aside)
   @record_after(:returned, work)
+}
+
+// Like `semaphore.with_permit`, but `work` is given this task to look things up with. The task
+// holds no source back while it waits for the permit, and counts like any other once it has it.
+pub fn Task.with_permit<S: Key + Copy + Owned, K: Key + Copy + Owned, V: Copy + Owned, E: Copy + Owned, R: Owned, F>(
+  edit self,
+  lock: port semaphore.Semaphore,
+  timeout: Duration = forever,
+  work: fn(edit Task<S, K, V, E>) -> R fails F | tasks.CancelReason,
+) -> R fails F | tasks.CancelReason uses tasks {
+  // The semaphore may let other tasks run before it's asked. A task that had stepped aside by then
+  // would miss its round, even if the permit were free.
+  link = copy @link
+  var has_asked = false, has_permit = false
+  result = semaphore.with_permit_from(
+    request => {
+      if not has_asked { link.record(:stepped_aside) }
+      has_asked = true
+      lock.handle(request)
+    },
+    timeout,
+    () => {
+      has_permit = true
+      link.record(:returned)
+      work(edit self)
+    },
+  ) catch failure {
+    if has_asked and not has_permit { link.record(:returned) }
+    if has_permit { let_next_holder_in(lock) }
+    fail failure
+  }
+
+  let_next_holder_in(lock)
+  result
+}
+
+// A task that has been handed a permit only counts again once it runs. So the task that handed it
+// on goes on counting until then.
+fn let_next_holder_in(lock: port semaphore.Semaphore) {
+  if not lock.is_idle() { _ = tasks.sleep(0s) }
 }
 
 fn Task.split<S: Key + Copy + Owned, K: Key + Copy + Owned, V: Copy + Owned, E: Copy + Owned, R, F>(

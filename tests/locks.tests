@@ -4,7 +4,7 @@ import rounds { Plan, Source }
 import semaphore
 import sim
 import tasks
-import ./backend { Backend, Name, Recorder, Task, fetch, timeline }
+import ./backend { Backend, Name, Problem, Recorder, Task, fetch, timeline }
 
 shared port Lock = semaphore.Semaphore
 
@@ -21,9 +21,107 @@ test "tasks that wait for a lock don't hold up its holder's lookup" {
   sim.set_max_delay(0ms)
   ids = List.filled_by(100, id => id)
   users = rounds.run(plan(each(forever, 100ms)), fetch, (edit task: Task) => {
-    task.map(ids, (child, id) => semaphore.with_permit(Lock, () => child.load(:users, id)))
+    task.map(ids, (child, id) => child.with_permit(Lock, holder => holder.load(:users, id)))
   })
 
   expect users == ids.map(id => "users {id}")
   expect timeline() == ids.map(id => "{id * 10}ms users [{id}]") and Backend.elapsed() == 1s
+}
+
+// Calls `act` in a task for each of `starts`, at that time. Returns when each ended.
+fn play(
+  starts: [Duration],
+  act: concurrent fn(edit Task, Int) fails rounds.Failure<Problem> | tasks.CancelReason,
+) -> List<Duration> {
+  sim.set_max_delay(0ms)
+  simulate(only: [], () => rounds.run(plan(), fetch, (edit task: Task) => {
+    task.map(List.filled_by(starts.size, at => at), (child, at) => {
+      if starts[at] > 0s { _ = child.step_aside(() => tasks.sleep(starts[at])) }
+      act(edit child, at)
+      Backend.elapsed()
+    })
+  }))
+}
+
+test "the holder holds the sources downstream, and a task that waits for the lock holds none" {
+  ends = play([0ms, 1ms, 5ms], (task, at) => match at {
+    0 => task.with_permit(Lock, holder => {
+      _ = holder.load(:posts, 1)
+      _ = holder.load(:users, 1)
+    })
+    1 => _ = task.with_permit(Lock, holder => holder.load(:users, 2))
+    else => _ = task.load(:users, 3)
+  })
+
+  expect timeline() == ["0ms posts [1]", "10ms users [1, 3]", "20ms users [2]"]
+  expect ends == [20ms, 30ms, 20ms]
+}
+
+test "a task that takes a free lock is waited for throughout" {
+  _ = play([0ms, 0ms, 0ms], (task, at) => match at {
+    1 => _ = task.with_permit(Lock, holder => holder.load(:users, at))
+    else => _ = task.load(:users, at)
+  })
+
+  expect timeline() == ["0ms users [0, 1, 2]"]
+}
+
+// The semaphore doesn't say who has been handed a permit, so this rests on woken tasks running in
+// order. They do in a built program, but not in `simulate`.
+test "the next holder is waited for as soon as the lock is handed on" {
+  sim.set_max_delay(0ms)
+  (asks_at, ids) = (each(2ms, 5ms), each([0, 1, 2], [2, 0, 1]))
+  fails_holding = each(false, true)
+  _ = rounds.run(plan(), fetch, (edit task: Task) => task.map(ids, (child, id) => match id {
+    0 => child.with_permit(Lock, _ => {
+      _ = tasks.sleep(5ms)
+      _ = tasks.sleep(0s)
+      if fails_holding { fail Problem.down }
+    }) catch :down {}
+    1 => _ = child.with_permit(Lock, holder => holder.load(:users, id))
+    else => {
+      _ = tasks.sleep(asks_at)
+      _ = child.load(:users, id)
+    }
+  }))
+
+  expect timeline() == ["5ms users [1, 2]"]
+}
+
+test "a task counts again once it has given up on the lock, or has failed under it" {
+  gives_up = each(true, false)
+  _ = play([0ms, 1ms, 30ms], (task, at) => match at {
+    0 => _ = task.with_permit(Lock, holder => holder.step_aside(() => tasks.sleep(5ms)))
+    1 => {
+      if gives_up {
+        expect task.with_permit(Lock, timeout: 2ms, _ => {}) fails :timed_out
+      } else {
+        expect task.with_permit(Lock, holder => holder.load(:posts, -1)) fails :missing
+      }
+
+      _ = tasks.sleep(50ms - Backend.elapsed())
+    }
+    else => _ = task.load(:users, at)
+  })
+
+  expect timeline().last() == "50ms users [2]"
+}
+
+shared port Slots = semaphore.Semaphore
+
+test "permits can be nested, and their holders share requests"
+    with Slots = semaphore.Semaphore.new(2) {
+  _ = play(
+    [0ms, 1ms, 2ms],
+    (task, at) => task.with_permit(Slots, outer => {
+      _ = outer.with_permit(
+        Lock,
+        inner => inner.map([1, 2], (child, key) => child.load(:users, at * 10 + key)),
+      )
+    }) catch :timed_out {
+      panic("there's no limit")
+    },
+  )
+
+  expect timeline() == ["0ms users [1, 2]", "10ms users [11, 12]", "20ms users [21, 22]"]
 }

@@ -80,8 +80,8 @@ fn give_up_after(time: Duration) fails GaveUp {
 
 // Waits up to `timeout` for the lock, and then loads and sleeps while it holds it.
 fn act_under_lock(edit task: Task, timeout: Duration, wanted: [(Name, Int)], time: Duration) {
-  semaphore.with_permit(Lock, timeout, () => {
-    load(edit task, wanted)
+  task.with_permit(Lock, timeout, holder => {
+    load(edit holder, wanted)
     sleep(time)
   }) catch tasks.CancelReason(_) {}
 }
