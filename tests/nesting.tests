@@ -2,7 +2,6 @@
 
 import rounds { Plan, Reply, Source }
 import sim
-import tasks
 import ./backend { Backend, Name, Problem, Recorder, Task, fetch, timeline }
 
 with Backend = Recorder.new()
@@ -23,4 +22,58 @@ test "a fetch can start a run of its own, with the same plan and types" {
   sim.set_max_delay(0ms)
   expect rounds.run(plan(), fetch_by_run, task => task.load(:users, 1)) == "users 1"
   expect timeline() == ["0ms users [1]"] and Backend.elapsed() == 10ms
+}
+
+// A source whose names, keys, values and errors all have other types.
+fn fetch_sizes(_shard: Int, keys: [Text]) -> Reply<Text, Int, rounds.Failure<Problem>> {
+  user = rounds.run(plan(), fetch_by_run, task => task.load(:users, 1)) catch failure {
+    return :failed(failure)
+  }
+
+  :found(Map.of(keys, key => (key, key.size + user.size)))
+}
+
+test "runs of other types can be nested too, in a fetch or in a task" {
+  sim.set_max_delay(0ms)
+  shards = Plan.new([Source { name: 0, max_delay: forever }])
+  sizes = rounds.run(plan(), fetch_by_run, (edit task: Task) => task.map([1, 10], (child, id) => {
+    user = child.load(:users, id) catch _ { panic("it's found") }
+    rounds.run(shards, fetch_sizes, inner => inner.load(0, user))
+  }))
+
+  expect sizes == [14, 15] and Backend.elapsed() == 20ms
+}
+
+// Each level is a run inside the last one's fetch. At the bottom, a request for user 13 panics.
+fn load_through(levels: Int, keys: [Int]) -> List<rounds.Answer<Text, Problem>> {
+  one_at_a_time = Source { name: Name.users, max_delay: forever, max_batch: 1, max_in_progress: 1 }
+  rounds.run(
+    Plan.new([one_at_a_time]) catch _ { panic("it's a valid plan") },
+    (name, wanted) => {
+      if levels > 1 { return reply_with(wanted, load_through(levels - 1, wanted)) }
+      if wanted.has(13) { panic("a bug in the fetch function") }
+      fetch(name, wanted)
+    },
+    (edit task: Task) => task.load_many(:users, keys),
+  )
+}
+
+test "however deep the runs, a crash only fails its own key" {
+  sim.allow_panics(1)
+  expect simulate(only: [], () => load_through(each(1, 2, 5), [12, 13, 14]))
+    == [:found("users 12"), :failed(:crashed), :found("users 14")]
+}
+
+// The simulator can cancel a fetch, or end it as a panic would, along with the runs inside it.
+test "whichever request is stopped, each key still gets an answer" {
+  is_panic = each(false, true)
+  answers = simulate(except: [if is_panic { :cancel } else { :task_panic }], () => {
+    load_through(3, [1, 2])
+  })
+
+  stopped: rounds.Answer<Text, Problem> = :failed(if is_panic { :crashed } else { :canceled })
+  expect answers.size == 2
+  for at, answer in answers {
+    expect answer == :found("users {at + 1}") or answer == stopped
+  }
 }
