@@ -40,7 +40,7 @@ To use it, run `stet add PATH acme/rounds` with this folder's path, and put `may
 | Call | What it does |
 |-|-|
 | `Plan.new(sources)` | Checks a list of sources. It fails if a name is declared twice, or is led to but not declared. |
-| `rounds.run(plan, fetch, body)` | Calls `body` with a first task, and `fetch` with each batch. Runs share nothing, so a server starts one for each request. |
+| `rounds.run(plan, fetch, body)` | Calls `body` with a first task, and `fetch` with each batch. Runs share nothing, so a server starts one for each request, and `fetch` may start its own. |
 | `task.load_all([(source, key), …])` | Registers keys and waits for all of them. Returns `:found(value)` or `:failed(why)` for each, in order. |
 | `task.load_many(source, keys)` | The same, for one source. |
 | `task.load(source, key)` | Returns one value, or fails with the reason that there's none. |
@@ -200,7 +200,7 @@ Each rule here is proved of the function that decides it. The code that joins th
 - In such trees, whose tasks also take a lock, no key waits without a reason, only a due key takes a source past its limit on requests, and each task resumes when its last answer comes. A request that's neither full nor due isn't sent while a task is running, unless its cycle has sent three others, or while one is only waiting for replies, some of them from upstream and off its cycle. Times are checked to the millisecond, on a simulated clock (tests/timing.tests).
 - With a `fetch` that doesn't wait, a round has the same keys, a busy source doesn't starve its cycle, and a due key isn't kept behind a long list (tests/no_waiting.tests).
 - Spreading a wait over 128 sources less than doubles its cost, counted as memory allocated (tests/shards.tests).
-- The exact rounds for chains and cycles, waves, pacing, locks, a due key among many slow requests or remembered lookups, and what follows a retry, a cancel or a panic (the rest of tests/).
+- The exact rounds for chains and cycles, waves, pacing, locks, nested runs, a due key among many slow requests or remembered lookups, and what follows a retry, a cancel or a panic (the rest of tests/).
 - A million keys in one request, 20,000 tasks at once, 20,000 requests at once, waits and rings of 1,024 sources, a million paced keys, a cycle whose tasks never all wait, and a million lookups through a source that remembers 1,000, on the real clock (test/scale.stet). That memory doesn't grow with those lookups was only measured by hand.
 - When requests use up the process's memory, each key still gets a value or `:crashed`, even if its source is paced (test/low_memory.sh).
 - 20,000 tasks can share a large value or error, whether it's fetched, remembered or supplied. If a contained run keeps or remembers too much, the process goes on (test/shared_value.sh).

@@ -19,12 +19,8 @@ pub port Hub<S: Key + Copy + Owned, K: Key + Copy + Owned, V: Owned, E: Owned> {
   poll() -> Poll
   contents(request: RequestId) -> (S, List<K>)?
   deliver(request: RequestId, answers: [SharedAnswer<V, E>])
-  close()
-}
-
-// This is apart from Hub because a cleanup can't name a type parameter.
-pub port Requests {
   abandon(request: RequestId, was_canceled: Bool)
+  close()
 }
 
 pub type RequestId = Int
@@ -32,19 +28,21 @@ pub type RequestId = Int
 // What the sender should do next. It waits until `changed` is woken, or the time is up.
 pub type Poll = send(RequestId) | wait(tasks.Notify, Duration)
 
-// The duty to answer a request. A sender that runs out of memory is stopped wherever it is, and
-// then only a cleanup runs. So the hub keeps the batch, and this needs no memory to give it up.
-unique type Request { id: RequestId } cleanup Requests.abandon(id, false)
+// A batch that a worker has to answer. One that runs out of memory is stopped wherever it is, so
+// the hub keeps the batch and watches for that. A cleanup would keep `fetch` from starting a run of
+// its own, since Stet couldn't tell the two runs' cleanups apart.
+type Request<S, K> { batch: Batch<S, K>, worker: tasks.UnitId, watch: tasks.EndWake }
 
 // Running out of memory in one of these methods would end the process. So V and E aren't `Copy`
 // here, and values and errors are only copied outside, where that stops just a request or the run.
 pub shared type RunState<S: Key + Copy + Owned, K: Key + Copy + Owned, V: Owned, E: Owned> {
   scheduler: Scheduler<S, K, Frozen<V>, Frozen<E>>,
   census: Census = Census.new(),
-  resumed: Map<Ticket, tasks.Notify> = Map(),     // how to wake each waiting task
-  changed: tasks.Notify,                          // woken whenever a batch may have become ready
-  requests: Map<RequestId, Batch<S, K>> = Map(),  // those that are taken, and not yet answered
+  resumed: Map<Ticket, tasks.Notify> = Map(),       // how to wake each waiting task
+  changed: tasks.Notify,                            // woken whenever a batch may have become ready
+  requests: Map<RequestId, Request<S, K>> = Map(),  // those that are taken, and not yet answered
   next_request: RequestId = 0,
+  end_wake_count: Int = 0,  // as of the last search for workers that were stopped
   is_closed: Bool = false,  // whether the sender has stopped
 }
 
@@ -125,11 +123,17 @@ pub RunState<S, K, V, E> is Hub<S, K, V, E> {
       changed == @changed and last Clock.monotonic returned now and @scheduler.can_wait(now, time)
     }
 
+    @abandon_orphans()
     now = Clock.monotonic()
     if @scheduler.next_batch(now, @census.task_count) is some(batch) {
       request = @next_request
       @next_request += 1
-      @requests[request] = batch
+      @requests[request] = Request {
+        batch,
+        worker: tasks.current_unit(),
+        watch: @changed.wake_one_at_end(),
+      }
+
       return :send(request)
     }
 
@@ -137,17 +141,32 @@ pub RunState<S, K, V, E> is Hub<S, K, V, E> {
   }
 
   fn contents(self, request: RequestId) -> (S, List<K>)? {
-    @requests.get(request).map(batch => (batch.name, batch.keys))
+    @requests.get(request).map(taken => (taken.batch.name, taken.batch.keys))
   }
 
   fn deliver(edit self, request: RequestId, answers: [SharedAnswer<V, E>]) {
     claim RunState.answer called and not @requests.has(request)
     claim (old @requests).get(request) is some(ended)
-      and @scheduler.has_one_request_fewer(old @scheduler, ended.name)
+      and @scheduler.has_one_request_fewer(old @scheduler, ended.batch.name)
 
-    batch = @requests.swap_remove(request) else panic("a request is answered once")
+    batch = @take_request(request) else panic("a request is answered once")
     @scheduler.remember(batch, answers, Clock.monotonic())
     @answer(batch, answers)
+  }
+
+  // Fails each of a request's keys, unless it has been answered.
+  fn abandon(edit self, request: RequestId, was_canceled: Bool) {
+    claim if (old @requests).has(request) { RunState.answer called }
+    claim not @requests.has(request)
+
+    // It makes room just once.
+    claim match (old @requests).get(request) {
+      some(ended) => @scheduler.has_one_request_fewer(old @scheduler, ended.batch.name)
+      none => identical(@scheduler, old @scheduler)
+    }
+
+    batch = @take_request(request) else return
+    @answer(batch, batch.keys.map(_ => :failed(if was_canceled { :canceled } else { :crashed })))
   }
 
   // No more answers will come. Most waits were canceled along with the sender, but one in a cleanup
@@ -158,21 +177,24 @@ pub RunState<S, K, V, E> is Hub<S, K, V, E> {
   }
 }
 
-pub RunState<S, K, V, E> is Requests {
-  // Fails each of a request's keys, unless it has been answered.
-  fn abandon(edit self, request: RequestId, was_canceled: Bool) {
-    claim if (old @requests).has(request) { RunState.answer called }
-    claim not @requests.has(request)
-
-    // It makes room just once.
-    claim match (old @requests).get(request) {
-      some(ended) => @scheduler.has_one_request_fewer(old @scheduler, ended.name)
-      none => identical(@scheduler, old @scheduler)
-    }
-
-    batch = @requests.swap_remove(request) else return
-    @answer(batch, batch.keys.map(_ => :failed(if was_canceled { :canceled } else { :crashed })))
+// Fails the requests of workers that were stopped. `fetch` is isolated, so it wasn't in progress.
+fn RunState.abandon_orphans(edit self) {
+  count = tasks.end_wake_count()
+  if count == @end_wake_count { return }
+  @end_wake_count = count
+  for id in @requests.filter_map((id, request) => if request.worker.has_ended() {
+    id
+  } else {
+    none
+  }) {
+    @abandon(id, was_canceled: false)
   }
+}
+
+fn RunState.take_request(edit self, id: RequestId) -> Batch<S, K>? {
+  Request { batch, watch, .. } = try @requests.swap_remove(id)
+  watch.cancel()
+  batch
 }
 
 // Ends a request, whatever became of it. A task holds the sources downstream until it resumes, so
@@ -213,11 +235,8 @@ pub fn send_batches<S: Key + Copy + Owned, K: Key + Copy + Owned, V: Copy + Owne
   tasks.workers(
     max_tasks: tasks.unlimited,
     () => wait_for_request<S, K, V, E>(),
-    request => {
-      id = request.id
-      tasks.isolated(() => send(id, fetch)) catch stop {
-        Requests.abandon(id, was_canceled: stop.reason is :canceled)
-      }
+    request => tasks.isolated(() => send(request, fetch)) catch stop {
+      Hub<S, K, V, E>.abandon(request, was_canceled: stop.reason is :canceled)
     },
   )
 
@@ -233,16 +252,16 @@ fn send<S: Key + Copy + Owned, K: Key + Copy + Owned, V: Copy + Owned, E: Copy +
 
   // A fetch that was cut short may have left out keys that the source does have.
   if tasks.is_canceled() {
-    Requests.abandon(request, was_canceled: true)
+    Hub<S, K, V, E>.abandon(request, was_canceled: true)
   } else {
     Hub<S, K, V, E>.deliver(request, reply.answers_for(keys))
   }
 }
 
-fn wait_for_request<S: Key + Copy + Owned, K: Key + Copy + Owned, V: Copy + Owned, E: Copy + Owned>() -> tasks.Next<Request> {
+fn wait_for_request<S: Key + Copy + Owned, K: Key + Copy + Owned, V: Copy + Owned, E: Copy + Owned>() -> tasks.Next<RequestId> {
   while not tasks.is_canceled() {
     match take Hub<S, K, V, E>.poll() {
-      :send(id) => return :ok(Request { id })
+      :send(id) => return :ok(id)
       // A task that fails wakes the sender just before its siblings are canceled. Letting them run
       // first saves a request for keys that they're about to give up on.
       :wait(changed, time) => if changed.wait(time) is :woke { _ = tasks.sleep(0s) }

@@ -11,7 +11,7 @@ import semaphore
 import tasks
 import ./answer as answers { SharedAnswer }
 import ./census { Event, Group }
-import ./hub { Hub, Requests, RunState }
+import ./hub { Hub, RunState }
 import ./plan as plans
 import ./policy { Ticket }
 
@@ -55,13 +55,13 @@ type Link<S: Key + Copy + Owned, K: Key + Copy + Owned, V: Copy + Owned, E: Copy
 // Meanwhile it calls `fetch` for each batch, with a source's name and some keys, which are all
 // different. Each call has a task of its own, and any number may be in progress at once, unless
 // their source has a `max_in_progress`. One that panics only fails its own keys. Those still in
-// progress when `body` ends are canceled.
+// progress when `body` ends are canceled. `fetch` may start runs of its own.
 pub fn run<S: Key + Copy + Owned, K: Key + Copy + Owned, V: Copy + Owned, E: Copy + Owned, R: Owned, F>(
   plan: Plan<S>,
   fetch: concurrent fn(S, [K]) -> Reply<K, V, E>,
   body: scope fn(edit Task<S, K, V, E>) -> R fails F,
 ) -> R fails F uses tasks, Clock {
-  with Hub, Requests = RunState<S, K, V, E>.new(plan) {
+  with Hub = RunState<S, K, V, E>.new(plan) {
     tasks.cancel_when(
       () => runs.keeping(() => {
         var task = Task.new(Link<S, K, V, E> {
