@@ -49,6 +49,28 @@ test "no wave starts after a failure" {
   expect timeline() == ["0ms posts [1, 2, 3]", "10ms users [1, 2]", "20ms posts [4, 5, 6]"]
 }
 
+fn load_posts_by_twos(edit task: Task, is_named: Bool) -> List<Text> {
+  if is_named {
+    task.map_in_waves(posts[..7], 2, (child, post) => child.load(:posts, post)) catch failure {
+      ["{failure}"]
+    }
+  } else {
+    task.map_in_waves(posts[..7], 2, (child, post) => child.load(:posts, post)) catch :missing {
+      ["the source has no such key"]
+    }
+  }
+}
+
+test "a lookup's failure can be handled right after the list, by name or by its case" {
+  sim.set_max_delay(0ms)
+  is_named = each(true, false)
+  expect rounds.run(plan(), without_post_5, task => load_posts_by_twos(edit task, is_named))
+    == ["the source has no such key"]
+
+  expect timeline() == ["0ms posts [1, 2]", "10ms posts [3, 4]", "20ms posts [5, 6]"]
+  expect Backend.elapsed() == 30ms
+}
+
 fn sleep_or_fail(post: Int) {
   _ = tasks.sleep(if post == 2 { 5ms } else { 1h })
   if post == 2 { fail Problem.forbidden }
