@@ -132,3 +132,39 @@ test "other tasks' keys stay held from one wave to the next" {
 
   expect timeline() == ["0ms posts [1, 2]", "10ms posts [3]", "20ms users [1]"]
 }
+
+// Only the first task may fail, as its lookup runs out of time. The list has `limit`.
+fn how_it_ends(limit: Duration, lookup_limit: Duration) -> Text {
+  sim.set_max_delay(0ms)
+  rounds.run(plan(), fetch, (edit task: Task) => tasks.limit_waits(limit, () => {
+    results = task.map_in_waves(posts, 3, (child, post) => {
+      if post == 1 and lookup_limit < forever {
+        _ = tasks.limit_waits(lookup_limit, () => child.load(:posts, post))
+      } else {
+        _ = child.load_many(:posts, [post])
+      }
+    }) catch failure {
+      return "{failure}"
+    }
+
+    "{results.size} results"
+  }))
+}
+
+test "a canceled list can be told from a result, and even from a task's canceled lookup" {
+  expect how_it_ends(limit: forever, lookup_limit: forever) == "9 results"
+  expect how_it_ends(limit: forever, lookup_limit: 5ms) == "the lookup was canceled"
+  expect how_it_ends(limit: 5ms, lookup_limit: forever) == "the list was canceled before its last wave"
+}
+
+test "the failures of lists in waves can be handled at any depth" {
+  results = rounds.run(plan(), without_post_5, (edit task: Task) => {
+    task.map_in_waves([1, 4], 1, (parent, first) => {
+      parent.map_in_waves([first, first + 1], 1, (child, post) => child.load(:posts, post))
+    }) catch failure {
+      [["{failure}"]]
+    }
+  })
+
+  expect results == [["the source has no such key"]]
+}
