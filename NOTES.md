@@ -48,4 +48,4 @@
 - A wait's keys count as used in the order asked, and a reply's in the order of its request.
 - A task whose answers are all remembered never counts as waiting, so it goes on holding every source. Nor do its lookups take a cycle round.
 - A request counts as sent once it's handed to the task that calls `fetch`, which may be a moment before that call.
-- A wave never starts in a task that's canceled, not even the first, and the list then fails as `:canceled`. A cancel during the last wave leaves the results to its tasks, as in `map`.
+- A wave never starts in a task that's canceled, not even the first, and the list then fails with `ListCanceled`. A cancel during the last wave leaves the results to its tasks, as in `map`.

@@ -27,6 +27,14 @@ pub type Answer<V, E> = answers.Answer<V, E>
 pub type Failure<E> = answers.Failure<E>
 pub type WaveSize = Int where it >= 1
 
+// A cancel or a deadline kept one of a list's waves from starting. It's not a `Failure`, so that a
+// `catch` can tell it from what the list's tasks fail with.
+pub data ListCanceled {}
+
+pub ListCanceled is Shown {
+  fn text(self) -> Text { "the list was canceled before its last wave" }
+}
+
 // The `max_remembered` or `max_in_progress` of a source that has no limit.
 pub const unlimited: MemoryLimit = Int.max_value()
 
@@ -155,16 +163,16 @@ pub fn Task.map<S: Key + Copy + Owned, K: Key + Copy + Owned, V: Copy + Owned, E
 // requests get ever smaller.
 //
 // The first failure cancels its wave, and no more start. If a cancel or a deadline keeps one from
-// starting, this fails with `:canceled`.
+// starting, this fails with `ListCanceled`.
 pub fn Task.map_in_waves<S: Key + Copy + Owned, K: Key + Copy + Owned, V: Copy + Owned, E: Copy + Owned, X, R: Owned, F>(
   edit self,
   items: [X],
   wave_size: WaveSize,
-  work: concurrent fn(edit Task<S, K, V, E>, X) -> R fails F,
-) -> List<R> fails F | Failure<E> uses tasks {
+  work: concurrent fn(edit Task<S, K, V, E>, X) -> R fails F | ListCanceled,
+) -> List<R> fails F | ListCanceled uses tasks {
   var results = List<R>()
   for wave in items.chunks(wave_size) {
-    if not tasks.may_wait() { fail Failure<E>.canceled }
+    if not tasks.may_wait() { fail ListCanceled {} }
     results.append(@map(wave, work))
   }
 

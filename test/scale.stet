@@ -42,7 +42,7 @@ fn measure(
   shards: [Name] = [],
   max_remembered: Int = 0,
   max_in_progress: Int = rounds.unlimited,
-  load: fn(edit Task) -> Bool fails rounds.Failure<Down>,
+  load: fn(edit Task) -> Bool fails rounds.Failure<Down> | rounds.ListCanceled,
 ) {
   followers = [Name.users] + shards
   plan = Plan<Name>.new(

@@ -78,7 +78,7 @@ fn write(edit task: Task, name: Name, key: Int, kind: Int) {
 }
 
 fn act(edit task: Task, sources: [Source<Name>], seed: Int, depth: Int)
-    fails Down | rounds.Failure<Down> {
+    fails Down | rounds.Failure<Down> | rounds.ListCanceled {
   var rng = random.new(u64(seed))
   for _ in 0..6 {
     wanted = List.filled_by(1 + rng.below(3), _ => (Name.all[rng.below(3)], rng.below(key_count)))

@@ -1,6 +1,6 @@
 // Lists that run in waves.
 
-import rounds { Plan, Reply, Source, unlimited }
+import rounds { ListCanceled, Plan, Reply, Source, unlimited }
 import sim
 import tasks
 import ./backend { Backend, Name, Problem, Recorder, Task, fetch, timeline }
@@ -99,7 +99,7 @@ fn sleep_in_waves(limit: Duration) -> List<Int> {
 
 test "no wave starts after a cancel, and the list fails instead of coming back short" {
   (limit, started) = each((0ms, 0), (5ms, 4), (15ms, 8))
-  expect sleep_in_waves(limit) fails :canceled
+  expect sleep_in_waves(limit) fails ListCanceled {}
   expect Backend.requests().size == started
 }
 
@@ -154,7 +154,8 @@ fn how_it_ends(limit: Duration, lookup_limit: Duration) -> Text {
 test "a canceled list can be told from a result, and even from a task's canceled lookup" {
   expect how_it_ends(limit: forever, lookup_limit: forever) == "9 results"
   expect how_it_ends(limit: forever, lookup_limit: 5ms) == "the lookup was canceled"
-  expect how_it_ends(limit: 5ms, lookup_limit: forever) == "the list was canceled before its last wave"
+  expect how_it_ends(limit: 5ms, lookup_limit: forever)
+    == "the list was canceled before its last wave"
 }
 
 test "the failures of lists in waves can be handled at any depth" {
