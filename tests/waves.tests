@@ -169,3 +169,15 @@ test "the failures of lists in waves can be handled at any depth" {
 
   expect results == [["the source has no such key"]]
 }
+
+test "no wave starts after a task has canceled its siblings" {
+  sim.set_max_delay(0ms)
+  rounds.run(plan(), fetch, (edit task: Task) => {
+    expect task.map_in_waves(posts[..7], 2, (child, post) => {
+      if post == 1 { tasks.cancel_siblings() }
+      child.load_many(:posts, [post])
+    }) fails ListCanceled {}
+  })
+
+  expect timeline() == ["0ms posts [1]"] and Backend.elapsed() == 10ms
+}
