@@ -1,5 +1,6 @@
 // Lists that run in waves.
 
+import random
 import rounds { ListCanceled, Plan, Reply, Source, unlimited }
 import sim
 import tasks
@@ -180,4 +181,41 @@ test "no wave starts after a task has canceled its siblings" {
   })
 
   expect timeline() == ["0ms posts [1]"] and Backend.elapsed() == 10ms
+}
+
+// The canceler may be alone in its wave, or the last of it to end, so that no other task notices.
+test "whichever task cancels its wave, and whenever it does, no other wave starts" (seed: u32) {
+  sim.set_max_delay(0ms)
+  var rng = random.new(seed)
+  (wave_size, canceler) = (1 + rng.below(4), rng.below(posts.size))
+  pauses = posts.map(_ => [0ms, 0ms, 1ms, 5ms][rng.below(4)])
+  lingers = rng.below(2) == 0
+  results = simulate(only: [], () => rounds.run(plan(), fetch, (edit task: Task) => {
+    task.map_in_waves(posts, wave_size, (child, post) => {
+      Backend.record(:comments, [post])
+      if pauses[post - 1] > 0s { _ = tasks.sleep(pauses[post - 1]) }
+      if post == posts[canceler] { tasks.cancel_siblings() }
+      if lingers { _ = child.load_many(:posts, [post]) }
+      post
+    }) catch ListCanceled(_) {
+      []
+    }
+  }))
+
+  // A cancel in the last wave leaves the results to its tasks.
+  started = posts.first_items((canceler / wave_size + 1) * wave_size)
+  expect results == if started == posts { posts } else { [] }
+  records = Backend.requests().filter(request => request.name == :comments)
+  expect records.flat_map(request => request.keys).sorted() == started
+}
+
+test "a task that cancels the siblings in a group of its own leaves its wave alone" {
+  results = rounds.run(plan(), fetch, (edit task: Task) => {
+    task.map_in_waves(posts, 2, (child, post) => {
+      _ = child.map([1, 2], (_, _) => tasks.cancel_siblings())
+      post
+    })
+  })
+
+  expect results == posts
 }
