@@ -22,6 +22,7 @@
 13. A full request never waits while its source has room.
 14. So long as every request ends, pacing never leaves my lookup unanswered.
 15. However many tasks share an answer, it never ends my process.
+16. Once a wave has been canceled, no other starts.
 
 ## Other rules
 - Never starving a cycle outranks saving a request. So a source on a cycle doesn't wait for a task that's stuck behind the cycle's later work, though there's no ring. That counts as taking turns, and may cost an extra request.

@@ -171,7 +171,7 @@ All three work for a source that remembers nothing, and in a canceled task. They
 ### When to use waves
 Use `map_in_waves` when a list is too long to run all at once, and its tasks ask a source that remembers. With `map` and `max_tasks`, a task that finds its answers remembered ends early, and its replacement is out of step with the rest, so the requests get ever smaller. A wave's tasks start together, and so ask together. The cost is that each wave waits for its slowest task, so keep to `map` if nothing is remembered and some tasks take much longer than others.
 
-The results keep their order, and `wave_size` has to be at least 1. The first failure cancels its wave, and no more start. If a cancel or a deadline keeps a wave from starting, the call fails with `rounds.ListCanceled`. Otherwise it fails as its task did, so you can handle that as you would after `map`.
+The results keep their order, and `wave_size` has to be at least 1. The first failure cancels its wave, and no more start. Nor does any after a deadline or a cancel, including a task's `tasks.cancel_siblings`. If that keeps a wave from starting, the call fails with `rounds.ListCanceled`. Otherwise it fails as its task did, so you can handle that as you would after `map`.
 
 ## What's proved
 Each rule here is proved of the function that decides it. The code that joins those functions up is only tested. That includes passing your calls to the scheduler and its answers back, showing each decision the real tasks and queues, and acting on it. So is all the code that starts tasks, waits, wakes them and calls `fetch`. The proofs cover calls that return, and are checked for `Int` and for the types that the demo and the scripts use.

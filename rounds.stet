@@ -14,6 +14,7 @@ import ./census { Event, Group }
 import ./hub { Hub, RunState }
 import ./plan as plans
 import ./policy { Ticket }
+import ./wave as waves
 
 pub type Source<S> = plans.Source<S>
 pub type BatchLimit = plans.BatchLimit
@@ -162,8 +163,9 @@ pub fn Task.map<S: Key + Copy + Owned, K: Key + Copy + Owned, V: Copy + Owned, E
 // have ended. Under `max_tasks`, a task that finds its answers remembered is replaced early, so the
 // requests get ever smaller.
 //
-// The first failure cancels its wave, and no more start. If a cancel or a deadline keeps one from
-// starting, this fails with `ListCanceled`.
+// The first failure cancels its wave, and no more start. Nor do any after a deadline or a cancel,
+// even one by `tasks.cancel_siblings`. If that leaves some items out, this fails with
+// `ListCanceled`.
 pub fn Task.map_in_waves<S: Key + Copy + Owned, K: Key + Copy + Owned, V: Copy + Owned, E: Copy + Owned, X, R: Owned, F>(
   edit self,
   items: [X],
@@ -173,7 +175,18 @@ pub fn Task.map_in_waves<S: Key + Copy + Owned, K: Key + Copy + Owned, V: Copy +
   var results = List<R>()
   for wave in items.chunks(wave_size) {
     if not tasks.may_wait() { fail ListCanceled {} }
-    results.append(@map(wave, work))
+
+    // A cancel in the last wave leaves nothing out.
+    if results.size + wave.size == items.size {
+      results.append(@map(wave, work))
+    } else {
+      whole = @split(
+        Group { unstarted: wave.size, max_tasks: wave.size },
+        () => waves.map_unless_canceled(wave, item => @run_child(child => work(edit child, item))),
+      )
+
+      results.append(whole else fail ListCanceled {})
+    }
   }
 
   results
