@@ -101,6 +101,10 @@ fn Task.new(take link: Link<S, K, V, E>) -> Task<S, K, V, E> {
 //
 // A cancel or a deadline ends the wait early, and the answers that haven't arrived are `:canceled`.
 pub fn Task.load_all(edit self, wanted: [(S, K)]) -> List<Answer<V, E>> uses tasks {
+  @wait_for(wanted).map(answers.unshare)
+}
+
+fn Task.wait_for(edit self, wanted: [(S, K)]) -> List<SharedAnswer<V, E>> {
   if not tasks.may_wait() { return wanted.map(_ => :failed(:canceled)) }
   ticket = @link.ask(wanted, @resumed)
   if not @link.is_complete(ticket) {
@@ -111,7 +115,7 @@ pub fn Task.load_all(edit self, wanted: [(S, K)]) -> List<Answer<V, E>> uses tas
     _ = tasks.yield_now()  // Another task may be about to ask for a key.
   }
 
-  (@link.collect(ticket) else panic("only this call ends its wait")).map(answers.unshare)
+  @link.collect(ticket) else panic("only this call ends its wait")
 }
 
 // Like `load_all`, for keys that all have the same source.
@@ -121,7 +125,7 @@ pub fn Task.load_many(edit self, source: S, keys: [K]) -> List<Answer<V, E>> use
 
 // Waits for one key's value, and fails if there is none.
 pub fn Task.load(edit self, source: S, key: K) -> V fails Failure<E> uses tasks {
-  (@load_all([(source, key)]).pop() else panic("each key has an answer")).value()
+  answers.unshare(@wait_for([(source, key)]).pop() else panic("each key has an answer")).value()
 }
 
 // Makes any later lookup of this key get its answer from a later request. Call it after a write. A
