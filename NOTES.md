@@ -1,7 +1,10 @@
 # Notes
 
 ## Open questions about the spec
-- Should pacing hold a key past its source's maximum delay? The ticket on pacing doesn't mention that case, and SPEC.md and rule 3 say that nothing may. So for now a key that's due is sent even if its source has no room, and a long list that comes due all goes at once. Only a maximum delay of `forever` makes the limit strict.
+None is open. The owner has decided that these stay as they are:
+- Pacing never holds a key past its maximum delay. So only a delay of `forever` makes the limit on requests strict.
+- A request keeps its room until its fetching ends.
+- With a delay of `forever`, work upstream holds a source, or a whole cycle, for as long as it goes on. That includes tasks that wait for room, or whose key upstream was remembered. It isn't starving, and doesn't break rule 6 or 14.
 
 ## Rules that must always hold
 1. My task resumes exactly once for each wait, and not before all of its answers have arrived, unless it's canceled.

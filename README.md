@@ -71,7 +71,7 @@ It waits for a task upstream even if that task also needs another held source, i
 - **Cycles.** Sources on a cycle take turns. Of the tasks that have asked the cycle, each waits only for those that began waiting before its oldest key was queued. While a later one waits for replies, it holds the sources downstream, so the cycle doesn't wait for a task that's stuck behind those either.
 - **Rings.** Held sources may wait for each other in a ring, each for a task that needs the next. Then one of them goes, as soon as there's one that waits for nothing outside the ring and has none of the ring upstream. If there are several, it's the one that has held a key longest, or, if the same wait queued those keys, the first that was declared. The rest stay held while work could add to them, and so does a source that only waits for the ring. Rings that share a source count as one.
 
-A link that you leave out costs extra requests, and one too many costs time, but neither causes a wrong answer.
+A link that you leave out costs extra requests, and one too many costs time, or [requests](#limits) if it closes a cycle, but neither causes a wrong answer. With a `max_delay` of `forever`, work upstream holds a source, or a whole cycle, for as long as it goes on.
 
 Tasks that ask for the same key share its request. Once one of them gives up on a key that has been sent, or any task forgets it, the next lookup of it gets a new request, so a retry leaves one that's stuck.
 
@@ -172,6 +172,13 @@ All three work for a source that remembers nothing, and in a canceled task. They
 Use `map_in_waves` when a list is too long to run all at once, and its tasks ask a source that remembers. With `map` and `max_tasks`, a task that finds its answers remembered ends early, and its replacement is out of step with the rest, so the requests get ever smaller. A wave's tasks start together, and so ask together. The cost is that each wave waits for its slowest task, so keep to `map` if nothing is remembered and some tasks take much longer than others.
 
 The results keep their order, and `wave_size` has to be at least 1. The first failure cancels its wave, and no more start. Nor does any after a deadline or a cancel, including a task's `tasks.cancel_siblings`. If that keeps a wave from starting, the call fails with `rounds.ListCanceled`. Otherwise it fails as its task did, so you can handle that as you would after `map`.
+
+## Limits
+- **An unused link that closes a cycle can cost requests,** since the cycle's sources then take turns. Say that posts leads to itself and to users. Walking a thread of 500 posts with their authors takes one users request, but 250 if users also leads to posts.
+- **Each key gets its own copy of a request's error,** when its task resumes. A task that asked for 10,000 keys gets 10,000 copies, so keep errors small, and don't list the keys in them.
+- **The package can't be built into every kind of library.** It uses `tasks.isolated`, so `stet build --lib python` refuses an export that calls `rounds.run`.
+- **A request that's neither full nor due occasionally goes early.** That can happen when tasks run between the release of some keys and their sending, or just as a lock is handed on. It may cost an extra request.
+- **A long paced list is slow when many tasks with different waits are held behind it.** A million keys, 25 a request and four requests at once, took 80 s in place of 13 s when 20,000 tasks behind them each asked a different mix of sources.
 
 ## What's proved
 Each rule here is proved of the function that decides it. The code that joins those functions up is only tested. That includes passing your calls to the scheduler and its answers back, showing each decision the real tasks and queues, and acting on it. So is all the code that starts tasks, waits, wakes them and calls `fetch`. The proofs cover calls that return, and are checked for `Int` and for the types that the demo and the scripts use.
