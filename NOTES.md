@@ -1,7 +1,9 @@
 # Notes
 
 ## Open questions about the spec
-None is open. The owner has decided that these stay as they are:
+- Should a run that isn't contained survive tasks that really keep more than fits? Only a `tasks.isolated` call or a server's request can be stopped. For `run` to make one itself, every caller would need a result that can be copied, and a new failure to handle. So for now such a run ends the process, as any code in `main` would.
+
+The owner has decided that these stay as they are:
 - Pacing never holds a key past its maximum delay. So only a delay of `forever` makes the limit on requests strict.
 - A request keeps its room until its fetching ends.
 - With a delay of `forever`, work upstream holds a source, or a whole cycle, for as long as it goes on. That includes tasks that wait for room, or whose key upstream was remembered. It isn't starving, and doesn't break rule 6 or 14.

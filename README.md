@@ -176,7 +176,7 @@ The results keep their order, and `wave_size` has to be at least 1. The first fa
 ## Limits
 - **An unused link that closes a cycle can cost requests,** since the cycle's sources then take turns. Say that posts leads to itself and to users. Walking a thread of 500 posts with their authors takes one users request, but 250 if users also leads to posts.
 - **Each key gets its own copy of a request's error,** when its task resumes. A task that asked for 10,000 keys gets 10,000 copies, so keep errors small, and don't list the keys in them.
-- **The package can't be built into every kind of library.** It uses `tasks.isolated`, so `stet build --lib python` refuses an export that calls `rounds.run`.
+- **The package can't be built into every kind of library.** It uses `tasks.isolated`, so `stet build --lib` refuses an export that calls `rounds.run` for Python, C and Wasm. It does build for JavaScript.
 - **A request that's neither full nor due occasionally goes early.** That can happen when tasks run between the release of some keys and their sending, or just as a lock is handed on. It may cost an extra request.
 - **A long paced list is slow when many tasks with different waits are held behind it.** A million keys, 25 a request and four requests at once, took 80 s in place of 13 s when 20,000 tasks behind them each asked a different mix of sources.
 
