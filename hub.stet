@@ -182,13 +182,13 @@ fn RunState.abandon_orphans(edit self) {
   count = tasks.end_wake_count()
   if count == @end_wake_count { return }
   @end_wake_count = count
-  for id in @requests.filter_map((id, request) => if request.worker.has_ended() {
-    id
-  } else {
-    none
-  }) {
-    @abandon(id, was_canceled: false)
+
+  var orphans = List<RequestId>()
+  for id, request in @requests {
+    if request.worker.has_ended() { orphans.push(id) }
   }
+
+  for id in orphans { @abandon(id, was_canceled: false) }
 }
 
 fn RunState.take_request(edit self, id: RequestId) -> Batch<S, K>? {
