@@ -154,7 +154,7 @@ fn Judge.has_room(self, name: Name, now: Int) -> Bool {
   @in_progress(name, now) < @sources[Int(name)].max_in_progress
 }
 
-// Rules 3, 6 and 12 to 14: each key that's left in a queue has a reason to wait.
+// Rules 3, 6 and 7 of NOTES.md: each key that's left in a queue has a reason to wait.
 fn Judge.expect_nothing_late(self, now: Int) {
   waits = @record.waits.filter(wait => wait.start <= now < wait.end)
   is_a_task_running = @record.sleeps.any(each => each.start <= now < each.end)
@@ -203,7 +203,7 @@ fn Judge.may_be_passed_over(self, request: Request) -> Bool {
   })
 }
 
-// Rule 11: only a key that's due takes a source past its limit.
+// Rule 7: only a key that's due takes a source past its limit.
 fn Judge.expect_paced(self, request: Request) {
   expect @in_progress(request.name, request.sent) <= @sources[Int(request.name)].max_in_progress
     or @record.requests.any(
