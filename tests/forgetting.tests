@@ -1,22 +1,16 @@
 // Tasks that forget keys after a write.
 
-import rounds { Plan, Reply, Source, unlimited }
+import rounds { Reply, unlimited }
 import sim
 import tasks
-import ./backend { Answer, Backend, Name, Problem, Recorder, Task, fetch, timeline }
+import ./backend {
+  Answer, Backend, Name, Problem, Recorder, Task, fetch, slow_at_first, timeline, users, wait_until,
+}
 
 with Backend = Recorder.new()
 
-fn users(max_delay: Duration, max_remembered: Int = unlimited) -> Plan<Name> {
-  Plan.new([Source { name: Name.users, max_delay, max_remembered }])
-}
-
-// The first request answers "old" after 50 ms, and each of the others "new" after 10.
-fn slow_at_first(name: Name, keys: [Int]) -> Reply<Int, Text, Problem> {
-  is_first = Backend.requests().is_empty()
-  Backend.record(name, keys)
-  _ = tasks.sleep(if is_first { 50ms } else { 10ms })
-  :found(Map.of(keys, key => (key, if is_first { "old" } else { "new" })))
+fn fetch_old_then_new(name: Name, keys: [Int]) -> Reply<Int, Text, Problem> {
+  slow_at_first(name, keys, first: 50ms, later: 10ms)
 }
 
 fn show(answers: [Answer]) -> Text {
@@ -27,43 +21,42 @@ fn show(answers: [Answer]) -> Text {
 type Step = forget_one | forget_all | give_up
 
 // A asks for users 1 and 2 at 0 ms, and C at 60. At 5, B takes its step and asks for user 1.
-fn play(step: Step, max_remembered: Int = unlimited) -> List<Text> {
+fn read_around(step: Step, max_remembered: Int = unlimited) -> List<Text> {
   sim.set_max_delay(0ms)
-  simulate(
-    only: [],
-    () => rounds.run(users(0s, max_remembered), slow_at_first, (edit task: Task) => {
-      task.map([0ms, 5ms, 60ms], (child, start) => {
-        _ = child.step_aside(() => tasks.sleep(start))
-        if start != 5ms { return show(child.load_many(:users, [1, 2])) }
-        match step {
-          :forget_one => child.forget(:users, 1)
-          :forget_all => child.forget_all(:users)
-          :give_up => return show(tasks.limit_waits(15ms, () => child.load_many(:users, [1])))
-        }
+  plan = users(max_delay: 0s, max_remembered: max_remembered)
+  simulate(only: [], () => rounds.run(plan, fetch_old_then_new, (edit task: Task) => {
+    task.map([0ms, 5ms, 60ms], (child, start) => {
+      wait_until(edit child, start)
+      if start != 5ms { return show(child.load_many(:users, [1, 2])) }
+      match step {
+        :forget_one => child.forget(:users, 1)
+        :forget_all => child.forget_all(:users)
+        :give_up => return show(tasks.limit_waits(15ms, () => child.load_many(:users, [1])))
+      }
 
-        show(child.load_many(:users, [1]))
-      })
-    }),
-  )
+      show(child.load_many(:users, [1]))
+    })
+  }))
 }
 
 test "a request that began before a key was forgotten only answers the tasks that had asked" {
-  expect play(:forget_one) == ["old, old at 50", "new at 15", "new, old at 60"]
+  expect read_around(:forget_one) == ["old, old at 50", "new at 15", "new, old at 60"]
   expect timeline() == ["0ms users [1, 2]", "5ms users [1]"]
 }
 
 test "forgetting a whole source does that for each of its keys" {
-  expect play(:forget_all) == ["old, old at 50", "new at 15", "new, new at 70"]
+  expect read_around(:forget_all) == ["old, old at 50", "new at 15", "new, new at 70"]
   expect timeline() == ["0ms users [1, 2]", "5ms users [1]", "60ms users [2]"]
 }
 
 test "a reply isn't remembered for a key that a task has given up on" {
-  expect play(:give_up) == ["old, old at 50", "the lookup was canceled at 20", "new, old at 70"]
+  expect read_around(:give_up)
+    == ["old, old at 50", "the lookup was canceled at 20", "new, old at 70"]
   expect timeline() == ["0ms users [1, 2]", "60ms users [1]"]
 }
 
 test "forgetting also ends the sharing for a source that remembers nothing" {
-  expect play(each(:forget_one, :forget_all), max_remembered: 0)
+  expect read_around(each(:forget_one, :forget_all), max_remembered: 0)
     == ["old, old at 50", "new at 15", "new, new at 70"]
 
   expect timeline() == ["0ms users [1, 2]", "5ms users [1]", "60ms users [1, 2]"]
@@ -72,7 +65,7 @@ test "forgetting also ends the sharing for a source that remembers nothing" {
 test "a forgotten key that's not yet sent keeps its place, and its reply is remembered" {
   sim.set_max_delay(0ms)
   is_all = each(false, true)
-  rounds.run(users(max_delay: 20ms), fetch, (edit task: Task) => {
+  rounds.run(users(max_delay: 20ms, max_remembered: unlimited), fetch, (edit task: Task) => {
     _ = task.load(:users, 9)
     _ = task.all(
       child => child.load_many(:users, [1, 2]),
@@ -93,7 +86,7 @@ test "a forgotten key that's not yet sent keeps its place, and its reply is reme
 test "a canceled task gets nothing from memory, but can still forget" {
   sim.set_max_delay(0ms)
   is_all = each(false, true)
-  rounds.run(users(max_delay: forever), fetch, (edit task: Task) => {
+  rounds.run(users(max_remembered: unlimited), fetch, (edit task: Task) => {
     _ = task.load(:users, 1)
     tasks.limit_waits(0s, () => {
       expect task.load(:users, 1) fails :canceled
@@ -107,7 +100,7 @@ test "a canceled task gets nothing from memory, but can still forget" {
 }
 
 test "forgetting reports an undeclared source" {
-  rounds.run(users(max_delay: forever), fetch, (edit task: Task) => {
+  rounds.run(users(max_remembered: unlimited), fetch, (edit task: Task) => {
     expect task.forget(:posts, 1) fails :undeclared_source
     expect task.forget_all(:posts) fails :undeclared_source
   })

@@ -4,7 +4,9 @@ import rounds { Plan, Reply, Source }
 import runtime
 import sim
 import tasks
-import ./backend { Answer, Backend, Name, Problem, Recorder, blog, fetch, timeline }
+import ./backend {
+  Backend, Name, Problem, Recorder, blog, expect_answers_despite_stops, fetch, timeline,
+}
 
 with Backend = Recorder.new()
 
@@ -176,16 +178,8 @@ test "each failure has a message" {
   ]
 }
 
-// The simulator can cancel a fetch, or end it as a panic would, without touching the waiting task.
 test "a request that's stopped by itself still resumes its task, and says why" {
-  is_panic = each(false, true)
-  answers = simulate(except: [if is_panic { :cancel } else { :task_panic }], () => {
-    rounds.run(blog(max_batch: 1), fetch, task => task.load_many(:users, [1, 2]))
+  expect_answers_despite_stops([1, 2], keys => {
+    rounds.run(blog(max_batch: 1), fetch, task => task.load_many(:users, keys))
   })
-
-  stopped: Answer = :failed(if is_panic { :crashed } else { :canceled })
-  expect answers.size == 2
-  for at, answer in answers {
-    expect answer == :found("users {at + 1}") or answer == stopped
-  }
 }

@@ -1,50 +1,43 @@
 // Tasks that look things up while they hold a lock. Each request takes 10 ms.
 
-import rounds { Plan, Source }
+import rounds
 import semaphore
 import sim
 import tasks
-import ./backend { Backend, Name, Problem, Recorder, Task, fetch, timeline }
+import ./backend {
+  Backend, Problem, Recorder, Task, fetch, ids, play, posts_and_users, timeline, wait_until,
+}
 
 shared port Lock = semaphore.Semaphore
 
 with Backend = Recorder.new(), Lock = semaphore.Semaphore.new(1)
 
-fn plan(max_delay: Duration = forever) -> Plan<Name> {
-  Plan.new([
-    Source { name: Name.posts, max_delay, leads_to: [:users] },
-    Source { name: Name.users, max_delay },
-  ])
-}
-
 test "tasks that wait for a lock don't hold up its holder's lookup" {
   sim.set_max_delay(0ms)
-  ids = List.filled_by(100, id => id)
-  users = rounds.run(plan(each(forever, 100ms)), fetch, (edit task: Task) => {
-    task.map(ids, (child, id) => child.with_permit(Lock, holder => holder.load(:users, id)))
+  keys = ids(0, 99)
+  answers = rounds.run(posts_and_users(each(forever, 100ms)), fetch, (edit task: Task) => {
+    task.map(keys, (child, id) => child.with_permit(Lock, holder => holder.load(:users, id)))
   })
 
-  expect users == ids.map(id => "users {id}")
-  expect timeline() == ids.map(id => "{id * 10}ms users [{id}]") and Backend.elapsed() == 1s
+  expect answers == keys.map(id => "users {id}")
+  expect timeline() == keys.map(id => "{id * 10}ms users [{id}]") and Backend.elapsed() == 1s
 }
 
-// Calls `act` in a task for each of `starts`, at that time. Returns when each ended.
-fn play(
+// Calls `act` in a task for each of `starts`, at that time and with its index. Returns when each
+// ended.
+fn play_from(
   starts: [Duration],
   act: concurrent fn(edit Task, Int) fails rounds.Failure<Problem> | tasks.CancelReason,
 ) -> List<Duration> {
-  sim.set_max_delay(0ms)
-  simulate(only: [], () => rounds.run(plan(), fetch, (edit task: Task) => {
-    task.map(List.filled_by(starts.size, at => at), (child, at) => {
-      if starts[at] > 0s { _ = child.step_aside(() => tasks.sleep(starts[at])) }
-      act(edit child, at)
-      Backend.elapsed()
-    })
-  }))
+  play(posts_and_users(), starts.size, (task, number) => {
+    at = number - 1
+    if starts[at] > 0s { wait_until(edit task, starts[at]) }
+    act(edit task, at)
+  })
 }
 
 test "the holder holds the sources downstream, and a task that waits for the lock holds none" {
-  ends = play([0ms, 1ms, 5ms], (task, at) => match at {
+  ends = play_from([0ms, 1ms, 5ms], (task, at) => match at {
     0 => task.with_permit(Lock, holder => {
       _ = holder.load(:posts, 1)
       _ = holder.load(:users, 1)
@@ -58,7 +51,7 @@ test "the holder holds the sources downstream, and a task that waits for the loc
 }
 
 test "a task that takes a free lock is waited for throughout" {
-  _ = play([0ms, 0ms, 0ms], (task, at) => match at {
+  _ = play_from([0ms, 0ms, 0ms], (task, at) => match at {
     1 => _ = task.with_permit(Lock, holder => holder.load(:users, at))
     else => _ = task.load(:users, at)
   })
@@ -70,27 +63,31 @@ test "a task that takes a free lock is waited for throughout" {
 // order. They do in a built program, but not in `simulate`.
 test "the next holder is waited for as soon as the lock is handed on" {
   sim.set_max_delay(0ms)
-  (asks_at, ids) = (each(2ms, 5ms), each([0, 1, 2], [2, 0, 1]))
+  (asks_at, order) = (each(2ms, 5ms), each([0, 1, 2], [2, 0, 1]))
   fails_holding = each(false, true)
-  _ = rounds.run(plan(), fetch, (edit task: Task) => task.map(ids, (child, id) => match id {
-    0 => child.with_permit(Lock, _ => {
-      _ = tasks.sleep(5ms)
-      _ = tasks.sleep(0s)
-      if fails_holding { fail Problem.down }
-    }) catch :down {}
-    1 => _ = child.with_permit(Lock, holder => holder.load(:users, id))
-    else => {
-      _ = tasks.sleep(asks_at)
-      _ = child.load(:users, id)
-    }
-  }))
+  _ = rounds.run(
+    posts_and_users(),
+    fetch,
+    (edit task: Task) => task.map(order, (child, id) => match id {
+      0 => child.with_permit(Lock, _ => {
+        _ = tasks.sleep(5ms)
+        _ = tasks.sleep(0s)
+        if fails_holding { fail Problem.down }
+      }) catch :down {}
+      1 => _ = child.with_permit(Lock, holder => holder.load(:users, id))
+      else => {
+        _ = tasks.sleep(asks_at)
+        _ = child.load(:users, id)
+      }
+    }),
+  )
 
   expect timeline() == ["5ms users [1, 2]"]
 }
 
 test "a task counts again once it has given up on the lock, or has failed under it" {
   gives_up = each(true, false)
-  _ = play([0ms, 1ms, 30ms], (task, at) => match at {
+  _ = play_from([0ms, 1ms, 30ms], (task, at) => match at {
     0 => _ = task.with_permit(Lock, holder => holder.step_aside(() => tasks.sleep(5ms)))
     1 => {
       if gives_up {
@@ -111,7 +108,7 @@ shared port Slots = semaphore.Semaphore
 
 test "permits can be nested, and their holders share requests"
     with Slots = semaphore.Semaphore.new(2) {
-  _ = play(
+  _ = play_from(
     [0ms, 1ms, 2ms],
     (task, at) => task.with_permit(Slots, outer => {
       _ = outer.with_permit(

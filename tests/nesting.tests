@@ -2,31 +2,30 @@
 
 import rounds { Plan, Reply, Source }
 import sim
-import ./backend { Backend, Name, Problem, Recorder, Task, fetch, timeline }
+import ./backend {
+  Answer, Backend, Name, Problem, Recorder, Task, expect_answers_despite_stops, fetch, timeline,
+  users,
+}
 
 with Backend = Recorder.new()
 
-fn plan() -> Plan<Name> {
-  Plan.new([Source { name: Name.users, max_delay: forever }]) catch _ { panic("it's a valid plan") }
-}
-
-fn reply_with(keys: [Int], answers: [rounds.Answer<Text, Problem>]) -> Reply<Int, Text, Problem> {
+fn reply_with(keys: [Int], answers: [Answer]) -> Reply<Int, Text, Problem> {
   :mixed(Map.of(List.filled_by(keys.size, at => at), at => (keys[at], answers[at])))
 }
 
 fn fetch_by_run(name: Name, keys: [Int]) -> Reply<Int, Text, Problem> {
-  reply_with(keys, rounds.run(plan(), fetch, (edit task: Task) => task.load_many(name, keys)))
+  reply_with(keys, rounds.run(users(), fetch, (edit task: Task) => task.load_many(name, keys)))
 }
 
 test "a fetch can start a run of its own, with the same plan and types" {
   sim.set_max_delay(0ms)
-  expect rounds.run(plan(), fetch_by_run, task => task.load(:users, 1)) == "users 1"
+  expect rounds.run(users(), fetch_by_run, task => task.load(:users, 1)) == "users 1"
   expect timeline() == ["0ms users [1]"] and Backend.elapsed() == 10ms
 }
 
 // A source whose names, keys, values and errors all have other types.
 fn fetch_sizes(_shard: Int, keys: [Text]) -> Reply<Text, Int, rounds.Failure<Problem>> {
-  user = rounds.run(plan(), fetch_by_run, task => task.load(:users, 1)) catch failure {
+  user = rounds.run(users(), fetch_by_run, task => task.load(:users, 1)) catch failure {
     return :failed(failure)
   }
 
@@ -36,7 +35,7 @@ fn fetch_sizes(_shard: Int, keys: [Text]) -> Reply<Text, Int, rounds.Failure<Pro
 test "runs of other types can be nested too, in a fetch or in a task" {
   sim.set_max_delay(0ms)
   shards = Plan.new([Source { name: 0, max_delay: forever }])
-  sizes = rounds.run(plan(), fetch_by_run, (edit task: Task) => task.map([1, 10], (child, id) => {
+  sizes = rounds.run(users(), fetch_by_run, (edit task: Task) => task.map([1, 10], (child, id) => {
     user = child.load(:users, id) catch _ { panic("it's found") }
     rounds.run(shards, fetch_sizes, inner => inner.load(0, user))
   }))
@@ -45,10 +44,9 @@ test "runs of other types can be nested too, in a fetch or in a task" {
 }
 
 // Each level is a run inside the last one's fetch. At the bottom, a request for user 13 panics.
-fn load_through(levels: Int, keys: [Int]) -> List<rounds.Answer<Text, Problem>> {
-  one_at_a_time = Source { name: Name.users, max_delay: forever, max_batch: 1, max_in_progress: 1 }
+fn load_through(levels: Int, keys: [Int]) -> List<Answer> {
   rounds.run(
-    Plan.new([one_at_a_time]) catch _ { panic("it's a valid plan") },
+    users(max_batch: 1, max_in_progress: 1),
     (name, wanted) => {
       if levels > 1 { return reply_with(wanted, load_through(levels - 1, wanted)) }
       if wanted.has(13) { panic("a bug in the fetch function") }
@@ -64,16 +62,7 @@ test "however deep the runs, a crash only fails its own key" {
     == [:found("users 12"), :failed(:crashed), :found("users 14")]
 }
 
-// The simulator can cancel a fetch, or end it as a panic would, along with the runs inside it.
-test "whichever request is stopped, each key still gets an answer" {
-  is_panic = each(false, true)
-  answers = simulate(except: [if is_panic { :cancel } else { :task_panic }], () => {
-    load_through(3, [1, 2])
-  })
-
-  stopped: rounds.Answer<Text, Problem> = :failed(if is_panic { :crashed } else { :canceled })
-  expect answers.size == 2
-  for at, answer in answers {
-    expect answer == :found("users {at + 1}") or answer == stopped
-  }
+// Stopping a fetch also stops the runs inside it.
+test "whichever nested request is stopped, each key still gets an answer" {
+  expect_answers_despite_stops([1, 2], keys => load_through(3, keys))
 }

@@ -3,26 +3,15 @@
 import rounds { Plan, Reply, Source, unlimited }
 import sim
 import tasks
-import ./backend { Answer, Backend, Name, Problem, Recorder, Task, fetch, timeline }
+import ./backend {
+  Answer, Backend, Name, Problem, Recorder, Task, expect_answers_despite_stops, fetch, ids, play,
+  timeline, users, wait_until,
+}
 
 with Backend = Recorder.new()
 
-fn users(
-  max_in_progress: Int,
-  max_batch: Int = Int.max_value(),
-  max_delay: Duration = forever,
-) -> Plan<Name> {
-  Plan.new([Source { name: Name.users, max_delay, max_batch, max_in_progress }])
-}
-
-fn ids(first: Int, last: Int) -> List<Int> { List.filled_by(last - first + 1, at => first + at) }
-
 fn expect_users(edit task: Task, keys: [Int]) {
   expect task.load_many(:users, keys) == keys.map(key => Answer.found("users {key}"))
-}
-
-fn wait_until(edit task: Task, time: Duration) {
-  _ = task.step_aside(() => tasks.sleep(time - Backend.elapsed()))
 }
 
 fn give_up_at(edit task: Task, time: Duration, key: Int) {
@@ -30,21 +19,9 @@ fn give_up_at(edit task: Task, time: Duration, key: Int) {
     == [:failed(:canceled)]
 }
 
-// Runs a task for each number from 1 to `count`, in many orders.
-fn play(
-  plan: Plan<Name>,
-  count: Int,
-  act: concurrent fn(edit Task, Int) fails rounds.Failure<Problem>,
-) {
-  sim.set_max_delay(0ms)
-  simulate(
-    only: [],
-    () => rounds.run(plan, fetch, (edit task: Task) => task.map(ids(1, count), act)),
-  )
-}
-
 test "a long list goes a few requests at a time" {
-  play(users(2, max_batch: 2), 1, (task, _) => expect_users(edit task, ids(1, 9)))
+  plan = users(max_batch: 2, max_in_progress: 2)
+  _ = play(plan, 1, (task, _) => expect_users(edit task, ids(1, 9)))
   expect Backend.elapsed() == 30ms
   expect timeline().sorted() == [
     "0ms users [1, 2]",
@@ -58,10 +35,10 @@ test "a long list goes a few requests at a time" {
 test "by default it all goes at once" {
   plan = each(
     Plan.new([Source { name: Name.users, max_delay: forever, max_batch: 2 }]),
-    users(unlimited, max_batch: 2),
+    users(max_batch: 2, max_in_progress: unlimited),
   )
 
-  play(plan, 1, (task, _) => expect_users(edit task, ids(1, 9)))
+  _ = play(plan, 1, (task, _) => expect_users(edit task, ids(1, 9)))
   expect Backend.requests().map(request => request.at) == List.filled(5, 0ms)
 }
 
@@ -73,7 +50,8 @@ fn slow_for_user_1(name: Name, keys: [Int]) -> Reply<Int, Text, Problem> {
 
 test "each request that ends makes room, without waiting for a slower one" {
   sim.set_max_delay(0ms)
-  rounds.run(users(2, max_batch: 2), slow_for_user_1, task => expect_users(edit task, ids(1, 9)))
+  plan = users(max_batch: 2, max_in_progress: 2)
+  rounds.run(plan, slow_for_user_1, task => expect_users(edit task, ids(1, 9)))
   expect Backend.elapsed() == 35ms
   expect timeline() == [
     "0ms users [1, 2]",
@@ -85,7 +63,7 @@ test "each request that ends makes room, without waiting for a slower one" {
 }
 
 test "the next request has the keys that were asked for meanwhile" {
-  play(users(1), 3, (task, number) => {
+  _ = play(users(max_in_progress: 1), 3, (task, number) => {
     wait_until(edit task, 3ms * (number - 1))
     match number {
       1 => for key in [1, 4] { expect_users(edit task, [key]) }
@@ -141,7 +119,8 @@ fn unreliable(name: Name, keys: [Int]) -> Reply<Int, Text, Problem> {
 test "a request that fails or crashes makes room too" {
   sim.set_max_delay(0ms)
   sim.allow_panics(1)
-  expect rounds.run(users(1, max_batch: 1), unreliable, task => task.load_many(:users, [1, 2, 3]))
+  plan = users(max_batch: 1, max_in_progress: 1)
+  expect rounds.run(plan, unreliable, task => task.load_many(:users, [1, 2, 3]))
     == [:failed(:reported(:down)), :failed(:crashed), :found("users 3")]
 
   expect timeline() == ["0ms users [1]", "10ms users [2]", "20ms users [3]"]
@@ -168,14 +147,13 @@ fn unreliable_with_cleanup(name: Name, keys: [Int]) -> Reply<Int, Text, Problem>
 test "a request that crashes keeps its room until it has cleaned up" with Pool = SlowPool {} {
   sim.set_max_delay(0ms)
   sim.allow_panics(1)
-  _ = rounds.run(users(1, max_batch: 1), unreliable_with_cleanup, task => task.load_many(:users, [
-    2, 3,
-  ]))
+  plan = users(max_batch: 1, max_in_progress: 1)
+  _ = rounds.run(plan, unreliable_with_cleanup, task => task.load_many(:users, [2, 3]))
   expect timeline() == ["0ms users [2]", "15ms users [3]"]
 }
 
 test "a request that nobody wants keeps its room, and a held key can be given up or supplied" {
-  play(users(1), 4, (task, number) => match number {
+  _ = play(users(max_in_progress: 1), 4, (task, number) => match number {
     1 => give_up_at(edit task, 2ms, key: 1)
     2 => {
       wait_until(edit task, 3ms)
@@ -196,18 +174,8 @@ test "a request that nobody wants keeps its room, and a held key can be given up
 }
 
 test "an answer's age runs from when its key does go" {
-  plan = Plan.new([
-    Source {
-      name: Name.users,
-      max_delay: forever,
-      max_batch: 1,
-      max_in_progress: 1,
-      max_remembered: unlimited,
-      max_age: 25ms,
-    },
-  ])
-
-  play(
+  plan = users(max_batch: 1, max_remembered: unlimited, max_age: 25ms, max_in_progress: 1)
+  _ = play(
     plan,
     1,
     (task, _) => for time in [0ms, 30ms] {
@@ -222,7 +190,7 @@ test "an answer's age runs from when its key does go" {
 
 test "5,000 keys go four requests at a time, and each run counts only its own" {
   sim.set_max_delay(0ms)
-  (plan, run_count) = (users(4, max_batch: 25), each(1, 2))
+  (plan, run_count) = (users(max_batch: 25, max_in_progress: 4), each(1, 2))
   _ = tasks.map(ids(1, run_count), _ => {
     rounds.run(plan, fetch, task => expect_users(edit task, ids(1, 5000)))
     expect Backend.elapsed() == 500ms
@@ -233,7 +201,7 @@ test "5,000 keys go four requests at a time, and each run counts only its own" {
 }
 
 test "a key that's due doesn't wait for room, and its request counts like any other" {
-  play(users(1, max_delay: 7ms), 4, (task, key) => {
+  _ = play(users(max_delay: 7ms, max_in_progress: 1), 4, (task, key) => {
     wait_until(edit task, [0ms, 1ms, 6ms, 12ms][key - 1])
     expect_users(edit task, [key])
   })
@@ -242,13 +210,14 @@ test "a key that's due doesn't wait for room, and its request counts like any ot
 }
 
 test "a list is paced until it's due, and then the rest goes at once" {
-  play(users(1, max_batch: 1, max_delay: 15ms), 1, (task, _) => expect_users(edit task, ids(1, 4)))
+  plan = users(max_delay: 15ms, max_batch: 1, max_in_progress: 1)
+  _ = play(plan, 1, (task, _) => expect_users(edit task, ids(1, 4)))
   expect timeline().sorted()
     == ["0ms users [1]", "10ms users [2]", "15ms users [3]", "15ms users [4]"]
 }
 
 test "while a task is running, room only lets a full request go" {
-  play(users(1, max_batch: 2), 2, (task, number) => {
+  _ = play(users(max_batch: 2, max_in_progress: 1), 2, (task, number) => {
     if number == 1 { expect_users(edit task, ids(1, 5)) } else { _ = tasks.sleep(50ms) }
   })
 
@@ -258,25 +227,19 @@ test "while a task is running, room only lets a full request go" {
 test "a canceled run doesn't send the keys that were waiting for room" {
   sim.set_max_delay(0ms)
   answers = simulate(only: [], () => tasks.limit_waits(15ms, () => {
-    rounds.run(users(1, max_batch: 1), fetch, task => as_cleanup(() => task.load_many(:users, [
-      1, 2, 3,
-    ])))
+    rounds.run(
+      users(max_batch: 1, max_in_progress: 1),
+      fetch,
+      task => as_cleanup(() => task.load_many(:users, [1, 2, 3])),
+    )
   }))
 
   expect answers == [:found("users 1"), :failed(:canceled), :failed(:canceled)]
   expect timeline() == ["0ms users [1]", "10ms users [2]"] and Backend.elapsed() == 15ms
 }
 
-// The simulator can cancel a fetch, or end it as a panic would, at any of its waits.
 test "a request that's stopped by itself makes room" {
-  is_panic = each(false, true)
-  answers = simulate(except: [if is_panic { :cancel } else { :task_panic }], () => {
-    rounds.run(users(1, max_batch: 1), fetch, task => task.load_many(:users, [1, 2, 3]))
+  expect_answers_despite_stops([1, 2, 3], keys => {
+    rounds.run(users(max_batch: 1, max_in_progress: 1), fetch, task => task.load_many(:users, keys))
   })
-
-  stopped: Answer = :failed(if is_panic { :crashed } else { :canceled })
-  expect answers.size == 3
-  for at, answer in answers {
-    expect answer == :found("users {at + 1}") or answer == stopped
-  }
 }

@@ -3,13 +3,12 @@
 import rounds { Plan, Reply, Source, unlimited }
 import sim
 import tasks
-import ./backend { Answer, Backend, Name, Problem, Recorder, Task, fetch, timeline }
+import ./backend {
+  Answer, Backend, Name, Problem, Recorder, Task, fetch, timeline, users, wait_until,
+  while_stopping_requests,
+}
 
 with Backend = Recorder.new()
-
-fn users(max_remembered: Int = unlimited, max_age: Duration = forever) -> Plan<Name> {
-  Plan.new([Source { name: Name.users, max_delay: forever, max_remembered, max_age }])
-}
 
 // Has values for 1 and 4, leaves out 2, and reports an error for 3.
 fn patchy(name: Name, keys: [Int]) -> Reply<Int, Text, Problem> {
@@ -29,7 +28,7 @@ fn ask_three_times(plan: Plan<Name>) {
 
 test "values and missing keys are remembered, but not errors, and only for one run" {
   sim.set_max_delay(0ms)
-  plan = users()
+  plan = users(max_remembered: unlimited)
   ask_three_times(plan)
   expect timeline() == ["0ms users [1, 2, 3]", "10ms users [3, 4]"] and Backend.elapsed() == 20ms
 
@@ -70,7 +69,7 @@ test "an answer's age runs from its request, and once it expires it takes no roo
   sim.set_max_delay(0ms)
   rounds.run(users(max_remembered: 2, max_age: 50ms), fetch, task => {
     for (time, key) in [(0ms, 1), (30ms, 2), (49ms, 1), (50ms, 3), (79ms, 2), (80ms, 2)] {
-      _ = task.step_aside(() => tasks.sleep(time - Backend.elapsed()))
+      wait_until(edit task, time)
       expect task.load(:users, key) == "users {key}"
     }
   })
@@ -81,7 +80,8 @@ test "an answer's age runs from its request, and once it expires it takes no roo
 test "a task keeps a remembered answer that expires while it waits, even if it then gives up" {
   sim.set_max_delay(0ms)
   limit = each(8ms, forever)
-  answers = rounds.run(users(max_age: 15ms), fetch, (edit task: Task) => {
+  plan = users(max_remembered: unlimited, max_age: 15ms)
+  answers = rounds.run(plan, fetch, (edit task: Task) => {
     _ = task.load_many(:users, [1])
     tasks.limit_waits(limit, () => task.load_many(:users, [2, 1]))
   })
@@ -93,7 +93,7 @@ test "a task keeps a remembered answer that expires while it waits, even if it t
 
 test "a remembered key doesn't help fill a request" {
   sim.set_max_delay(0ms)
-  plan = Plan.new([Source { name: Name.users, max_delay: 50ms, max_batch: 2, max_remembered: 9 }])
+  plan = users(max_delay: 50ms, max_batch: 2, max_remembered: 9)
   _ = rounds.run(plan, fetch, (edit task: Task) => {
     _ = task.load_many(:users, [1])
     task.all(child => child.load_many(:users, [1, 2]), _ => tasks.sleep(1h))
@@ -103,9 +103,8 @@ test "a remembered key doesn't help fill a request" {
 }
 
 test "a request that's cut short or crashes leaves nothing remembered" {
-  is_panic = each(false, true)
-  answers = simulate(except: [if is_panic { :cancel } else { :task_panic }], () => {
-    rounds.run(users(), fetch, (edit task: Task) => {
+  (answers, _) = while_stopping_requests(() => {
+    rounds.run(users(max_remembered: unlimited), fetch, (edit task: Task) => {
       while task.load_many(:users, [1]) != [:found("users 1")] {}
       task.load_many(:users, [1])
     })
@@ -140,7 +139,8 @@ test "many remembered lookups in a row don't keep a due key from being sent" {
 
 test "once a run is canceled, a cleanup still gets what's remembered, and nothing else" {
   sim.set_max_delay(0ms)
-  answers = tasks.limit_waits(20ms, () => rounds.run(users(), fetch, (edit task: Task) => {
+  plan = users(max_remembered: unlimited)
+  answers = tasks.limit_waits(20ms, () => rounds.run(plan, fetch, (edit task: Task) => {
     _ = task.load_many(:users, [1])
     _ = tasks.sleep(1h)
     as_cleanup(() => task.load_many(:users, [1, 2]))

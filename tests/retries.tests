@@ -1,21 +1,11 @@
 // Tasks that give up on a slow request, and ask again. Users has no delay.
 
-import rounds { Plan, Reply, Source }
+import rounds
 import sim
 import tasks
-import ./backend { Answer, Backend, Name, Problem, Recorder, Task, timeline }
+import ./backend { Answer, Backend, Recorder, Task, slow_at_first, timeline, users }
 
 with Backend = Recorder.new()
-
-fn users() -> Plan<Name> { Plan.new([Source { name: Name.users, max_delay: 0s }]) }
-
-// The first request answers "old" after `first`, and each of the others "new" after `later`.
-fn fetch(name: Name, keys: [Int], first: Duration, later: Duration) -> Reply<Int, Text, Problem> {
-  is_first = Backend.requests().is_empty()
-  Backend.record(name, keys)
-  _ = tasks.sleep(if is_first { first } else { later })
-  :found(Map.of(keys, key => (key, if is_first { "old" } else { "new" })))
-}
 
 // A task asks for `keys` at `start`. Each try has a time limit, and it stops at one that succeeds.
 data Caller { start: Duration, keys: List<Int>, tries: List<Duration> = [forever] }
@@ -26,8 +16,8 @@ fn run(callers: [Caller], first: Duration, later: Duration) -> List<(List<Answer
   simulate(
     only: [],
     () => rounds.run(
-      users(),
-      (name, keys) => fetch(name, keys, first, later),
+      users(max_delay: 0s),
+      (name, keys) => slow_at_first(name, keys, first, later),
       (edit task: Task) => task.map(callers, (child, caller) => {
         _ = tasks.sleep(caller.start)
         var answers = List<Answer>()
@@ -72,8 +62,8 @@ test "a task that's already canceled asks for nothing, so it gives up on nobody'
   outcomes = simulate(
     only: [],
     () => rounds.run(
-      users(),
-      (name, keys) => fetch(name, keys, first: 10ms, later: 10ms),
+      users(max_delay: 0s),
+      (name, keys) => slow_at_first(name, keys, first: 10ms, later: 10ms),
       (edit task: Task) => task.map([0ms, 3ms, 5ms], (child, start) => {
         _ = tasks.sleep(start)
         answers = if start == 3ms {

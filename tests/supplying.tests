@@ -1,13 +1,17 @@
-// Tasks that supply values. Posts lead to users, and comments stand apart from both.
+// Tasks that supply values.
 
 import rounds { Plan, Source, unlimited }
 import sim
 import tasks
-import ./backend { Backend, Name, Recorder, Task, fetch, timeline }
+import ./backend { Backend, Name, Recorder, Task, fetch, timeline, users, wait_until }
 
 with Backend = Recorder.new()
 
-fn plan(users_remembered: Int = unlimited, comments_delay: Duration = forever) -> Plan<Name> {
+// Posts lead to users, and comments stand apart from both.
+fn plan_with_comments(
+  users_remembered: Int = unlimited,
+  comments_delay: Duration = forever,
+) -> Plan<Name> {
   Plan.new([
     Source { name: Name.posts, max_delay: forever, leads_to: [:users], max_remembered: unlimited },
     Source { name: Name.users, max_delay: forever, max_remembered: users_remembered },
@@ -17,15 +21,11 @@ fn plan(users_remembered: Int = unlimited, comments_delay: Duration = forever) -
 
 fn stamp(value: Str) -> Text { "{value} at {Backend.elapsed().ms()}" }
 
-fn wait_until(edit task: Task, time: Duration) {
-  _ = task.step_aside(() => tasks.sleep(time - Backend.elapsed()))
-}
-
 type Role = a | b | c | d
 
 test "a task keeps a remembered answer that's then forgotten, and holds the sources downstream" {
   sim.set_max_delay(0ms)
-  posts = simulate(only: [], () => rounds.run(plan(), fetch, (edit task: Task) => {
+  posts = simulate(only: [], () => rounds.run(plan_with_comments(), fetch, (edit task: Task) => {
     task.supply(:posts, 1, "mine")
     task.map(Role.all, (child, role) => match role {
       :a => {
@@ -54,7 +54,8 @@ test "a task keeps a remembered answer that's then forgotten, and holds the sour
 // A supplies a key that's held, and D one that has been sent.
 fn supply_users(users_remembered: Int) -> List<Text> {
   sim.set_max_delay(0ms)
-  simulate(only: [], () => rounds.run(plan(users_remembered), fetch, (edit task: Task) => {
+  plan = plan_with_comments(users_remembered)
+  simulate(only: [], () => rounds.run(plan, fetch, (edit task: Task) => {
     task.map(Role.all, (child, role) => match role {
       :a => {
         post = child.load(:posts, 1)
@@ -85,7 +86,8 @@ test "it still answers a held key if the source remembers nothing" {
 
 test "a task can ask for a supplied key until a due one is sent, and a canceled task can forget it" {
   sim.set_max_delay(0ms)
-  simulate(only: [], () => rounds.run(plan(comments_delay: 0s), fetch, (edit task: Task) => {
+  plan = plan_with_comments(comments_delay: 0s)
+  simulate(only: [], () => rounds.run(plan, fetch, (edit task: Task) => {
     task.supply(:users, 1, "x")
     _ = task.all(
       child => while Backend.requests().is_empty() { expect child.load(:users, 1) == "x" },
@@ -105,8 +107,7 @@ test "a task can ask for a supplied key until a due one is sent, and a canceled 
 
 test "a canceled task can supply a value, whose age starts at zero" {
   sim.set_max_delay(0ms)
-  users = Source { name: Name.users, max_delay: forever, max_remembered: 1, max_age: 50ms }
-  rounds.run(Plan.new([users]), fetch, (edit task: Task) => {
+  rounds.run(users(max_remembered: 1, max_age: 50ms), fetch, (edit task: Task) => {
     _ = task.load(:users, 1)
     tasks.limit_waits(0s, () => task.supply(:users, 1, "x"))
     wait_until(edit task, 59ms)
@@ -117,7 +118,7 @@ test "a canceled task can supply a value, whose age starts at zero" {
 }
 
 test "supplying reports an undeclared source" {
-  rounds.run(Plan.new([Source { name: Name.users, max_delay: forever }]), fetch, task => {
+  rounds.run(users(), fetch, task => {
     expect task.supply(:posts, 1, "x") fails :undeclared_source
   })
 }

@@ -1,22 +1,16 @@
 // Lists that run in waves.
 
 import random
-import rounds { ListCanceled, Plan, Reply, Source, unlimited }
+import rounds { ListCanceled, Reply, unlimited }
 import sim
 import tasks
-import ./backend { Backend, Name, Problem, Recorder, Task, fetch, timeline }
+import ./backend { Backend, Name, Problem, Recorder, Task, fetch, posts_and_users, timeline }
 
 with Backend = Recorder.new()
 
 const posts: List<Int> = [1, 2, 3, 4, 5, 6, 7, 8, 9]
 const authors: List<Int> = [1, 2, 1, 1, 3, 2, 3, 1, 2]
-
-fn plan() -> Plan<Name> {
-  Plan.new([
-    Source { name: Name.posts, max_delay: forever, leads_to: [:users], max_remembered: unlimited },
-    Source { name: Name.users, max_delay: forever, max_remembered: unlimited },
-  ])
-}
+const remembering = posts_and_users(max_remembered: unlimited)
 
 fn list_authors(edit task: Task) -> List<Text> {
   task.map_in_waves(posts, wave_size: 3, (child, post) => {
@@ -26,7 +20,7 @@ fn list_authors(edit task: Task) -> List<Text> {
 
 test "each wave starts once all of the last have ended, and the results keep their order" {
   sim.set_max_delay(0ms)
-  lines = simulate(only: [], () => rounds.run(plan(), fetch, list_authors))
+  lines = simulate(only: [], () => rounds.run(remembering, fetch, list_authors))
   expect lines == posts.map(post => "posts {post} by users {authors[post - 1]}")
   expect Backend.elapsed() == 50ms
   expect timeline() == [
@@ -45,7 +39,10 @@ fn without_post_5(name: Name, keys: [Int]) -> Reply<Int, Text, Problem> {
 
 test "no wave starts after a failure" {
   sim.set_max_delay(0ms)
-  expect simulate(only: [], () => rounds.run(plan(), without_post_5, list_authors)) fails :missing
+  expect simulate(
+    only: [],
+    () => rounds.run(remembering, without_post_5, list_authors),
+  ) fails :missing
   expect Backend.elapsed() == 30ms
   expect timeline() == ["0ms posts [1, 2, 3]", "10ms users [1, 2]", "20ms posts [4, 5, 6]"]
 }
@@ -65,7 +62,7 @@ fn load_posts_by_twos(edit task: Task, is_named: Bool) -> List<Text> {
 test "a lookup's failure can be handled right after the list, by name or by its case" {
   sim.set_max_delay(0ms)
   is_named = each(true, false)
-  expect rounds.run(plan(), without_post_5, task => load_posts_by_twos(edit task, is_named))
+  expect rounds.run(remembering, without_post_5, task => load_posts_by_twos(edit task, is_named))
     == ["the source has no such key"]
 
   expect timeline() == ["0ms posts [1, 2]", "10ms posts [3, 4]", "20ms posts [5, 6]"]
@@ -79,7 +76,7 @@ fn sleep_or_fail(post: Int) {
 
 test "a failure of any type cancels the rest of its wave" {
   sim.set_max_delay(0ms)
-  rounds.run(plan(), fetch, (edit task: Task) => {
+  rounds.run(remembering, fetch, (edit task: Task) => {
     expect task.map_in_waves(posts, 3, (_, post) => sleep_or_fail(post)) fails Problem.forbidden
   })
 
@@ -89,7 +86,7 @@ test "a failure of any type cancels the rest of its wave" {
 // Each task is recorded as a request, and then sleeps for 10 ms. None of them fails.
 fn sleep_in_waves(limit: Duration) -> List<Int> {
   sim.set_max_delay(0ms)
-  rounds.run(plan(), fetch, (edit task: Task) => tasks.limit_waits(limit, () => {
+  rounds.run(remembering, fetch, (edit task: Task) => tasks.limit_waits(limit, () => {
     task.map_in_waves(posts, wave_size: 4, (_, post) => {
       Backend.record(:posts, [post])
       _ = tasks.sleep(10ms)
@@ -110,7 +107,7 @@ test "a cancel in the last wave leaves the results to its tasks" {
 
 test "a list can be empty, or shorter than a wave" {
   (count, wave_size) = (each(0, 1, 9), each(1, 10, Int.max_value()))
-  results = rounds.run(plan(), fetch, (edit task: Task) => {
+  results = rounds.run(remembering, fetch, (edit task: Task) => {
     task.map_in_waves(posts[..count], wave_size, (_, post) => post)
   })
 
@@ -122,7 +119,7 @@ test "other tasks' keys stay held from one wave to the next" {
   _ = simulate(
     only: [],
     () => rounds.run(
-      plan(),
+      remembering,
       fetch,
       (edit task: Task) => task.all(
         child => child.map_in_waves([1, 2, 3], 2, (each, post) => each.load(:posts, post)),
@@ -137,7 +134,7 @@ test "other tasks' keys stay held from one wave to the next" {
 // Only the first task may fail, as its lookup runs out of time. The list has `limit`.
 fn how_it_ends(limit: Duration, lookup_limit: Duration) -> Text {
   sim.set_max_delay(0ms)
-  rounds.run(plan(), fetch, (edit task: Task) => tasks.limit_waits(limit, () => {
+  rounds.run(remembering, fetch, (edit task: Task) => tasks.limit_waits(limit, () => {
     results = task.map_in_waves(posts, 3, (child, post) => {
       if post == 1 and lookup_limit < forever {
         _ = tasks.limit_waits(lookup_limit, () => child.load(:posts, post))
@@ -160,7 +157,7 @@ test "a canceled list can be told from a result, and even from a task's canceled
 }
 
 test "the failures of lists in waves can be handled at any depth" {
-  results = rounds.run(plan(), without_post_5, (edit task: Task) => {
+  results = rounds.run(remembering, without_post_5, (edit task: Task) => {
     task.map_in_waves([1, 4], 1, (parent, first) => {
       parent.map_in_waves([first, first + 1], 1, (child, post) => child.load(:posts, post))
     }) catch failure {
@@ -173,7 +170,7 @@ test "the failures of lists in waves can be handled at any depth" {
 
 test "no wave starts after a task has canceled its siblings" {
   sim.set_max_delay(0ms)
-  rounds.run(plan(), fetch, (edit task: Task) => {
+  rounds.run(remembering, fetch, (edit task: Task) => {
     expect task.map_in_waves(posts[..7], 2, (child, post) => {
       if post == 1 { tasks.cancel_siblings() }
       child.load_many(:posts, [post])
@@ -190,7 +187,7 @@ test "whichever task cancels its wave, and whenever it does, no other wave start
   (wave_size, canceler) = (1 + rng.below(4), rng.below(posts.size))
   pauses = posts.map(_ => [0ms, 0ms, 1ms, 5ms][rng.below(4)])
   lingers = rng.below(2) == 0
-  results = simulate(only: [], () => rounds.run(plan(), fetch, (edit task: Task) => {
+  results = simulate(only: [], () => rounds.run(remembering, fetch, (edit task: Task) => {
     task.map_in_waves(posts, wave_size, (child, post) => {
       Backend.record(:comments, [post])
       if pauses[post - 1] > 0s { _ = tasks.sleep(pauses[post - 1]) }
@@ -210,7 +207,7 @@ test "whichever task cancels its wave, and whenever it does, no other wave start
 }
 
 test "a task that cancels the siblings in a group of its own leaves its wave alone" {
-  results = rounds.run(plan(), fetch, (edit task: Task) => {
+  results = rounds.run(remembering, fetch, (edit task: Task) => {
     task.map_in_waves(posts, 2, (child, post) => {
       _ = child.map([1, 2], (_, _) => tasks.cancel_siblings())
       post
