@@ -5,7 +5,7 @@ import rounds { Plan, Reply, Source, unlimited }
 import sim
 import tasks
 
-pub type Name = posts | comments | users
+pub type Name = posts | comments | users | campaigns | ads | tags | orgs
 pub type Problem = down | forbidden
 pub type Task = rounds.Task<Name, Int, Text, Problem>
 pub type Answer = rounds.Answer<Text, Problem>
@@ -26,9 +26,15 @@ fn Recorder.requests(self) -> List<Request> { @log }
 
 fn Recorder.elapsed(self) -> Duration { Clock.monotonic() - @start }
 
-// Returns lines such as "10ms users [1, 2]". The keys are sorted, since tasks run in any order.
-pub fn timeline() -> List<Text> {
-  Backend.requests().map(request => "{request.at.ms()}ms {request.name} {request.keys.sorted()}")
+// Such as "10ms users [1, 2]". The keys are sorted, since tasks run in any order.
+pub fn Request.line(self) -> Text { "{@at.ms()}ms {@name} {@keys.sorted()}" }
+
+// Returns a line for each request, in the order that they were sent.
+pub fn timeline() -> List<Text> { Backend.requests().map(request => request.line()) }
+
+// The same, but those that were sent at the same time are sorted.
+pub fn sorted_timeline() -> List<Text> {
+  Backend.requests().sorted_by(request => (request.at, request.line())).map(each => each.line())
 }
 
 // Takes 10 ms, and has every key that isn't negative.

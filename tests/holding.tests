@@ -1,43 +1,22 @@
 // Tasks that need one held source while they hold another. Each request takes 10 ms.
 
 import random
-import rounds { Plan, Reply, Source }
+import rounds { Plan, Source }
 import sim
 import tasks
-
-type Name = posts | users | campaigns | ads | tags | orgs
-data Down {}
-type Task = rounds.Task<Name, Int, Int, Down>
+import ./backend { Backend, Name, Recorder, Task, fetch, sorted_timeline }
 
 // The waits that a task makes, one after another.
 type Script = List<List<(Name, Int)>>
 
-shared port Journal = Notebook { add, lines, lines_before }
-
-type Notebook { start: MonotonicTime, log: List<(Int, Text)> = [] }
-
-fn Notebook.add(edit self, line: Text) { @log.push(((Clock.monotonic() - @start).ms(), line)) }
-
-fn Notebook.lines(self) -> List<Text> { @log.sorted().map(((ms, line)) => "{ms}ms {line}") }
-
-fn Notebook.lines_before(self, time: Duration) -> List<Text> {
-  @lines().first_items(@log.count(((ms, _)) => ms < time.ms()))
-}
-
-with Journal = Notebook { start: Clock.monotonic() }
-
-fn fetch(name: Name, keys: [Int]) -> Reply<Int, Int, Down> {
-  Journal.add("{name} {keys.sorted()}")
-  _ = tasks.sleep(10ms)
-  :found(Map.of(keys, key => (key, key)))
-}
+with Backend = Recorder.new()
 
 fn source(name: Name, leads_to: [Name] = []) -> Source<Name> {
   Source { name, max_delay: forever, leads_to }
 }
 
 // The tasks first ask in the order of `scripts`. Another counts as running until `running_for`.
-fn play(sources: [Source<Name>], scripts: [Script], running_for: Duration = 0s) {
+fn play_scripts(sources: [Source<Name>], scripts: [Script], running_for: Duration = 0s) {
   sim.set_max_delay(0ms)
   _ = rounds.run(
     Plan.new(sources),
@@ -55,8 +34,8 @@ fn play(sources: [Source<Name>], scripts: [Script], running_for: Duration = 0s) 
 fn requests(sources: [Source<Name>], scripts: [Script]) -> List<Text> {
   var left = copy sources, declared = List<Source<Name>>()
   while not left.is_empty() { declared.push(left.remove(each(0..left.size))) }
-  play(declared, scripts)
-  Journal.lines()
+  play_scripts(declared, scripts)
+  sorted_timeline()
 }
 
 fn feed(users_delay: Duration = forever) -> List<Source<Name>> {
@@ -155,11 +134,15 @@ test "a busy source doesn't starve its cycle by way of a source downstream" {
   expect lines.has("0ms users [1]") and lines.has("100ms orgs [1, 2]")
 }
 
+const names: List<Name> = [:posts, :users, :campaigns, :ads, :tags, :orgs]
+
+fn position(name: Name) -> Size { names.find(name) else panic("it's one of the names") }
+
 test "whatever else the tasks need, a busy source never starves its cycle" (seed: u32) {
   var rng = random.new(seed)
-  var sources = Name.all.map(name => source(name, Name.all.filter(_ => rng.below(8) == 0)))
-  sources[Int(Name.users)].leads_to.extend([:posts, :orgs])
-  sources[Int(Name.posts)] = Source {
+  var sources = names.map(name => source(name, names.filter(_ => rng.below(8) == 0)))
+  sources[position(:users)].leads_to.extend([:posts, :orgs])
+  sources[position(:posts)] = Source {
     name: :posts,
     max_delay: [0ms, forever][rng.below(2)],
     max_batch: [1, 100][rng.below(2)],
@@ -167,27 +150,27 @@ test "whatever else the tasks need, a busy source never starves its cycle" (seed
   }
 
   // Half of the keys are in orgs, which is held while posts is busy.
-  names = Name.all.flat_map(name => [name, Name.orgs])
+  likely = names.flat_map(name => [name, Name.orgs])
   var scripts: List<Script> = List.filled_by(1 + rng.below(5), _ => {
-    [List.filled_by(1 + rng.below(3), _ => (names[rng.below(names.size)], 1))]
+    [List.filled_by(1 + rng.below(3), _ => (likely[rng.below(likely.size)], 1))]
   })
 
-  scripts.push([[(:users, 1), (names[rng.below(names.size)], 1)]])
+  scripts.push([[(:users, 1), (likely[rng.below(likely.size)], 1)]])
   scripts.push(List.filled_by(30, round => [(Name.posts, round + 2)]))
   rng.shuffle(edit sources)
   rng.shuffle(edit scripts)
-  play(sources, scripts)
+  play_scripts(sources, scripts)
 
   // The other tasks can't need more than a round for each source.
   expect List
     .filled_by(7, round => "{round * 10}ms users [1]")
-    .any(line => Journal.lines().has(line))
+    .any(line => sorted_timeline().has(line))
 }
 
 test "each source on a busy cycle gets its turn, even if a task is always running" (seed: u32) {
   var rng = random.new(seed)
-  var sources = Name.all.map(name => Source {
-    ..source(name, Name.all.filter(_ => rng.below(8) == 0)),
+  var sources = names.map(name => Source {
+    ..source(name, names.filter(_ => rng.below(8) == 0)),
     max_in_progress: [1, rounds.unlimited][rng.below(2)],
   })
 
@@ -200,16 +183,17 @@ test "each source on a busy cycle gets its turn, even if a task is always runnin
   var scripts: List<Script> = cycle[1..].map(name => [[(name, 1)]])
   scripts.grow_by(rng.below(4), [[]])
   for edit script in scripts {
-    for _ in 0..rng.below(3) { script[0].push((Name.all[rng.below(6)], 1)) }
+    for _ in 0..rng.below(3) { script[0].push((names[rng.below(6)], 1)) }
   }
 
   scripts.push(List.filled_by(30, round => [(cycle[0], round + 2)]))
   rng.shuffle(edit sources)
   rng.shuffle(edit scripts)
-  play(sources, scripts, running_for: [15ms, 1s, 1s][rng.below(3)])
+  play_scripts(sources, scripts, running_for: [15ms, 1s, 1s][rng.below(3)])
 
   for name in cycle[1..] {
-    expect Journal.lines_before(100ms).any(line => line.ends_with("{name} [1]"))
+    expect Backend.requests()
+      .any(each => each.at < 100ms and each.name == name and each.keys == [1])
   }
 }
 
@@ -232,12 +216,12 @@ fn busy_cycle() -> List<Source<Name>> {
 // A task asks for a post every 10 ms until 200 ms, and another is running until 1 s. Returns the
 // requests that aren't for posts or tags.
 fn beside_busy_posts(scripts: [Script]) -> List<Text> {
-  play(
+  play_scripts(
     busy_cycle(),
     scripts + [List.filled_by(20, round => [(Name.posts, round)])],
     running_for: 1s,
   )
-  Journal.lines().filter(line => not line.contains("posts") and not line.contains("tags"))
+  sorted_timeline().filter(line => not line.contains("posts") and not line.contains("tags"))
 }
 
 test "while a task is running, a source goes once its cycle has gone round three times" {
@@ -258,8 +242,8 @@ test "it still waits for replies or room upstream, and goes as soon as that work
 
 test "one long list doesn't take its cycle round more than once" {
   posts = List.filled_by(50, key => (Name.posts, key))
-  play(busy_cycle(), [[[(:users, 1)]], [posts, posts]], running_for: 1s)
-  expect Journal.lines().last() == "1000ms users [1]"
+  play_scripts(busy_cycle(), [[[(:users, 1)]], [posts, posts]], running_for: 1s)
+  expect sorted_timeline().last() == "1000ms users [1]"
 }
 
 // Users waits for the first task, which needs ads, which posts has nothing to do with.
@@ -313,10 +297,16 @@ test "a full source that's waiting for room isn't in a ring" {
 test "a task that keeps waiting for room doesn't starve its cycle" {
   sim.set_max_delay(0ms)
   paced = each(Name.posts, Name.tags)
-  var sources = Name.all.map(name => source(name))
-  sources[Int(paced)] = Source { name: paced, max_delay: forever, max_batch: 1, max_in_progress: 1 }
-  sources[Int(Name.posts)].leads_to = [:users]
-  sources[Int(Name.users)].leads_to = [:posts, :orgs]
+  var sources = names.map(name => source(name))
+  sources[position(paced)] = Source {
+    name: paced,
+    max_delay: forever,
+    max_batch: 1,
+    max_in_progress: 1,
+  }
+
+  sources[position(:posts)].leads_to = [:users]
+  sources[position(:users)].leads_to = [:posts, :orgs]
 
   _ = rounds.run(Plan.new(sources), fetch, (edit task: Task) => task.map([1, 2, 3], (child, id) => {
     match id {
@@ -329,7 +319,7 @@ test "a task that keeps waiting for room doesn't starve its cycle" {
     }
   }))
 
-  expect Journal.lines().filter(line => line.contains("users")) == ["0ms users [1]"]
+  expect sorted_timeline().filter(line => line.contains("users")) == ["0ms users [1]"]
 }
 
 // The last task keeps the cycle busy, but it's only room that the first task lacks in orgs.

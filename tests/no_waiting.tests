@@ -9,6 +9,8 @@ import ./backend { Backend, Name, Problem, Recorder, Task, fetch, fetch_at_once,
 
 with Backend = Recorder.new()
 
+const names: List<Name> = [:posts, :comments, :users]
+
 // Keeps every other task from running for `time`.
 fn fetch_computing(name: Name, keys: [Int], time: Duration) -> Reply<Int, Text, Problem> {
   reply = fetch_at_once(name, keys)
@@ -18,8 +20,8 @@ fn fetch_computing(name: Name, keys: [Int], time: Duration) -> Reply<Int, Text, 
 
 test "a quick reply doesn't hold back the rest of its round" {
   sim.set_max_delay(0ms)
-  plan = Plan.new(Name.all.map(name => Source { name, max_delay: 1m }))
-  _ = rounds.run(plan, fetch_at_once, task => task.map(Name.all, (child, name) => {
+  plan = Plan.new(names.map(name => Source { name, max_delay: 1m }))
+  _ = rounds.run(plan, fetch_at_once, task => task.map(names, (child, name) => {
     _ = child.load(name, 1)
     tasks.sleep(1h)
   }))
@@ -73,18 +75,18 @@ fn first_round(
 test "a round has the same keys, however quickly its replies come" (seed: u32) {
   sim.set_max_delay(0ms)
   var rng = random.new(seed)
-  plan = Plan.new(Name.all.map(name => Source {
+  plan = Plan.new(names.map(name => Source {
     name,
     max_delay: [0ms, 5ms, 1m, forever][rng.below(4)],
     max_batch: [1, 2, 3, 100][rng.below(4)],
-    leads_to: Name.all.filter(_ => rng.below(4) == 0),
+    leads_to: names.filter(_ => rng.below(4) == 0),
   }))
 
   waits = List.filled_by(1 + rng.below(6), _ => {
-    List.filled_by(1 + rng.below(3), _ => (Name.all[rng.below(3)], rng.below(8)))
+    List.filled_by(1 + rng.below(3), _ => (names[rng.below(3)], rng.below(8)))
   })
 
-  quick_sources = Name.all.filter(_ => rng.below(3) > 0)
+  quick_sources = names.filter(_ => rng.below(3) > 0)
   expect first_round(plan, waits, quick_sources) == first_round(plan, waits, [])
 }
 
@@ -160,15 +162,15 @@ test "a key that's due doesn't wait for another source's long list" {
 test "once a key is due, two less urgent requests never go ahead of it in a row" (seed: u32) {
   sim.set_max_delay(0ms)
   var rng = random.new(seed)
-  sources = Name.all.map(name => Source {
+  sources = names.map(name => Source {
     name,
     max_delay: [0ms, 5ms, 20ms, 1m, forever][rng.below(5)],
     max_batch: [1, 2, 3, 100][rng.below(4)],
-    leads_to: Name.all.filter(_ => rng.below(4) == 0),
+    leads_to: names.filter(_ => rng.below(4) == 0),
   })
 
   // All the keys are queued at the start, so each is due at its source's delay.
-  wanted = List.filled_by(rng.below(60), key => (Name.all[rng.below(3)], key))
+  wanted = List.filled_by(rng.below(60), key => (names[rng.below(3)], key))
   (work, pause) = (1ms * (1 + rng.below(3)), 1ms * rng.below(30))
   _ = rounds.run(
     Plan.new(sources),
