@@ -50,6 +50,13 @@ pub fn fetch_at_once(name: Name, keys: [Int]) -> Reply<Int, Text, Problem> {
   :found(Map.of(keys.filter(key => key >= 0), key => (key, "{name} {key}")))
 }
 
+// The same again, but it keeps every other task from running for `time`.
+pub fn fetch_computing(name: Name, keys: [Int], time: Duration) -> Reply<Int, Text, Problem> {
+  reply = fetch_at_once(name, keys)
+  if time > 0s { sim.block_core(time) }
+  reply
+}
+
 // The first request answers "old" after `first`, and each of the others "new" after `later`.
 pub fn slow_at_first(
   name: Name,
@@ -134,4 +141,9 @@ pub fn expect_answers_despite_stops(keys: [Int], load: fn([Int]) -> List<Answer>
   for at, answer in answers {
     expect answer == :found("users {keys[at]}") or answer == stopped
   }
+}
+
+// Loads the same key from each source in turn.
+pub fn follow(edit task: Task, key: Int, names: [Name]) {
+  for name in names { _ = task.load(name, key) }
 }

@@ -67,12 +67,3 @@ test "a source can fail some keys, and answer others" {
   answers = rounds.run(blog(), unreliable, task => task.load_many(:posts, [3, 2, 1]))
   expect answers == [:failed(:missing), :failed(:reported(:forbidden)), :found("first")]
 }
-
-test "a run inside another is separate from it" {
-  answer = rounds.run(blog(), fetch, outer => {
-    inner = rounds.run(blog(), unreliable, task => task.load(:users, 1))
-    "{inner}, {outer.load(:users, 1)}"
-  })
-
-  expect answer == "fine, users 1"
-}

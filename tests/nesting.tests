@@ -3,11 +3,24 @@
 import rounds { Plan, Reply, Source }
 import sim
 import ./backend {
-  Answer, Backend, Name, Problem, Recorder, Task, expect_answers_despite_stops, fetch, timeline,
-  users,
+  Answer, Backend, Name, Problem, Recorder, Task, blog, expect_answers_despite_stops, fetch,
+  timeline, users,
 }
 
 with Backend = Recorder.new()
+
+fn fetch_fine(_name: Name, keys: [Int]) -> Reply<Int, Text, Problem> {
+  :found(Map.of(keys, key => (key, "fine")))
+}
+
+test "a run inside another is separate from it" {
+  answer = rounds.run(blog(), fetch, outer => {
+    inner = rounds.run(blog(), fetch_fine, task => task.load(:users, 1))
+    "{inner}, {outer.load(:users, 1)}"
+  })
+
+  expect answer == "fine, users 1"
+}
 
 fn reply_with(keys: [Int], answers: [Answer]) -> Reply<Int, Text, Problem> {
   :mixed(Map.of(List.filled_by(keys.size, at => at), at => (keys[at], answers[at])))

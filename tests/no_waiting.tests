@@ -2,21 +2,14 @@
 // come, and time passes, between one request of a round and the next.
 
 import random
-import rounds { Plan, Reply, Source, unlimited }
+import rounds { Plan, Reply, Source }
 import sim
 import tasks
-import ./backend { Backend, Name, Problem, Recorder, Task, fetch, fetch_at_once, timeline }
+import ./backend { Backend, Name, Recorder, Task, fetch, fetch_at_once, fetch_computing, timeline }
 
 with Backend = Recorder.new()
 
 const names: List<Name> = [:posts, :comments, :users]
-
-// Keeps every other task from running for `time`.
-fn fetch_computing(name: Name, keys: [Int], time: Duration) -> Reply<Int, Text, Problem> {
-  reply = fetch_at_once(name, keys)
-  if time > 0s { sim.block_core(time) }
-  reply
-}
 
 test "a quick reply doesn't hold back the rest of its round" {
   sim.set_max_delay(0ms)
@@ -27,24 +20,6 @@ test "a quick reply doesn't hold back the rest of its round" {
   }))
 
   expect timeline().sorted() == ["0ms comments [1]", "0ms posts [1]", "0ms users [1]"]
-}
-
-test "a source on a cycle isn't starved by one whose requests are full and quick" {
-  plan = Plan.new([
-    Source { name: Name.posts, max_delay: forever, max_batch: 1, leads_to: [:users] },
-    Source { name: Name.users, max_delay: forever, leads_to: [:posts] },
-  ])
-
-  _ = rounds.run(
-    plan,
-    fetch_at_once,
-    task => task.all(
-      child => for key in 0..100 { _ = child.load(:posts, key) },
-      child => child.load(:users, 1),
-    ),
-  )
-
-  expect Backend.requests().find_where(request => request.name == :users) is some(at) and at <= 2
 }
 
 // Each task asks once and then sleeps. Returns each key that was sent before any time had passed.
@@ -88,56 +63,6 @@ test "a round has the same keys, however quickly its replies come" (seed: u32) {
 
   quick_sources = names.filter(_ => rng.below(3) > 0)
   expect first_round(plan, waits, quick_sources) == first_round(plan, waits, [])
-}
-
-fn expect_no_starving(seed: u32, max_in_progress: Int) {
-  sim.set_max_delay(0ms)
-  var rng = random.new(seed)
-  (busy, other) = if rng.below(2) == 0 {
-    (Name.posts, Name.users)
-  } else {
-    (Name.users, Name.posts)
-  }
-
-  plan = Plan.new([Name.posts, Name.users].map(name => Source {
-    name,
-    max_delay: if name == busy { [0ms, 5ms, forever][rng.below(3)] } else { forever },
-    max_batch: if name == busy { [1, 2, 100][rng.below(3)] } else { [1, 100][rng.below(2)] },
-    leads_to: [:posts, :users],
-    max_in_progress,
-  }))
-
-  (task_count, key_count, work) = (1 + rng.below(5), 1 + rng.below(3), 1ms * rng.below(3))
-  simulate(
-    only: [],
-    () => rounds.run(
-      plan,
-      (name, keys) => fetch_computing(name, keys, work),
-      (edit task: Task) => task.map(List.filled_by(task_count + 1, id => id), (child, id) => {
-        for round in 0..30 {
-          if id < task_count {
-            _ = child.load_many(busy, List.filled_by(key_count, at => id * 1000 + round * 10 + at))
-          } else if round == 0 {
-            _ = child.load(other, 1)
-          }
-        }
-      }),
-    ),
-  )
-
-  // No task got far before the other source had its turn.
-  for request in Backend.requests() {
-    if request.name == other { break }
-    expect request.keys.all(key => key % 1000 < 100)
-  }
-}
-
-test "tasks that keep one source on a cycle busy never starve another" (seed: u32) {
-  expect_no_starving(seed, max_in_progress: unlimited)
-}
-
-test "nor do they when the sources are paced" (seed: u32) {
-  expect_no_starving(seed, max_in_progress: each(1, 2))
 }
 
 test "a key that's due doesn't wait for another source's long list" {

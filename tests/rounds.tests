@@ -1,9 +1,9 @@
 // How the lookups of many tasks are collected into rounds. Each request takes 10 ms.
 
-import rounds { Plan, Source }
+import rounds
 import sim
 import tasks
-import ./backend { Backend, Name, Problem, Recorder, Task, blog, fetch, timeline }
+import ./backend { Backend, Problem, Recorder, Task, blog, fetch, follow, timeline }
 
 with Backend = Recorder.new()
 
@@ -188,78 +188,4 @@ test "tasks that a failure has skipped don't hold a source" {
   }))
 
   expect timeline() == ["5ms users {[2, 3][..max_tasks - 1]}"]
-}
-
-fn cycle() -> Plan<Name> {
-  Plan.new([
-    Source { name: Name.posts, max_delay: forever, leads_to: [:users] },
-    Source { name: Name.users, max_delay: forever, leads_to: [:posts] },
-  ])
-}
-
-// Loads the same key from each source in turn.
-fn follow(edit task: Task, key: Int, names: [Name]) {
-  for name in names { _ = task.load(name, key) }
-}
-
-test "sources on a cycle take turns, and fill each other's requests" {
-  sim.set_max_delay(0ms)
-  _ = rounds.run(
-    cycle(),
-    fetch,
-    task => task.all(
-      child => {
-        _ = tasks.sleep(1ms)
-        follow(edit child, 1, [:posts, :users])
-      },
-      child => follow(edit child, 2, [:users, :posts, :users]),
-    ),
-  )
-
-  expect timeline() == ["1ms users [2]", "11ms posts [1, 2]", "21ms users [1, 2]"]
-}
-
-test "a source on a cycle isn't starved by one that's always busy" {
-  sim.set_max_delay(0ms)
-  _ = rounds.run(
-    cycle(),
-    fetch,
-    task => task.all(
-      child => {
-        _ = tasks.sleep(1ms)
-        follow(edit child, 1, [:users])
-      },
-      child => follow(edit child, 2, List.filled(100, :posts)),
-    ),
-  )
-
-  expect timeline()[..2] == ["1ms posts [2]", "11ms users [1]"]
-}
-
-test "a source that leads to itself is loaded a level at a time" {
-  sim.set_max_delay(0ms)
-  plan = Plan.new([Source { name: Name.comments, max_delay: forever, leads_to: [:comments] }])
-  _ = rounds.run(plan, fetch, task => load_thread(edit task, 1))
-  expect timeline() == ["0ms comments [1]", "10ms comments [2, 3]", "20ms comments [4, 5, 6, 7]"]
-}
-
-fn load_thread(edit task: Task, id: Int) -> Int {
-  _ = task.load(:comments, id)
-  replies = [id * 2, id * 2 + 1].filter(reply => reply < 8)
-  1 + task.map(replies, (child, reply) => load_thread(edit child, reply)).sum()
-}
-
-// Each task needs the source that the other one is upstream of, though the plan has no cycle.
-test "tasks that hold each other's sources don't deadlock" {
-  sim.set_max_delay(0ms)
-  _ = rounds.run(
-    blog(max_delay: forever),
-    fetch,
-    task => task.all(
-      child => child.load_all([(:posts, 1), (:users, 1)]),
-      child => child.load(:comments, 1),
-    ),
-  )
-
-  expect timeline().sorted() == ["0ms comments [1]", "0ms posts [1]", "10ms users [1]"]
 }
