@@ -332,6 +332,10 @@ type Pair {
   unanswered: List<Int> = [],
 }
 
+fn Pair.new(sources: [Source<Name>]) -> Pair {
+  Pair { scheduler: Scheduler.new(Plan.new(sources)), model: Model { sources } }
+}
+
 fn Pair.send_all(edit self) {
   task_count = @model.waiters.size + if @model.is_a_task_running { 1 } else { 0 }
   @model.release_round()
@@ -375,6 +379,27 @@ fn Pair.reply_to_any(edit self, edit rng: random.Rng) {
 
 fn Pair.collect_complete(edit self) {
   while @model.waiters.find_where(each => each.is_complete()) is some(at) { @collect(at) }
+}
+
+// Sends what's ready, ends up to `most_replies` requests, and resumes the tasks that they answer.
+fn Pair.play_round(edit self, edit rng: random.Rng, most_replies: Int) {
+  @send_all()
+  for _ in 0..rng.below(most_replies + 1) { @reply_to_any(edit rng) }
+  @collect_complete()
+}
+
+// In each of four rounds, a few more tasks ask for a few keys.
+fn Pair.play_crowd(edit self, edit rng: random.Rng, most_tasks: Int, most_replies: Int) {
+  for _ in 0..4 {
+    for _ in 0..1 + rng.below(most_tasks) { @ask(edit rng, most_asked: 3, key_count: 20) }
+    @play_round(edit rng, most_replies)
+  }
+}
+
+// A task asks for this key from the cycle of `link_cycle`, and most often from c as well.
+fn Pair.ask_cycle(edit self, edit rng: random.Rng, key: Int) {
+  names = [[Name.a, Name.b][rng.below(2)], [Name.a, Name.c, Name.c, Name.d][rng.below(4)]]
+  @ask_for([(names[0], key), (names[1], key)])
 }
 
 // Ends every request, in any order. That has to answer every task.
@@ -444,6 +469,13 @@ fn with_random_pacing(edit rng: random.Rng, source: Source<Name>) -> Source<Name
   Source { ..source, max_in_progress: [1, 1, 2, 3, Int.max_value()][rng.below(5)] }
 }
 
+// Puts a and b on a cycle that leads to c, and adds one more link at random.
+fn link_cycle(edit rng: random.Rng, edit sources: [Source<Name>]) {
+  sources[0].leads_to = [:b]
+  sources[1].leads_to = [:a, :c]
+  sources[rng.below(4)].leads_to.push(Name.all[rng.below(4)])
+}
+
 fn follow_model(
   edit rng: random.Rng,
   steps: Int,
@@ -461,7 +493,7 @@ fn follow_model(
     sources = sources.map(source => with_random_pacing(edit rng, source))
   }
 
-  var pair = Pair { scheduler: Scheduler.new(Plan.new(sources)), model: Model { sources } }
+  var pair = Pair.new(sources)
   for _ in 0..steps {
     if remembers and rng.below(5) == 0 { pair.report_write(edit rng, key_count) }
     pair.take_step(edit rng, most_asked, key_count)
@@ -514,14 +546,8 @@ test "it also follows them when a crowd of tasks hold each other's paced sources
       })
     })
 
-    var pair = Pair { scheduler: Scheduler.new(Plan.new(sources)), model: Model { sources } }
-    for _ in 0..4 {
-      for _ in 0..1 + rng.below(4) { pair.ask(edit rng, most_asked: 3, key_count: 20) }
-      pair.send_all()
-      for _ in 0..rng.below(3) { pair.reply_to_any(edit rng) }
-      pair.collect_complete()
-    }
-
+    var pair = Pair.new(sources)
+    pair.play_crowd(edit rng, most_tasks: 4, most_replies: 2)
     pair.finish(edit rng)
   }
 }
@@ -531,13 +557,8 @@ test "it also follows them when a crowd of tasks hold each other's sources" (see
   for _ in 0..5 {
     sources = random_sources(edit rng)
       .map(source => Source { ..source, max_delay: forever, max_batch: 100 })
-    var pair = Pair { scheduler: Scheduler.new(Plan.new(sources)), model: Model { sources } }
-    for _ in 0..4 {
-      for _ in 0..1 + rng.below(5) { pair.ask(edit rng, most_asked: 3, key_count: 20) }
-      pair.send_all()
-      for _ in 0..rng.below(4) { pair.reply_to_any(edit rng) }
-      pair.collect_complete()
-    }
+    var pair = Pair.new(sources)
+    pair.play_crowd(edit rng, most_tasks: 5, most_replies: 3)
   }
 }
 
@@ -545,15 +566,10 @@ test "it also follows them when a cycle is busy, and leads to a source that many
   var rng = random.new(seed)
   for _ in 0..10 {
     var sources = Name.all.map(name => Source { name, max_delay: forever })
-    sources[0] = Source { name: :a, max_delay: 0s, leads_to: [:b] }
-    sources[1].leads_to = [:a, :c]
-    sources[rng.below(4)].leads_to.push(Name.all[rng.below(4)])
-    var pair = Pair { scheduler: Scheduler.new(Plan.new(sources)), model: Model { sources } }
-    for _ in 0..2 + rng.below(4) {
-      names = [[Name.a, Name.b][rng.below(2)], [Name.a, Name.c, Name.c, Name.d][rng.below(4)]]
-      pair.ask_for([(names[0], 0), (names[1], 0)])
-    }
-
+    sources[0].max_delay = 0s
+    link_cycle(edit rng, edit sources)
+    var pair = Pair.new(sources)
+    for _ in 0..2 + rng.below(4) { pair.ask_cycle(edit rng, key: 0) }
     pair.ask_for([(:a, 1)])
     pair.send_all()
   }
@@ -570,13 +586,10 @@ test "it also follows them when that cycle, or a source that its tasks need, is 
       })
     })
 
-    sources[0].leads_to = [:b]
-    sources[1].leads_to = [:a, :c]
-    sources[rng.below(4)].leads_to.push(Name.all[rng.below(4)])
-    var pair = Pair { scheduler: Scheduler.new(Plan.new(sources)), model: Model { sources } }
+    link_cycle(edit rng, edit sources)
+    var pair = Pair.new(sources)
     for key in 0..3 + rng.below(4) {
-      names = [[Name.a, Name.b][rng.below(2)], [Name.a, Name.c, Name.c, Name.d][rng.below(4)]]
-      pair.ask_for([(names[0], key), (names[1], key)])
+      pair.ask_cycle(edit rng, key)
       if rng.below(2) == 0 { pair.send_all() }
     }
 
@@ -600,14 +613,12 @@ test "it also follows them when a cycle is busy while a task is running" (seed: 
 
     sources[1].leads_to.push([Name.a, Name.c][rng.below(2)])
     sources[2].leads_to.push(:a)
-    var pair = Pair { scheduler: Scheduler.new(Plan.new(sources)), model: Model { sources } }
+    var pair = Pair.new(sources)
     for key in 0..20 {
       if rng.below(3) == 0 { pair.ask(edit rng, most_asked: 3, key_count: 20) }
       pair.ask_for([(:a, 100 + key)])
       pair.model.is_a_task_running = rng.below(10) > 0
-      pair.send_all()
-      for _ in 0..rng.below(4) { pair.reply_to_any(edit rng) }
-      pair.collect_complete()
+      pair.play_round(edit rng, most_replies: 3)
       if rng.below(8) == 0 and pair.model.waiters.size > 0 { pair.collect(0) }
     }
   }
