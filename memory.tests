@@ -43,7 +43,7 @@ test "an answer that's too old when it comes pushes nothing out" {
 
 data Kept { key: Int, value: Text, since: MonotonicTime }
 
-test "it follows a plain list, which is kept in order of use" (seed: u64) {
+test "a memory follows a plain list, which is kept in order of use" (seed: u64) {
   var rng = random.new(seed)
   limit = [0, 1, 2, 4, Int.max_value()][rng.below(5)]
   max_age = [0ms, 5ms, 20ms, forever][rng.below(4)]

@@ -193,12 +193,12 @@ test "while a task is running, a source goes once its cycle has gone round three
     == ["20ms users [1]", "1000ms ads [1]", "1000ms orgs [1]"]
 }
 
-test "it doesn't wait for a task upstream that the running task holds up" {
+test "a lapped source doesn't wait for a task upstream that the running task holds up" {
   expect beside_busy_posts([[[(each(Name.posts, Name.tags), 100), (:ads, 1)]], [[(:users, 1)]]])
     == ["20ms users [1]", "1000ms ads [1]"]
 }
 
-test "it still waits for replies or room upstream, and goes as soon as that work ends" {
+test "a lapped source waits for replies or room upstream, and goes as soon as that work ends" {
   tags = List.filled_by(each(10, 30), key => (Name.tags, key))
   reader: Script = each([tags], tags.map(tag => [tag]))
   expect beside_busy_posts([reader, [[(:users, 1)]]]) == ["{tags.size * 10}ms users [1]"]
@@ -315,6 +315,6 @@ test "tasks that keep one source on a cycle busy never starve another" (seed: u3
   expect_no_starving(seed, max_in_progress: unlimited)
 }
 
-test "nor do they when the sources are paced" (seed: u32) {
+test "tasks that keep one source on a paced cycle busy never starve another" (seed: u32) {
   expect_no_starving(seed, max_in_progress: each(1, 2))
 }

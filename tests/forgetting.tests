@@ -44,7 +44,7 @@ test "a request that began before a key was forgotten only answers the tasks tha
   expect timeline() == ["0ms users [1, 2]", "5ms users [1]"]
 }
 
-test "forgetting a whole source does that for each of its keys" {
+test "once a whole source is forgotten, no later lookup joins its earlier requests" {
   expect read_around(:forget_all) == ["old, old at 50", "new at 15", "new, new at 70"]
   expect timeline() == ["0ms users [1, 2]", "5ms users [1]", "60ms users [2]"]
 }
@@ -55,7 +55,7 @@ test "a reply isn't remembered for a key that a task has given up on" {
   expect timeline() == ["0ms users [1, 2]", "60ms users [1]"]
 }
 
-test "forgetting also ends the sharing for a source that remembers nothing" {
+test "forgetting ends the sharing of a request, even if its source remembers nothing" {
   expect read_around(each(:forget_one, :forget_all), max_remembered: 0)
     == ["old, old at 50", "new at 15", "new, new at 70"]
 

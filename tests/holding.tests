@@ -22,7 +22,7 @@ test "a source waits for a task upstream that also needs another held source" {
     == ["0ms campaigns [1]", "0ms posts [1]", "10ms ads [1, 2]", "20ms users [1, 2]"]
 }
 
-test "it only waits until its delay is up" {
+test "a source that waits for a task upstream is still sent once its delay is up" {
   expect requests(feed(users_delay: 15ms), readers)
     == ["0ms campaigns [1]", "0ms posts [1]", "10ms ads [1, 2]", "15ms users [2]", "20ms users [1]"]
 }

@@ -36,7 +36,7 @@ fn play_from(
   })
 }
 
-test "the holder holds the sources downstream, and a task that waits for the lock holds none" {
+test "a lock's holder holds the sources downstream, and a task that waits for it holds none" {
   ends = play_from([0ms, 1ms, 5ms], (task, at) => match at {
     0 => task.with_permit(Lock, holder => {
       _ = holder.load(:posts, 1)

@@ -514,28 +514,30 @@ test "the scheduler follows the rules, whatever the sources and the order of eve
   }
 }
 
-test "it also follows them when many slots share a key, or a request has many keys" (seed: u64) {
+test "the scheduler follows the rules when many slots share a key, or a batch is large" (
+  seed: u64,
+) {
   var rng = random.new(seed)
   for key_count in [2, 50] {
     follow_model(edit rng, steps: 25, most_asked: 120, key_count)
   }
 }
 
-test "it also follows them when sources remember their answers, and tasks write" (seed: u64) {
+test "the scheduler follows the rules when sources remember, and tasks write" (seed: u64) {
   var rng = random.new(seed)
   for most_asked in [3, 10] {
     follow_model(edit rng, steps: 150, most_asked, key_count: 4, remembers: true)
   }
 }
 
-test "it also follows them when sources are paced" (seed: u64) {
+test "the scheduler follows the rules when sources are paced" (seed: u64) {
   var rng = random.new(seed)
   for remembers in [false, true] {
     follow_model(edit rng, steps: 100, most_asked: 4, key_count: 6, remembers, is_paced: true)
   }
 }
 
-test "it also follows them when a crowd of tasks hold each other's paced sources" (seed: u64) {
+test "the scheduler follows the rules when tasks hold each other's paced sources" (seed: u64) {
   var rng = random.new(seed)
   for _ in 0..3 {
     sources = random_sources(edit rng).map(source => {
@@ -552,7 +554,7 @@ test "it also follows them when a crowd of tasks hold each other's paced sources
   }
 }
 
-test "it also follows them when a crowd of tasks hold each other's sources" (seed: u64) {
+test "the scheduler follows the rules when tasks hold each other's sources" (seed: u64) {
   var rng = random.new(seed)
   for _ in 0..5 {
     sources = random_sources(edit rng)
@@ -562,7 +564,7 @@ test "it also follows them when a crowd of tasks hold each other's sources" (see
   }
 }
 
-test "it also follows them when a cycle is busy, and leads to a source that many need" (seed: u64) {
+test "the scheduler follows the rules when a busy cycle leads to what many need" (seed: u64) {
   var rng = random.new(seed)
   for _ in 0..10 {
     var sources = Name.all.map(name => Source { name, max_delay: forever })
@@ -575,7 +577,7 @@ test "it also follows them when a cycle is busy, and leads to a source that many
   }
 }
 
-test "it also follows them when that cycle, or a source that its tasks need, is paced" (seed: u64) {
+test "the scheduler follows the rules when a cycle, or what its tasks need, is paced" (seed: u64) {
   var rng = random.new(seed)
   for _ in 0..5 {
     var sources = Name.all.map(name => {
@@ -597,7 +599,7 @@ test "it also follows them when that cycle, or a source that its tasks need, is 
   }
 }
 
-test "it also follows them when a cycle is busy while a task is running" (seed: u64) {
+test "the scheduler follows the rules when a cycle is busy while a task is running" (seed: u64) {
   var rng = random.new(seed)
   for _ in 0..3 {
     var sources = random_sources(edit rng).map(source => {

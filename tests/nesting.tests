@@ -45,7 +45,7 @@ fn fetch_sizes(_shard: Int, keys: [Text]) -> Reply<Text, Int, rounds.Failure<Pro
   :found(Map.of(keys, key => (key, key.size + user.size)))
 }
 
-test "runs of other types can be nested too, in a fetch or in a task" {
+test "runs of different types can be nested, in a fetch or in a task" {
   sim.set_max_delay(0ms)
   shards = Plan.new([Source { name: 0, max_delay: forever }])
   sizes = rounds.run(users(), fetch_by_run, (edit task: Task) => task.map([1, 10], (child, id) => {

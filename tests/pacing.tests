@@ -32,7 +32,7 @@ test "a long list goes a few requests at a time" {
   ]
 }
 
-test "by default it all goes at once" {
+test "by default all of a long list's requests go at once" {
   plan = each(
     Plan.new([Source { name: Name.users, max_delay: forever, max_batch: 2 }]),
     users(max_batch: 2, max_in_progress: unlimited),
@@ -62,7 +62,7 @@ test "each request that ends makes room, without waiting for a slower one" {
   ]
 }
 
-test "the next request has the keys that were asked for meanwhile" {
+test "a request that waited for room has the keys that were asked for meanwhile" {
   _ = play(users(max_in_progress: 1), 3, (task, number) => {
     wait_until(edit task, 3ms * (number - 1))
     match number {
@@ -116,7 +116,7 @@ fn unreliable(name: Name, keys: [Int]) -> Reply<Int, Text, Problem> {
   if keys.has(1) { :failed(:down) } else { reply }
 }
 
-test "a request that fails or crashes makes room too" {
+test "a request that fails or crashes makes room" {
   sim.set_max_delay(0ms)
   sim.allow_panics(1)
   plan = users(max_batch: 1, max_in_progress: 1)
@@ -173,7 +173,7 @@ test "a request that nobody wants keeps its room, and a held key can be given up
   expect timeline() == ["0ms users [1]", "10ms users [4]"]
 }
 
-test "an answer's age runs from when its key does go" {
+test "an answer's age doesn't begin while its key is waiting for room" {
   plan = users(max_batch: 1, max_remembered: unlimited, max_age: 25ms, max_in_progress: 1)
   _ = play(
     plan,

@@ -43,7 +43,7 @@ test "by default nothing is remembered" {
     == [(0ms, [1, 2, 3]), (10ms, [3, 2, 1, 4]), (20ms, [1])]
 }
 
-test "past the limit, the answer that was least recently stored or looked up is dropped" {
+test "a memory that's full drops the answer that was least recently stored or looked up" {
   sim.set_max_delay(0ms)
   waits: List<List<Int>> = [[1], [2], [1], [3], [1], [2], [4, 5, 6], [6, 5, 4], [5, 6]]
   rounds.run(

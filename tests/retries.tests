@@ -39,7 +39,7 @@ test "two tasks that retry in turn leave a stuck request, and share the next" {
   expect timeline() == ["0ms users [1]", "20ms users [1]"]
 }
 
-test "the old request still answers its own tasks, and its other keys are still shared" {
+test "after a retry, the old request still answers its tasks, and its other keys are shared" {
   callers = [
     Caller { start: 0ms, keys: [1, 2] },
     Caller { start: 5ms, keys: [1], tries: [15ms, forever] },

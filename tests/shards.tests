@@ -33,7 +33,7 @@ test "keys that are spread over many sources cost little more than they would in
   expect work(sources, shard_count: 128) < 2 * work(sources, shard_count: 4)
 }
 
-test "that holds however the shards are linked, and whether or not their requests fill" {
+test "spreading keys costs little however the shards are linked, and whether or not they fill" {
   (index, last) = (128, 129)
   (is_fed, max_batch) = (each(false, true), each(10, 10_000))
   leads_to: List<Int> = each([], [last], [0, last])
@@ -46,7 +46,7 @@ test "that holds however the shards are linked, and whether or not their request
   expect work(sources, shard_count: 128) < 2 * work(sources, shard_count: 4)
 }
 
-test "it also holds when each task asks the shards' feeder with them" {
+test "spreading keys costs little when each task also asks the shards' feeder" {
   shards = numbers(127).map(at => Source { name: at + 1, max_delay: forever })
   feeder = Source { name: 0, max_delay: forever, leads_to: shards.map(shard => shard.name) }
   sources = each([feeder] + shards, shards + [feeder])

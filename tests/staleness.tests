@@ -123,4 +123,6 @@ test "no lookup gets an answer from before a write, or one that's too old" (seed
   read_and_write(seed, is_paced: false)
 }
 
-test "nor does one whose source is paced" (seed: u32) { read_and_write(seed, is_paced: true) }
+test "no lookup of a paced source gets an answer from before a write, or too old" (seed: u32) {
+  read_and_write(seed, is_paced: true)
+}

@@ -79,7 +79,7 @@ test "a supplied value answers a key that's held, and outlasts the reply to one 
   expect timeline() == ["0ms posts [1]", "10ms users [2]"]
 }
 
-test "it still answers a held key if the source remembers nothing" {
+test "a supplied value answers a held key, even if its source remembers nothing" {
   expect supply_users(0) == ["posts 1 at 10", "x at 10", "users 2 at 20", "users 2 at 35"]
   expect timeline() == ["0ms posts [1]", "10ms users [2]", "25ms users [2]"]
 }

@@ -267,6 +267,6 @@ test "requests are sent, and tasks resume, neither early nor late" (seed: u32) {
   play_and_judge(seed, is_paced: false)
 }
 
-test "that holds when sources are paced, and they keep to their limits" (seed: u32) {
+test "paced sources keep to their limits, and nothing is early or late" (seed: u32) {
   play_and_judge(seed, is_paced: true)
 }
