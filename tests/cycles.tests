@@ -6,8 +6,8 @@ import rounds { Plan, Source, unlimited }
 import sim
 import tasks
 import ./backend {
-  Backend, Name, Recorder, Task, fetch, fetch_at_once, fetch_computing, follow, sorted_timeline,
-  timeline,
+  Backend, Name, Recorder, Task, fetch, fetch_at_once, fetch_computing, follow, play,
+  sorted_timeline, timeline, wait_until,
 }
 import ./scripts { Script, play_scripts, readers, requests, source }
 
@@ -208,6 +208,43 @@ test "one long list doesn't take its cycle round more than once" {
   posts = List.filled_by(50, key => (Name.posts, key))
   play_scripts(busy_cycle(), [[[(:users, 1)]], [posts, posts]], running_for: 1s)
   expect sorted_timeline().last() == "1000ms users [1]"
+}
+
+// Posts, comments and users are on one cycle, and a task is running until 1 s. One task asks each
+// of `others` at once. From 5 ms, another asks for `post_count` posts, one after another.
+fn beside_posts(others: [Name], post_count: Int) -> List<Text> {
+  plan = Plan.new([
+    Source { ..source(:posts, [:comments]), max_batch: 1 },
+    source(:comments, [:users]),
+    source(:users, [:posts]),
+  ])
+
+  _ = play(plan, 2 + others.size, (task, number) => match number {
+    1 => _ = tasks.sleep(1s)
+    2 => {
+      wait_until(edit task, 5ms)
+      for post in 1..=post_count { _ = task.load(:posts, post) }
+    }
+    else => _ = task.load(others[number - 3], 1)
+  })
+
+  sorted_timeline()
+}
+
+test "sources that are lapped at the same time go together" {
+  expect beside_posts([:comments, :users], post_count: 4) == [
+    "5ms posts [1]",
+    "15ms posts [2]",
+    "25ms comments [1]",
+    "25ms posts [3]",
+    "25ms users [1]",
+    "35ms posts [4]",
+  ]
+}
+
+test "a source whose cycle only goes round twice still waits for a running task" {
+  expect beside_posts([:users], post_count: 2)
+    == ["5ms posts [1]", "15ms posts [2]", "1000ms users [1]"]
 }
 
 test "whatever else the tasks need, a busy source never starves its cycle" (seed: u32) {

@@ -39,6 +39,13 @@ test "asking for nothing sends nothing" {
   expect timeline().is_empty()
 }
 
+test "a plan may have no sources, and then each key's source is undeclared" {
+  sim.set_max_delay(0ms)
+  answers = rounds.run(Plan<Name>.new([]), fetch, task => task.load_all([(:posts, 1), (:users, 1)]))
+  expect answers == [:failed(:undeclared_source), :failed(:undeclared_source)]
+  expect timeline().is_empty() and Backend.elapsed() == 0ms
+}
+
 test "load returns a value, or fails out of the run" {
   expect rounds.run(blog(), fetch, task => task.load(:users, 1)) == "users 1"
   expect rounds.run(blog(), fetch, task => task.load(:users, -1)) fails :missing

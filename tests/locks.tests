@@ -1,11 +1,12 @@
 // Tasks that look things up while they hold a lock. Each request takes 10 ms.
 
-import rounds
+import rounds { ListCanceled }
 import semaphore
 import sim
 import tasks
 import ./backend {
-  Backend, Problem, Recorder, Task, fetch, ids, play, posts_and_users, timeline, wait_until,
+  Answer, Backend, Problem, Recorder, Task, fetch, follow, ids, play, posts_and_users, timeline,
+  wait_until,
 }
 
 shared port Lock = semaphore.Semaphore
@@ -102,6 +103,78 @@ test "a task counts again once it has given up on the lock, or has failed under 
   })
 
   expect timeline().last() == "50ms users [2]"
+}
+
+test "a task whose deadline passes as it waits for a lock leaves it to the next" {
+  ends = play_from([0ms, 1ms, 2ms], (task, at) => {
+    if at == 1 {
+      expect tasks.limit_waits(
+        4ms,
+        () => task.with_permit(Lock, holder => holder.load(:users, 2)),
+      ) fails :timed_out
+    } else {
+      _ = task.with_permit(Lock, holder => holder.load(:users, at + 1))
+    }
+  })
+
+  expect timeline() == ["0ms users [1]", "10ms users [3]"] and ends == [10ms, 5ms, 20ms]
+}
+
+fn load_post_then_user(edit task: Task) -> Duration {
+  task.with_permit(Lock, holder => follow(edit holder, 1, [:posts, :users]))
+  Backend.elapsed()
+}
+
+// At 5 ms, one task asks for user 2 under the lock, and another for user 3 without it.
+fn load_two_users(edit task: Task) -> List<Duration> {
+  task.map([2, 3], (child, id) => {
+    wait_until(edit child, 5ms)
+    if id == 2 {
+      _ = child.with_permit(Lock, holder => holder.load(:users, id))
+    } else {
+      _ = child.load(:users, id)
+    }
+
+    Backend.elapsed()
+  })
+}
+
+test "two runs can share a lock, and its holder only holds the sources of its own run" {
+  sim.set_max_delay(0ms)
+  (first, second) = simulate(
+    only: [],
+    () => tasks.all(
+      () => rounds.run(posts_and_users(), fetch, load_post_then_user),
+      () => rounds.run(posts_and_users(), fetch, load_two_users),
+    ),
+  )
+
+  expect timeline() == ["0ms posts [1]", "5ms users [3]", "10ms users [1]", "20ms users [2]"]
+  expect first == 20ms and second == [30ms, 15ms]
+}
+
+fn cancel_in_second_wave(edit task: Task) -> List<List<Answer>> {
+  task.map_in_waves(ids(1, 5), wave_size: 2, (child, post) => {
+    if post == 3 { tasks.cancel_siblings() }
+    child.load_many(:posts, [post])
+  })
+}
+
+test "a list in waves that's canceled under a lock hands the lock on" {
+  sim.set_max_delay(0ms)
+  ends = rounds.run(posts_and_users(), fetch, (edit task: Task) => task.map([1, 2], (child, id) => {
+    if id == 1 {
+      expect child.with_permit(Lock, cancel_in_second_wave) fails ListCanceled {}
+    } else {
+      wait_until(edit child, 5ms)
+      _ = child.with_permit(Lock, holder => holder.load(:users, 1))
+    }
+
+    Backend.elapsed()
+  }))
+
+  expect timeline() == ["0ms posts [1, 2]", "10ms posts [3]", "20ms users [1]"]
+  expect ends == [20ms, 30ms]
 }
 
 shared port Slots = semaphore.Semaphore

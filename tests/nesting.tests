@@ -2,9 +2,10 @@
 
 import rounds { Plan, Reply, Source }
 import sim
+import tasks
 import ./backend {
-  Answer, Backend, Name, Problem, Recorder, Task, blog, expect_answers_despite_stops, fetch,
-  timeline, users,
+  Answer, Backend, Name, Problem, Recorder, Request, Task, blog, expect_answers_despite_stops,
+  fetch, posts_and_users, timeline, users,
 }
 
 with Backend = Recorder.new()
@@ -26,14 +27,54 @@ fn reply_with(keys: [Int], answers: [Answer]) -> Reply<Int, Text, Problem> {
   :mixed(Map.of(List.filled_by(keys.size, at => at), at => (keys[at], answers[at])))
 }
 
+// Passes on each key's answer from a run of its own.
+fn fetch_through(plan: Plan<Name>, name: Name, keys: [Int]) -> Reply<Int, Text, Problem> {
+  reply_with(keys, rounds.run(plan, fetch, (edit task: Task) => task.load_many(name, keys)))
+}
+
 fn fetch_by_run(name: Name, keys: [Int]) -> Reply<Int, Text, Problem> {
-  reply_with(keys, rounds.run(users(), fetch, (edit task: Task) => task.load_many(name, keys)))
+  fetch_through(users(), name, keys)
 }
 
 test "a fetch can start a run of its own, with the same plan and types" {
   sim.set_max_delay(0ms)
   expect rounds.run(users(), fetch_by_run, task => task.load(:users, 1)) == "users 1"
   expect timeline() == ["0ms users [1]"] and Backend.elapsed() == 10ms
+}
+
+test "a run remembers the answers that its fetch passes on, and each inner run starts afresh" {
+  sim.set_max_delay(0ms)
+  plan = posts_and_users(max_remembered: rounds.unlimited)
+  rounds.run(
+    plan,
+    (name, keys) => fetch_through(plan, name, keys),
+    (edit task: Task) => {
+      for time in 1..=3 {
+        if time == 3 { task.forget(:users, 1) }
+        expect task.load_many(:users, [1, -1]) == [:found("users 1"), :failed(:missing)]
+      }
+
+      expect Backend.elapsed() == 20ms
+    },
+  )
+
+  expect Backend.requests() == [
+    Request { name: :users, keys: [1, -1], at: 0ms },
+    Request { name: :users, keys: [1], at: 10ms },
+  ]
+}
+
+test "a deadline ends the paced run inside a fetch, which sends no more" {
+  sim.set_max_delay(0ms)
+  paced = users(max_batch: 1, max_in_progress: 1)
+  answers = rounds.run(
+    posts_and_users(),
+    (name, keys) => fetch_through(paced, name, keys),
+    (edit task: Task) => tasks.limit_waits(15ms, () => task.load_many(:users, [1, 2, 3])),
+  )
+
+  expect answers == List.filled(3, Answer.failed(:canceled)) and Backend.elapsed() == 15ms
+  expect timeline() == ["0ms users [1]", "10ms users [2]"]
 }
 
 // A source whose names, keys, values and errors all have other types.
