@@ -3,8 +3,8 @@
 // replies.
 
 import sorted { SortedSet }
+import ./backlog { Ticket }
 import ./plan { Rules }
-import ./policy { Ticket }
 import ./rings { Blocked }
 
 // Blocked waits that have the same shape are searched as one, so a crowd of tasks that run the same

@@ -2,9 +2,9 @@
 
 import tasks
 import ./answer { Reply, SharedAnswer }
+import ./backlog { Ticket }
 import ./census { Census, Event }
 import ./plan { Plan }
-import ./policy { Ticket }
 import ./scheduler { Batch, Scheduler }
 
 pub port Hub<S: Key + Copy + Owned, K: Key + Copy + Owned, V: Owned, E: Owned> {

@@ -1,6 +1,6 @@
 // Notices when a cycle keeps going round while one of its keys is held.
 
-import ./policy { Ticket }
+import ./backlog { Ticket }
 
 // A cycle goes round when it releases a key that was asked for since it last did. So a long list
 // only counts once, however many requests it takes. This has the ticket that was next at each of

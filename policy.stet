@@ -1,33 +1,9 @@
-// Decides which sources should release their keys, and in what order they then send them.
-//
-// A source is held for the waiting tasks that have asked one of its feeders, since they may add to
-// its batch when they resume. But such a task may itself need a source that's held, so holding for
-// all of them could deadlock. Places prevent that. Each source is placed after those that it waits
-// for, and those in a ring share a place. A source is only held for tasks that need nothing at its
-// own place or later. So however the places are given, some queue at the first of them can only be
-// waiting for requests that have been sent, either for their replies or for their room.
+// Decides which sources should release their keys.
 
+import ./backlog { Backlog, Queued, Ticket, awaits_reply, has_reply_upstream, is_upstream, may_add }
+import ./places { choose_by_place, first_place_is_free, is_stuck, may_grow }
 import ./plan { Rules }
 import ./rings { Blocked, WaitGraph }
-
-// Numbers the waits in the order that they began.
-pub type Ticket = Int
-
-// The keys that a source is holding. The oldest was queued by `ticket`, and has to be sent by
-// `due`.
-pub data Queued { size: Size, ticket: Ticket, due: MonotonicTime }
-
-// What's waiting on one source. Of the waiting tasks that have asked it for something, whether or
-// not that has been sent or answered, it has the first that has a key held anywhere, and the first
-// that's only waiting for replies. It has room if another request would keep to its limit. It's
-// lapped if its cycle has kept going round while it held its oldest key.
-pub data Backlog {
-  queued: Queued? = none,
-  first_blocked: Ticket? = none,
-  first_unblocked: Ticket? = none,
-  has_room: Bool = true,
-  is_lapped: Bool = false,
-}
 
 // `search` means that it depends on which sources the blocked tasks need.
 pub type Choice = release(Size) | hold | search
@@ -224,95 +200,6 @@ fn first_paced_askers(backlogs: [Backlog], blocked: [Blocked]) -> List<Ticket?> 
   firsts
 }
 
-// Returns the oldest source at each place that has one which isn't held.
-fn choose_by_place(
-  rules: [Rules],
-  backlogs: [Backlog],
-  blocked: [Blocked],
-  places: [Size],
-) -> List<Size> {
-  require backlogs.size == rules.size, places.size == rules.size
-
-  // A source goes only when nothing at an earlier place could add to it, and then some source does.
-  claim every source in result {
-    source < rules.size
-      and backlogs[source].queued is not none
-      and not may_grow(rules, backlogs, blocked, places, source)
-  }
-
-  claim every at, source in result {
-    backlogs.get(source)?.has_room == true and not result[..at].has(source)
-  }
-
-  claim if result.is_empty() {
-    every source, backlog in backlogs {
-      backlog.queued is none
-        or not backlog.has_room
-        or may_grow(rules, backlogs, blocked, places, source)
-    }
-  }
-
-  askers = first_askers(blocked, places)
-  var chosen = Map<Size, Size>()
-  for source, backlog in backlogs {
-    queued = backlog.queued else continue
-    if chosen.get(places[source]) is some(other)
-        and backlogs[other].queued is some(older)
-        and older.ticket <= queued.ticket {
-      continue
-    }
-
-    if backlog.has_room
-        and not awaits_reply(rules, backlogs, source, queued)
-        and not awaits_ring_upstream(rules, backlogs, places, source)
-        and not awaits_earlier_place(rules, askers, places[source], source, queued) {
-      chosen[places[source]] = source
-    }
-  }
-
-  chosen.values()
-}
-
-// A task's place is the last that it needs. For each source, this returns the first task at each
-// place that has asked it.
-fn first_askers(blocked: [Blocked], places: [Size]) -> List<Map<Size, Ticket>> {
-  claim result.size == places.size
-  claim every wait in blocked {
-    every source in wait.asked {
-      source < result.size
-        and result[source].get(place_of(wait.needs, places)) is some(ticket)
-        and ticket <= wait.ticket
-    }
-  }
-
-  claim every source, firsts in result {
-    every place, ticket in firsts {
-      any wait in blocked {
-        wait.ticket == ticket and wait.asked.has(source) and place_of(wait.needs, places) == place
-      }
-    }
-  }
-
-  var askers = List.filled(places.size, Map<Size, Ticket>())
-  for wait in blocked {
-    place = last_place(wait.needs, places)
-    for source in wait.asked {
-      askers[source][place] = min(askers[source].get(place) else wait.ticket, wait.ticket)
-    }
-  }
-
-  askers
-}
-
-fn last_place(needs: [Size], places: [Size]) -> Size {
-  claim result == place_of(needs, places)
-
-  var last: Size = 0
-  for source in needs { last = max(last, places[source]) }
-
-  last
-}
-
 // A later task on a cycle holds the sources downstream. If the cycle's oldest queue waited for
 // tasks that need those, a source that's always busy would starve it. This returns such a queue.
 fn find_starved(
@@ -395,60 +282,9 @@ fn is_cycle_busy(rules: [Rules], busy: [Bool], source: Size) -> Bool {
   })
 }
 
-// The oldest key that a source has released, and hasn't yet sent.
-pub data Ready { ticket: Ticket, due: MonotonicTime }
-
-// Starting a request takes time, so when several are ready, their order matters. The most urgent
-// goes first. But a source with no delay could always be the most urgent, so the request that has
-// waited longest isn't passed over twice in a row.
-pub data Turns { is_oldest_next: Bool = false }
-
-// Returns the source that should send next, given each one's first key that's ready.
-internal fn Turns.next(edit self, firsts: [Ready?]) -> Size? {
-  claim (result is none) == firsts.all(first => first is none)
-
-  // Either it's the most urgent or the next will be, and the same goes for the oldest.
-  claim if result is some(source) {
-    source < firsts.size and firsts[source] is some(chosen) and every first in firsts {
-      if first is some(other) {
-        (chosen.due <= other.due or (old @is_oldest_next and not @is_oldest_next))
-          and (chosen.ticket <= other.ticket or (not old @is_oldest_next and @is_oldest_next))
-      }
-    }
-  }
-
-  var chosen: Size? = none
-  for source, first in firsts {
-    ready = first else continue
-    if chosen is some(best) and firsts[best] is some(other) and not @prefers(ready, other) {
-      continue
-    }
-
-    chosen = source
-  }
-
-  ready = try firsts[try chosen]
-  @is_oldest_next = firsts.any(first => first is some(other) and other.ticket < ready.ticket)
-  chosen
-}
-
-fn Turns.prefers(self, a: Ready, b: Ready) -> Bool {
-  if @is_oldest_next {
-    a.ticket < b.ticket or (a.ticket == b.ticket and a.due < b.due)
-  } else {
-    a.due < b.due or (a.due == b.due and a.ticket < b.ticket)
-  }
-}
-
 // The maximum delay outranks pacing, so a key that's due doesn't wait for room.
 fn must_send(rules: Rules, queued: Queued, has_room: Bool, now: MonotonicTime) -> Bool {
   (has_room and queued.size >= rules.max_batch) or queued.due <= now
-}
-
-// Whether a task that asked `feeder` counts as upstream of a source whose oldest key was queued by
-// `oldest`. On a cycle, where the stages are equal, it has to have come first.
-internal fn is_upstream(feeder: Rules, ticket: Ticket, source: Rules, oldest: Ticket) -> Bool {
-  feeder.stage < source.stage or ticket < oldest
 }
 
 fn awaits_task(rules: [Rules], backlogs: [Backlog], source: Size, queued: Queued) -> Bool {
@@ -456,33 +292,6 @@ fn awaits_task(rules: [Rules], backlogs: [Backlog], source: Size, queued: Queued
     [backlogs[feeder].first_blocked, backlogs[feeder].first_unblocked].any(first => {
       first is some(ticket) and is_upstream(rules[feeder], ticket, rules[source], queued.ticket)
     })
-  })
-}
-
-fn awaits_reply(rules: [Rules], backlogs: [Backlog], source: Size, queued: Queued) -> Bool {
-  rules[source].feeders.any(feeder => {
-    backlogs[feeder].first_unblocked is some(ticket)
-      and is_upstream(rules[feeder], ticket, rules[source], queued.ticket)
-  })
-}
-
-fn awaits_earlier_place(
-  rules: [Rules],
-  askers: [Map<Size, Ticket>],
-  place: Size,
-  source: Size,
-  queued: Queued,
-) -> Bool {
-  rules[source].feeders.any(feeder => askers[feeder].any((asker_place, ticket) => {
-    asker_place < place and is_upstream(rules[feeder], ticket, rules[source], queued.ticket)
-  }))
-}
-
-fn awaits_ring_upstream(rules: [Rules], backlogs: [Backlog], places: [Size], source: Size) -> Bool {
-  rules[source].feeders.any(feeder => {
-    backlogs[feeder].queued is not none
-      and places[feeder] == places[source]
-      and rules[feeder].stage < rules[source].stage
   })
 }
 
@@ -497,16 +306,6 @@ spec fn has_task_upstream(rules: [Rules], backlogs: [Backlog], source: Int) -> B
     feeder < rules.size
       and (may_add(rules, backlogs, backlogs[feeder].first_blocked, feeder, source)
         or may_add(rules, backlogs, backlogs[feeder].first_unblocked, feeder, source))
-  }
-}
-
-// Whether a task upstream is only waiting for replies.
-spec fn has_reply_upstream(rules: [Rules], backlogs: [Backlog], source: Int) -> Bool {
-  require 0 <= source < rules.size, backlogs.size == rules.size
-
-  any feeder in rules[source].feeders {
-    feeder < rules.size
-      and may_add(rules, backlogs, backlogs[feeder].first_unblocked, feeder, source)
   }
 }
 
@@ -563,69 +362,6 @@ spec fn has_work_on_cycle(
   }
 }
 
-// Whether a task has asked a feeder that's off the source's cycle, or came before its oldest key.
-spec fn may_add(
-  rules: [Rules],
-  backlogs: [Backlog],
-  asker: Ticket?,
-  feeder: Int,
-  source: Int,
-) -> Bool {
-  require 0 <= feeder < rules.size, 0 <= source < rules.size, backlogs.size == rules.size
-
-  asker is some(ticket)
-    and backlogs[source].queued is some(queued)
-    and (rules[feeder].stage < rules[source].stage or ticket < queued.ticket)
-}
-
-// Whether a source has a task upstream that's only waiting for replies or for earlier places, or a
-// source upstream at its own place.
-spec fn may_grow(
-  rules: [Rules],
-  backlogs: [Backlog],
-  blocked: [Blocked],
-  places: [Size],
-  source: Int,
-) -> Bool {
-  require 0 <= source < rules.size, backlogs.size == rules.size, places.size == rules.size
-
-  has_reply_upstream(rules, backlogs, source)
-    or (any feeder in rules[source].feeders {
-      feeder < rules.size and any wait in blocked {
-        wait.asked.has(feeder)
-          and may_add(rules, backlogs, wait.ticket, feeder, source)
-          and place_of(wait.needs, places) < places[source]
-      }
-    })
-    or (any feeder in rules[source].feeders {
-      feeder < rules.size
-        and backlogs[feeder].queued is not none
-        and goes_before(rules, places, feeder, source)
-        and places[feeder] == places[source]
-    })
-}
-
-// The last place of any of these sources.
-spec fn place_of(needs: [Size], places: [Size]) -> Size {
-  claim every source in needs { source >= places.size or places[source] <= result }
-
-  last = needs.last() else return 0
-  max(place_of(needs[..needs.size - 1], places), places.get(last) else 0)
-}
-
-// Whether there are keys to send, and until some are, no task will resume and no request will make
-// room for them.
-spec fn is_stuck(backlogs: [Backlog], blocked: [Blocked]) -> Bool {
-  (any backlog in backlogs { backlog.queued is not none })
-    and (every backlog in backlogs { backlog.first_unblocked is none })
-    and (every backlog in backlogs { backlog.queued is none or backlog.has_room })
-    and every wait in blocked {
-      any source in wait.needs {
-        source < backlogs.size and backlogs[source].queued is not none
-      }
-    }
-}
-
 // There's no deadlock, whatever the feeders are. If every task is waiting, and each one has a key
 // in some queue, and no queue is waiting for room, then a source is released, either at once or by
 // the search.
@@ -638,40 +374,4 @@ internal proof fn never_deadlocks(
   require backlogs.size == rules.size, is_stuck(backlogs, blocked)
   claim if choose(rules, backlogs, now, true) returns choice { choice is not :hold }
   claim if search(rules, backlogs, blocked) returns sources { not sources.is_empty() }
-}
-
-// Nothing can hold the queue that's furthest upstream at the first place.
-proof fn first_place_is_free(
-  rules: [Rules],
-  backlogs: [Backlog],
-  blocked: [Blocked],
-  places: [Size],
-) {
-  require backlogs.size == rules.size, places.size == rules.size
-  claim if is_stuck(backlogs, blocked) {
-    first = first_queue(rules, backlogs, places, rules.size)
-    first >= 0 and not may_grow(rules, backlogs, blocked, places, first)
-  }
-}
-
-// The source whose queue goes first among the first `count`, or -1 if none of them has keys.
-spec fn first_queue(rules: [Rules], backlogs: [Backlog], places: [Size], count: Int) -> Int {
-  require 0 <= count <= rules.size, backlogs.size == rules.size, places.size == rules.size
-  claim result == -1 or (0 <= result < count and backlogs[result].queued is not none)
-  claim every other in 0..count {
-    if backlogs[other].queued is not none {
-      result >= 0 and not goes_before(rules, places, other, result)
-    }
-  }
-
-  if count == 0 { return -1 }
-  (earlier, last) = (first_queue(rules, backlogs, places, count - 1), count - 1)
-  if backlogs[last].queued is none { return earlier }
-  if earlier == -1 or goes_before(rules, places, last, earlier) { last } else { earlier }
-}
-
-spec fn goes_before(rules: [Rules], places: [Size], a: Int, b: Int) -> Bool {
-  require 0 <= a < rules.size, 0 <= b < rules.size, places.size == rules.size
-
-  places[a] < places[b] or (places[a] == places[b] and rules[a].stage < rules[b].stage)
 }

@@ -3,8 +3,8 @@
 // A source may wait for nearly every task, so those edges are never listed. The searches find them
 // through the source's feeders, and their cost follows the sizes of the waits.
 
+import ./backlog { Ticket, is_upstream }
 import ./plan { Rules }
-import ./policy { Ticket }
 
 // A wait that has keys held in the sources that it `needs`, which are in order. `asked` has the
 // sources that it asked, whether or not those keys have been sent or answered.
@@ -74,7 +74,7 @@ internal fn WaitGraph.waits_for_any(self, source: Size) -> Bool {
 fn WaitGraph.holds(self, node: Size, feeder: Size, source: Size) -> Bool {
   wait = @waits[node - @rules.size]
   oldest = @oldest[source] else return false
-  policy.is_upstream(@rules[feeder], wait.ticket, @rules[source], oldest)
+  is_upstream(@rules[feeder], wait.ticket, @rules[source], oldest)
     and not plan.is_among(source, wait.needs)
 }
 

@@ -10,10 +10,10 @@ import runs
 import semaphore
 import tasks
 import ./answer as answers { SharedAnswer }
+import ./backlog { Ticket }
 import ./census { Event, Group }
 import ./hub { Hub, RunState }
 import ./plan as plans
-import ./policy { Ticket }
 import ./wave as waves
 
 pub type Source<S> = plans.Source<S>

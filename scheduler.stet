@@ -5,10 +5,12 @@
 import sorted { SortedMap }
 import ./answer { Answer }
 import ./askers { Askers }
+import ./backlog { Backlog, Queued, Ticket }
 import ./laps { Laps }
 import ./memory { Memory }
 import ./plan { BatchLimit, Plan }
-import ./policy { Backlog, Queued, Ready, Ticket, Turns }
+import ./policy
+import ./send_order { Ready, SendOrder }
 
 // Identifies a lookup by the slot that first asked for it. Ids aren't reused, and a queue is
 // sorted by them, so the most urgent key is at its front.
@@ -59,7 +61,7 @@ pub type Scheduler<S: Key + Copy + Owned, K: Key + Copy + Owned, V: Copy + Owned
   lookups: Map<LookupId, Lookup<K>> = Map(),
   waits: Map<Ticket, Wait<V, E>> = Map(),
   next_ticket: Ticket = 0,
-  turns: Turns = Turns {},
+  send_order: SendOrder = SendOrder {},
   blocked_count: Int = 0,                                 // the waits that have a pending slot
   asked: ProofOnly<List<List<(S, K)>>> = proof_only([]),  // what each ticket asked for
 }
@@ -287,7 +289,7 @@ pub fn Scheduler.next_batch(edit self, now: MonotonicTime, task_count: Int) -> B
     invariant @keeps_pace(old self, now) and @has_no_new_keys(old self)
   }
 
-  source = try @turns.next(@lines.map(line => line.first_ready()))
+  source = try @send_order.next(@lines.map(line => line.first_ready()))
   @take_batch(source, now)
 }
 
