@@ -12,7 +12,7 @@ pub data Queued { size: Size, ticket: Ticket, due: MonotonicTime }
 // What's waiting on one source. Of the waiting tasks that have asked it for something, whether or
 // not that has been sent or answered, it has the first that has a key held anywhere, and the first
 // that's only waiting for replies. It has room if another request would keep to its limit. It's
-// lapped if its cycle has kept going round while it held its oldest key.
+// lapped if its cycle has kept going round while it held its oldest key (laps.stet).
 pub data Backlog {
   queued: Queued? = none,
   first_blocked: Ticket? = none,

@@ -1,3 +1,4 @@
+import ./backlog { Ticket }
 import ./plan { Plan, Source }
 
 const start = MonotonicTime.distant_past()

@@ -57,7 +57,7 @@ pub type Scheduler<S: Key + Copy + Owned, K: Key + Copy + Owned, V: Copy + Owned
   memories: List<Memory<K, V, E>>,
   in_progress: List<Int>,  // how many of each source's batches are taken, and haven't ended
   askers: Askers,
-  laps: List<Laps>,  // for each stage, since every task was last waiting
+  laps: Laps,  // since every task was last waiting
   lookups: Map<LookupId, Lookup<K>> = Map(),
   waits: Map<Ticket, Wait<V, E>> = Map(),
   next_ticket: Ticket = 0,
@@ -159,7 +159,7 @@ pub fn Scheduler.new(take plan: Plan<S>) -> Scheduler<S, K, V, E> {
   memories = plan.rules.map(rules => Memory<K, V, E>.new(rules.max_remembered, rules.max_age))
   askers = Askers.new(lines.size)
   in_progress = List.filled(lines.size, 0)
-  laps = List.filled(lines.size, Laps.new())
+  laps = Laps.new(lines.size)
   Scheduler { plan, lines, memories, in_progress, askers, laps }
 }
 
@@ -357,7 +357,7 @@ fn Scheduler.release_next(edit self, now: MonotonicTime, task_count: Int) -> Boo
 
   // When every task is waiting, a cycle's sources take turns without being lapped.
   is_quiet = @blocked_count == task_count
-  if is_quiet { @laps.fill(Laps.new()) }
+  if is_quiet { @laps.clear() }
 
   backlogs = List.filled_by(@lines.size, source => Backlog {
     queued: @lines[source].queued(),
@@ -373,14 +373,9 @@ fn Scheduler.release_next(edit self, now: MonotonicTime, task_count: Int) -> Boo
       @release(source)
       true
     }
-    :search => {
+    :search(kind) => {
       @askers.regroup()
-      sources = if is_quiet {
-        policy.search(@plan.rules, backlogs, @askers.blocked())
-      } else {
-        policy.find_passed_over(@plan.rules, backlogs, @askers.blocked())
-      }
-
+      sources = policy.search(kind, @plan.rules, backlogs, @askers.blocked())
       for at, source in sources {
         invariant @has_no_new_keys(old self) and every other in 0..@lines.size {
           @load(other) <= (old self).load(other) + if sources[..at].has(other) { 1 } else { 0 }
@@ -395,8 +390,7 @@ fn Scheduler.release_next(edit self, now: MonotonicTime, task_count: Int) -> Boo
 }
 
 fn Scheduler.is_lapped(self, source: Size) -> Bool {
-  @lines[source].queued() is some(queued)
-    and @laps[@plan.rules[source].stage].have_passed(queued.ticket)
+  @lines[source].queued() is some(queued) and @laps.has_lapped(@plan.rules[source], queued.ticket)
 }
 
 fn Scheduler.release(edit self, source: Size) {
@@ -417,7 +411,7 @@ fn Scheduler.release(edit self, source: Size) {
   ids = @lines[source].release(@plan.rules[source].max_batch)
   for id in ids { @note_released(id) }
   if ids.last() is some(newest) {
-    @laps[@plan.rules[source].stage].note_release(newest.ticket, @next_ticket)
+    @laps.note_release(@plan.rules[source], newest.ticket, @next_ticket)
   }
 }
 

@@ -125,7 +125,7 @@ fn Model.only_lacks_room(self, name: Name) -> Bool {
 
 // Whether a later task on its cycle has had a turn, or only needs room to, and the rest of its
 // holders are stuck behind sources downstream, which that task holds.
-fn Model.is_starved(self, name: Name) -> Bool {
+fn Model.is_starved_while_quiet(self, name: Name) -> Bool {
   is_busy = @waiters.any(waiter => {
     @needs(waiter).all(other => @only_lacks_room(other))
       and waiter.asked.any(
@@ -141,7 +141,7 @@ fn Model.is_starved(self, name: Name) -> Bool {
 
 // Whether its cycle has gone round three times, and no task upstream is only waiting for replies or
 // for room.
-fn Model.is_passed_over(self, name: Name) -> Bool {
+fn Model.is_starved_while_running(self, name: Name) -> Bool {
   @queue(name).any(each => each.laps >= 3) and not @waiters.any(waiter => {
     @is_upstream(waiter, name) and @needs(waiter).all(other => not @has_room(other))
   })
@@ -153,9 +153,16 @@ fn Model.next_to_release(self) -> List<Name> {
     .filter(name => not @queue(name).is_empty() and @has_room(name))
     .sorted_by(name => @queue(name)[0].ticket)
 
-  if not @is_quiet() { return with_room.filter(name => @is_passed_over(name)) }
+  if not @is_quiet() {
+    return with_room.filter(name => @is_starved_while_running(name))
+  }
+
   if with_room.first_where(name => @only_waits_for_ring(name)) is some(name) { return [name] }
-  if with_room.first_where(name => @is_starved(name)) is some(name) { [name] } else { [] }
+  if with_room.first_where(name => @is_starved_while_quiet(name)) is some(name) {
+    [name]
+  } else {
+    []
+  }
 }
 
 fn Model.release(edit self, name: Name) {

@@ -192,7 +192,7 @@ fn Judge.is_due(self, request: Request) -> Bool {
 }
 
 // Whether its source's cycle has sent three requests since one of its keys was asked for.
-fn Judge.may_be_passed_over(self, request: Request) -> Bool {
+fn Judge.may_be_lapped(self, request: Request) -> Bool {
   on_cycle = @record.requests.filter(other => {
     other != request and @leads(other.name, request.name) and @leads(request.name, other.name)
   })
@@ -218,7 +218,7 @@ fn Judge.expect_not_early(self, request: Request) {
   expect Set.of(request.keys).size == request.keys.size
 
   if @is_due(request) or request.keys.size == source.max_batch { return }
-  expect not @record.sleeps.any(each => each.start < now < each.end) or @may_be_passed_over(request)
+  expect not @record.sleeps.any(each => each.start < now < each.end) or @may_be_lapped(request)
   for wait in @record.waits.filter(wait => wait.start < now < wait.end) {
     if not wait.slots.all(slot => slot.request is some(own) and own.sent < now) { continue }
     expect not wait.slots.any(
