@@ -11,6 +11,26 @@ import ./rings { Blocked }
 // code costs no more than one of them. Both lists are in order.
 data Shape { asked: List<Size>, needs: List<Size> }
 
+// The sources that a new wait has asked. `held` says how many of its slots each is holding, and
+// `not_held` has those that remembered one of its keys, or had already released it. A source may be
+// in both.
+pub data Asked { held: Map<Size, Int> = Map(), not_held: Set<Size> = Set() }
+
+// Those of the sources that lead to any, in order.
+fn Asked.feeders(self, rules: [Rules]) -> List<Size> {
+  var feeders = List<Size>()
+  for source, _ in @held {
+    if rules[source].is_feeder { feeders.push(source) }
+  }
+
+  for source in @not_held {
+    if rules[source].is_feeder and not @held.has(source) { feeders.push(source) }
+  }
+
+  feeders.sort()
+  feeders
+}
+
 // `held` says how many of a wait's slots each source is holding. `group` is where it's filed.
 type Asker { feeders: List<Size>, held: Map<Size, Int>, group: Shape? = none }
 
@@ -33,9 +53,8 @@ pub fn Askers.new(source_count: Size) -> Askers {
   }
 }
 
-// `held` has each source that the wait asked, with how many of its slots are held there.
-internal fn Askers.add(edit self, rules: [Rules], ticket: Ticket, take held: Map<Size, Int>) {
-  var feeders = held.keys().filter(source => rules[source].is_feeder).sorted()
+internal fn Askers.add(edit self, rules: [Rules], ticket: Ticket, take asked: Asked) {
+  var feeders = asked.feeders(rules)
   top = feeders.min_by(source => rules[source].stage) else return  // No source could wait for it.
 
   // A feeder that's downstream of another holds nothing more, and would slow each search.
@@ -44,7 +63,7 @@ internal fn Askers.add(edit self, rules: [Rules], ticket: Ticket, take held: Map
       or not plan.is_among(top, rules[source].feeders)
   )
 
-  held.retain((_, count) => count > 0)
+  held = take asked.held
   for source in feeders {
     edit tickets = @by_source[source]
     _ = if held.is_empty() { tickets.unblocked.add(ticket) } else { tickets.blocked.add(ticket) }

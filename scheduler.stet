@@ -4,7 +4,7 @@
 
 import sorted { SortedMap }
 import ./answer { Answer }
-import ./askers { Askers }
+import ./askers { Asked, Askers }
 import ./backlog { Backlog, Queued, Ticket }
 import ./laps { Laps }
 import ./memory { Memory }
@@ -195,7 +195,7 @@ pub fn Scheduler.ask(edit self, wanted: [(S, K)], now: MonotonicTime) -> Ticket 
   @asked = proof_only(@asked + [wanted])
 
   var wait = Wait<V, E> { slots: [], pending_count: 0 }
-  var held = Map<Size, Int>()
+  var sources = Asked {}
   for slot, (name, key) in wanted {
     invariant wait.slots.size == slot
     invariant wait.pending_count == wait.slots.count(each => each is :pending(_))
@@ -224,7 +224,7 @@ pub fn Scheduler.ask(edit self, wanted: [(S, K)], now: MonotonicTime) -> Ticket 
     }
 
     if @memories[source].recall(key, now) is some(answer) {
-      _ = held.get_or_insert(source, 0)  // The wait has still asked this source.
+      sources.not_held.add(source)
       wait.slots.push(:settled(answer))
       continue
     }
@@ -234,13 +234,13 @@ pub fn Scheduler.ask(edit self, wanted: [(S, K)], now: MonotonicTime) -> Ticket 
     edit lookup = @lookups.get_or_insert_by(id, () => Lookup { source, key })
     lookup.waiters.push((ticket, slot))
     lookup.wanted_by += 1
-    held.get_or_insert(source, 0) += if line.queue.has(id) { 1 } else { 0 }
+    if line.queue.has(id) { sources.held.increment(source) } else { sources.not_held.add(source) }
     wait.slots.push(:pending(id))
     wait.pending_count += 1
   }
 
   if wait.pending_count > 0 { @blocked_count += 1 }
-  @askers.add(@plan.rules, ticket, held)
+  @askers.add(@plan.rules, ticket, sources)
   @waits[ticket] = wait
   ticket
 }
