@@ -4,8 +4,9 @@ import tasks
 import ./answer { Reply, SharedAnswer }
 import ./backlog { Ticket }
 import ./census { Census, Event }
+import ./line { Batch }
 import ./plan { Plan }
-import ./scheduler { Batch, Scheduler }
+import ./scheduler { Scheduler }
 
 pub port Hub<S: Key + Copy + Owned, K: Key + Copy + Owned, V: Owned, E: Owned> {
   ask(wanted: [(S, K)], resumed: tasks.Notify) -> Ticket

@@ -2,21 +2,14 @@
 // them. It never waits or reads a clock. Its caller passes in the time, sends the batches and wakes
 // the tasks.
 
-import sorted { SortedMap }
 import ./answer { Answer }
 import ./askers { Asked, Askers }
-import ./backlog { Backlog, Queued, Ticket }
+import ./backlog { Backlog, Ticket }
 import ./laps { Laps }
-import ./memory { Memory }
-import ./plan { BatchLimit, Plan }
+import ./line { Batch, Line, LookupId }
+import ./plan { Plan }
 import ./policy
-import ./send_order { Ready, SendOrder }
-
-// Identifies a lookup by the slot that first asked for it. Ids aren't reused, and a queue is
-// sorted by them, so the most urgent key is at its front.
-data LookupId { due: MonotonicTime, ticket: Ticket, slot: Size }
-
-LookupId is Ordered
+import ./send_order { SendOrder }
 
 // One key that has no answer yet. All the slots that want it in the meantime share it. A wait that
 // ends early stays in `waiters`, to save a search, so `wanted_by` counts the slots that are left.
@@ -28,34 +21,9 @@ type Slot<V, E> = pending(LookupId) | settled(Answer<V, E>)
 // A task's wait.
 type Wait<V, E> { slots: List<Slot<V, E>>, pending_count: Int }
 
-// One source's share of the state. A key is held in `queue` until it's released, and is then in
-// `ready` until the sender takes it. `open` has the lookups that a task may join: those in both,
-// and those that have been sent, until a task gives up on them or forgets them.
-//
-// Keys are sent in order of their ids. So forgetting them all doesn't search `open`. It only notes
-// the last that was sent, and `shared_lookup` passes over those up to it.
-type Line<K: Key + Copy + Owned> {
-  queue: SortedMap<LookupId, K>,
-  ready: SortedMap<LookupId, K>,
-  open: Map<K, LookupId>,
-  last_sent: LookupId? = none,
-  last_forgotten: LookupId? = none,
-}
-  claim @queue.is_valid() and @ready.is_valid()
-
-// A request to make. Its keys are all different.
-pub type Batch<S, K> {
-  pub readonly name: S,
-  pub readonly keys: List<K>,
-  ids: List<LookupId>,
-  sent: MonotonicTime,
-} where ids.size == keys.size
-
 pub type Scheduler<S: Key + Copy + Owned, K: Key + Copy + Owned, V: Copy + Owned, E: Copy + Owned> {
   plan: Plan<S>,
-  lines: List<Line<K>>,
-  memories: List<Memory<K, V, E>>,
-  in_progress: List<Int>,  // how many of each source's batches are taken, and haven't ended
+  lines: List<Line<K, V, E>>,
   askers: Askers,
   laps: Laps,  // since every task was last waiting
   lookups: Map<LookupId, Lookup<K>> = Map(),
@@ -68,21 +36,21 @@ pub type Scheduler<S: Key + Copy + Owned, K: Key + Copy + Owned, V: Copy + Owned
   claim @lines.size == @plan.names.size and @asked.size == @next_ticket
 
   // A request only starts to count as it's taken, and stops as it ends. Nothing else uses up room.
-  claim @in_progress.size == @lines.size
   claim every pub method except [next_batch, end_request] {
-    @in_progress == old @in_progress
+    have_same_requests(@lines, old @lines)
       and every source, line in @lines { line.ready.size <= (old @lines)[source].ready.size }
   }
 
   // Each source's memory has the limits that it was declared with.
-  claim @memories.size == @plan.rules.size and every source, memory in @memories {
-    memory.limit == @plan.rules[source].max_remembered
-      and memory.max_age == @plan.rules[source].max_age
+  claim @lines.size == @plan.rules.size and every source, line in @lines {
+    line.memory.limit == @plan.rules[source].max_remembered
+      and line.memory.max_age == @plan.rules[source].max_age
   }
 
   // Sending, answering and ending waits don't change what's remembered.
   claim every pub method except [ask, remember, forget, forget_all, supply] {
-    identical(@memories, old @memories)
+    @lines.size == (old @lines).size
+      and every source, line in @lines { identical(line.memory, (old @lines)[source].memory) }
   }
 
   // A lookup's id stands for the source and key that its first slot asked for. It's only filed
@@ -153,14 +121,9 @@ pub type Scheduler<S: Key + Copy + Owned, K: Key + Copy + Owned, V: Copy + Owned
 pub fn Scheduler.new(take plan: Plan<S>) -> Scheduler<S, K, V, E> {
   claim every source in 0..result.lines.size { result.load(source) == 0 }
 
-  lines =
-    plan.rules.map(_ => Line<K> { queue: SortedMap.new(), ready: SortedMap.new(), open: Map() })
-
-  memories = plan.rules.map(rules => Memory<K, V, E>.new(rules.max_remembered, rules.max_age))
-  askers = Askers.new(lines.size)
-  in_progress = List.filled(lines.size, 0)
-  laps = Laps.new(lines.size)
-  Scheduler { plan, lines, memories, in_progress, askers, laps }
+  lines = plan.rules.map(rules => Line<K, V, E>.new(rules))
+  (askers, laps) = (Askers.new(lines.size), Laps.new(lines.size))
+  Scheduler { plan, lines, askers, laps }
 }
 
 // Begins a wait for these keys. `now` must not go backward from one call to the next.
@@ -176,7 +139,7 @@ pub fn Scheduler.ask(edit self, wanted: [(S, K)], now: MonotonicTime) -> Ticket 
   }
 
   // Asking doesn't change or renew what's remembered.
-  claim have_same_answers(@memories, old @memories)
+  claim have_same_answers(@lines, old @lines)
 
   claim every other: Ticket {
     other == result or identical(@waits.get(other), (old @waits).get(other))
@@ -200,7 +163,7 @@ pub fn Scheduler.ask(edit self, wanted: [(S, K)], now: MonotonicTime) -> Ticket 
     invariant wait.slots.size == slot
     invariant wait.pending_count == wait.slots.count(each => each is :pending(_))
     invariant @lines.size == (old @lines).size
-    invariant have_same_answers(@memories, old @memories)
+    invariant have_same_answers(@lines, old @lines)
     invariant every at, each in wait.slots {
       (old self).is_new_slot(each, wanted[at].0, wanted[at].1, now)
     }
@@ -223,13 +186,13 @@ pub fn Scheduler.ask(edit self, wanted: [(S, K)], now: MonotonicTime) -> Ticket 
       continue
     }
 
-    if @memories[source].recall(key, now) is some(answer) {
+    edit line = @lines[source]
+    if line.recall(key, now) is some(answer) {
       sources.not_held.add(source)
       wait.slots.push(:settled(answer))
       continue
     }
 
-    edit line = @lines[source]
     id = line.open_lookup(key, LookupId { due: now + @plan.rules[source].max_delay, ticket, slot })
     edit lookup = @lookups.get_or_insert_by(id, () => Lookup { source, key })
     lookup.waiters.push((ticket, slot))
@@ -266,13 +229,14 @@ pub fn Scheduler.next_batch(edit self, now: MonotonicTime, task_count: Int) -> B
   claim if result is none {
     every source, line in @lines {
       line.queue.size < @plan.rules[source].max_batch
-        or @in_progress[source] >= @plan.rules[source].max_in_progress
+        or line.in_progress >= @plan.rules[source].max_in_progress
     }
   }
 
   // A batch counts against its own source, and only a key that's due takes one past its limit.
-  claim every source, count in old @in_progress {
-    @in_progress[source] == count + if result?.name == @plan.names[source] { 1 } else { 0 }
+  claim every source, line in old @lines {
+    @lines[source].in_progress
+      == line.in_progress + if result?.name == @plan.names[source] { 1 } else { 0 }
   }
 
   claim @keeps_pace(old self, now)
@@ -300,7 +264,6 @@ fn Scheduler.take_batch(edit self, source: Size, now: MonotonicTime) -> Batch<S,
     @load(other) == (old self).load(other) or (old @lines)[source].ready.is_empty()
   }
 
-  @in_progress[source] += 1
   @lines[source].take_batch(@plan.names[source], @plan.rules[source].max_batch, now)
 }
 
@@ -308,18 +271,13 @@ fn Scheduler.take_batch(edit self, source: Size, now: MonotonicTime) -> Batch<S,
 pub fn Scheduler.end_request(edit self, batch: Batch<S, K>) -> Bool {
   claim @has_one_request_fewer(old self, batch.name)
   claim if @has_gained_room(old self) { result }
-  claim identical(self, Scheduler { ..old self, in_progress: @in_progress })
+  claim identical(self, Scheduler { ..old self, lines: @lines })
+    and every source, line in @lines { line.differs_only_in_progress((old @lines)[source]) }
 
   source = @plan.position_of(batch.name) else panic("a batch's source is declared")
-  had_room = @has_room(source)
-  @in_progress[source] -= 1
+  had_room = @lines[source].has_room(@plan.rules[source])
+  @lines[source].end_request()
   not had_room
-}
-
-// Keys that are released will be sent, so their requests already count.
-fn Scheduler.has_room(self, source: Size) -> Bool {
-  rules = @plan.rules[source]
-  @in_progress[source] + @lines[source].ready.size.ceil_div(rules.max_batch) < rules.max_in_progress
 }
 
 // Takes one step toward releasing the keys that shouldn't be held any longer. Returns false if
@@ -336,7 +294,7 @@ fn Scheduler.release_next(edit self, now: MonotonicTime, task_count: Int) -> Boo
     }
   }
 
-  claim @keeps_pace(old self, now) and @in_progress == old @in_progress
+  claim @keeps_pace(old self, now) and have_same_requests(@lines, old @lines)
   claim @has_no_new_keys(old self)
   claim if not result {
     every source, line in @lines {
@@ -363,7 +321,7 @@ fn Scheduler.release_next(edit self, now: MonotonicTime, task_count: Int) -> Boo
     queued: @lines[source].queued(),
     first_blocked: @askers.first_blocked(source),
     first_unblocked: @askers.first_unblocked(source),
-    has_room: @has_room(source),
+    has_room: @lines[source].has_room(@plan.rules[source]),
     is_lapped: @is_lapped(source),
   })
 
@@ -404,7 +362,7 @@ fn Scheduler.release(edit self, source: Size) {
   claim @has_no_new_keys(old self)
 
   // It adds at most one request, and only to this source.
-  claim @in_progress == old @in_progress and every other in 0..@lines.size {
+  claim have_same_requests(@lines, old @lines) and every other in 0..@lines.size {
     @load(other) <= (old self).load(other) + if other == source { 1 } else { 0 }
   }
 
@@ -440,11 +398,7 @@ pub fn Scheduler.next_due(self) -> MonotonicTime? {
 
 // Whether a key is due, and hasn't been sent.
 pub fn Scheduler.has_due_key(self, now: MonotonicTime) -> Bool {
-  @lines.any(line => is_due(line.queue, now) or is_due(line.ready, now))
-}
-
-fn is_due<K>(keys: SortedMap<LookupId, K>, now: MonotonicTime) -> Bool {
-  keys.first() is some(oldest) and oldest.key.due <= now
+  @lines.any(line => line.has_due_key(now))
 }
 
 // Stores each of a batch's answers that a new lookup could still have shared. This has to come
@@ -459,29 +413,23 @@ pub fn Scheduler.remember(
 
   // A key only gains the batch's own answer for it, until that's too old, and only if its lookup is
   // still shared.
-  claim every source, memory in @memories {
+  claim every source, line in @lines {
     every key: K, time: MonotonicTime {
-      if memory.answer_at(key, time) is some(answer) {
-        identical((old @memories)[source].answer_at(key, time), answer)
+      if line.memory.answer_at(key, time) is some(answer) {
+        identical((old @lines)[source].memory.answer_at(key, time), answer)
           or any at in 0..answers.size {
             @plan.names[source] == batch.name
               and batch.keys[at] == key
               and identical(answer, answers[at])
               and time < batch.sent + @plan.rules[source].max_age
-              and @lines[source].shared_lookup(key) == batch.ids[at]
+              and line.shared_lookup(key) == batch.ids[at]
           }
       }
     }
   }
 
   source = @plan.position_of(batch.name) else panic("a batch's source is declared")
-  edit memory = @memories[source]
-  if memory.limit == 0 { return }
-  for at, key in batch.keys {
-    if @lines[source].shared_lookup(key) == batch.ids[at] {
-      memory.store(key, answers[at], since: batch.sent, now)
-    }
-  }
+  @lines[source].remember(batch, answers, now)
 }
 
 // Records an answer for each of a batch's keys, and returns the waits that are now complete.
@@ -555,9 +503,7 @@ pub fn Scheduler.forget(edit self, name: S, key: K) -> Bool {
   claim not @shares_request(name, key)
 
   source = @plan.position_of(name) else return false
-  @memories[source].forget(key)
-  edit line = @lines[source]
-  if line.open.get(key) is some(id) and not line.is_unsent(id) { line.stop_sharing(key, id) }
+  @lines[source].forget(key)
   true
 }
 
@@ -568,8 +514,7 @@ pub fn Scheduler.forget_all(edit self, name: S) -> Bool {
   claim every key: K { not @shares_request(name, key) }
 
   source = @plan.position_of(name) else return false
-  @memories[source].forget_all()
-  @lines[source].last_forgotten = @lines[source].last_sent
+  @lines[source].forget_all()
   true
 }
 
@@ -586,13 +531,12 @@ pub fn Scheduler.supply(edit self, name: S, key: K, value: V, now: MonotonicTime
   claim if result is some(tickets) { @has_just_completed(old self, tickets) }
 
   source = try @plan.position_of(name)
-  _ = @forget(name, key)
-  @memories[source].store(key, :found(value), since: now, now)
+  @lines[source].supply(key, value, now)
 
   // A lookup that's still shared hasn't been sent, so the value stands in for its reply.
   id = @lines[source].shared_lookup(key) else return []
   if @lines[source].queue.has(id) { @note_released(id) }
-  @deliver(Batch { name, keys: [key], ids: [id], sent: now }, [:found(value)])
+  @deliver(Batch<S, K>.supplied(name, key, id, now), [:found(value)])
 }
 
 pub fn Scheduler.is_complete(self, ticket: Ticket) -> Bool {
@@ -633,126 +577,18 @@ pub fn Scheduler.collect(edit self, ticket: Ticket) -> List<Answer<V, E>>? {
   })
 }
 
-// One slot no longer wants this lookup, which is forgotten if none does. If it has been sent, no
-// more may join it, so that a task which tries again doesn't wait for the same slow request.
+// One slot no longer wants this lookup, which is closed if none does.
 fn Scheduler.withdraw(edit self, id: LookupId) {
   edit lookup = @lookups.get(id) else panic("a pending slot has a lookup")
-  edit line = @lines[lookup.source]
-  if not line.is_unsent(id) { line.stop_sharing(lookup.key, id) }
+  @lines[lookup.source].give_up(lookup.key, id)
   lookup.wanted_by -= 1
   if lookup.wanted_by == 0 { _ = @close_lookup(id) }
 }
 
 fn Scheduler.close_lookup(edit self, id: LookupId) -> Lookup<K>? {
   lookup = try @lookups.swap_remove(id)
-  edit line = @lines[lookup.source]
-  line.stop_sharing(lookup.key, id)
-  _ = line.queue.remove(id)
-  _ = line.ready.remove(id)
+  @lines[lookup.source].close_lookup(lookup.key, id)
   lookup
-}
-
-fn Line.is_unsent(self, id: LookupId) -> Bool { @queue.has(id) or @ready.has(id) }
-
-// The lookup that a task would join if it asked for this key now.
-fn Line.shared_lookup(self, key: K) -> LookupId? {
-  id = try @open.get(key)
-  if @last_forgotten is some(last) and id <= last { none } else { id }
-}
-
-// Returns the id of the key's lookup. If it has none, this queues one under `new_id`.
-fn Line.open_lookup(edit self, key: K, new_id: LookupId) -> LookupId {
-  claim (old self).shared_lookup(key) == result or (result == new_id and @queue.has(new_id))
-
-  if @shared_lookup(key) is some(id) { return id }
-  @open[key] = new_id
-  _ = @queue.put(new_id, key)
-  new_id
-}
-
-// The key may have a newer lookup by now, and that one stays open.
-fn Line.stop_sharing(edit self, key: K, id: LookupId) {
-  if @open.get(key) == id { @open.swap_remove(key) }
-}
-
-// Makes the queue's oldest keys ready, and returns their ids.
-fn Line.release(edit self, limit: BatchLimit) -> List<LookupId> {
-  claim @queue.size == max(old @queue.size - limit, 0) and @ready.size <= old @ready.size + limit
-  claim is_oldest_of(result, old @queue, left: @queue)
-  claim every id in result { @ready.has(id) }
-
-  var ids = List<LookupId>()
-  while ids.size < limit {
-    invariant ids.size <= limit and ids.size + @queue.size == old @queue.size
-    invariant @ready.size <= old @ready.size + ids.size
-    invariant is_oldest_of(ids, old @queue, left: @queue)
-    invariant every id in ids { @ready.has(id) }
-
-    entry = @queue.pop_first() else break
-    ids.push(entry.key)
-    _ = @ready.put(entry.key, entry.value)
-  }
-
-  ids
-}
-
-// Takes the oldest keys that are ready.
-fn Line.take_batch<K: Key + Copy + Owned, S>(
-  edit self,
-  take name: S,
-  limit: BatchLimit,
-  now: MonotonicTime,
-) -> Batch<S, K> {
-  claim result.keys.size == min(old @ready.size, limit) and identical(result.name, old name)
-  claim result.sent == now
-  claim is_oldest_of(result.ids, old @ready, left: @ready)
-
-  var keys = List<K>(), ids = List<LookupId>()
-  while keys.size < limit {
-    invariant keys.size <= limit and keys.size + @ready.size == old @ready.size
-
-    entry = @ready.pop_first() else break
-    keys.push(entry.value)
-    ids.push(entry.key)
-    @last_sent = max(entry.key, @last_sent else entry.key)
-  }
-
-  Batch { name, keys, ids, sent: now }
-}
-
-fn Line.first_ready(self) -> Ready? {
-  @ready.first().map(oldest => Ready { ticket: oldest.key.ticket, due: oldest.key.due })
-}
-
-fn Line.queued(self) -> Queued? {
-  @queue.first()
-    .map(oldest => Queued { size: @queue.size, ticket: oldest.key.ticket, due: oldest.key.due })
-}
-
-// Whether `ids` were taken from `before`, oldest first, and are older than all those that are left.
-spec fn is_oldest_of<K>(
-  ids: [LookupId],
-  before: SortedMap<LookupId, K>,
-  left: SortedMap<LookupId, K>,
-) -> Bool {
-  (every id: LookupId { before.has(id) == (ids.has(id) or left.has(id)) })
-    and (every second in 0..ids.size {
-      every first in 0..second { is_older(ids[first], ids[second]) }
-    })
-    and every id in ids {
-      every entry in left.entries() { is_older(id, entry.key) }
-    }
-}
-
-// A source's keys all have the same delay, so the one that's due first was asked for first.
-spec fn is_older(a: LookupId, b: LookupId) -> Bool {
-  if a.due != b.due {
-    a.due < b.due
-  } else if a.ticket != b.ticket {
-    a.ticket < b.ticket
-  } else {
-    a.slot < b.slot
-  }
 }
 
 // Whether no queued key is due until `time` has passed.
@@ -766,7 +602,7 @@ pub spec fn Scheduler.can_wait(self, now: MonotonicTime, time: Duration) -> Bool
 spec fn Scheduler.load(self, source: Int) -> Int {
   require 0 <= source < @lines.size
 
-  @in_progress[source] + @lines[source].ready.size.ceil_div(@plan.rules[source].max_batch)
+  @lines[source].in_progress + @lines[source].ready.size.ceil_div(@plan.rules[source].max_batch)
 }
 
 // Whether each source that had no key due has kept to its limit, or gone no further past it.
@@ -784,8 +620,9 @@ spec fn Scheduler.has_no_new_keys(self, before: Scheduler<S, K, V, E>) -> Bool {
 }
 
 pub spec fn Scheduler.has_one_request_fewer(self, before: Scheduler<S, K, V, E>, name: S) -> Bool {
-  @lines.size == before.lines.size and every source, count in before.in_progress {
-    @in_progress[source] == count - if @plan.position_of(name) == source { 1 } else { 0 }
+  @lines.size == before.lines.size and every source, line in before.lines {
+    @lines[source].in_progress
+      == line.in_progress - if @plan.position_of(name) == source { 1 } else { 0 }
   }
 }
 
@@ -835,7 +672,7 @@ spec fn Scheduler.has_only_own_answers(
 
 // The answer that a lookup would get from memory at that time.
 spec fn Scheduler.remembered(self, name: S, key: K, time: MonotonicTime) -> Answer<V, E>? {
-  (try @memories.get(try @plan.position_of(name))).answer_at(key, time)
+  (try @lines.get(try @plan.position_of(name))).memory.answer_at(key, time)
 }
 
 // Whether this is how a slot should begin, if it asks for that key at that time.
@@ -865,14 +702,22 @@ spec fn Scheduler.shares_request(self, name: S, key: K) -> Bool {
 }
 
 spec fn have_same_answers<K: Key + Copy + Owned, V: Copy + Owned, E: Copy + Owned>(
-  memories: [Memory<K, V, E>],
-  before: [Memory<K, V, E>],
+  lines: [Line<K, V, E>],
+  before: [Line<K, V, E>],
 ) -> Bool {
-  memories.size == before.size and every source, memory in memories {
+  lines.size == before.size and every source, line in lines {
     every key: K, time: MonotonicTime {
-      identical(memory.answer_at(key, time), before[source].answer_at(key, time))
+      identical(line.memory.answer_at(key, time), before[source].memory.answer_at(key, time))
     }
   }
+}
+
+spec fn have_same_requests<K: Key + Copy + Owned, V: Copy + Owned, E: Copy + Owned>(
+  lines: [Line<K, V, E>],
+  before: [Line<K, V, E>],
+) -> Bool {
+  lines.size == before.size
+    and every source, line in lines { line.in_progress == before[source].in_progress }
 }
 
 spec fn Scheduler.slot(self, ticket: Int, slot: Int) -> Slot<V, E>? {

@@ -3,8 +3,9 @@
 
 import random
 import ../answer { Answer }
+import ../line { Batch }
 import ../plan { Plan, Source }
-import ../scheduler { Batch, Scheduler }
+import ../scheduler { Scheduler }
 
 type Name = a | b | c | d
 data Down {}
