@@ -1,4 +1,8 @@
 // Shares a run's scheduler among its tasks, and sends the batches that the scheduler releases.
+//
+// A request begins when a worker takes it from `poll`, and always ends in `end_request`. The worker
+// calls that itself, once `fetch` has returned or been stopped. If the worker is stopped too, the
+// next `poll` does it.
 
 import tasks
 import ./answer { Reply, SharedAnswer }
@@ -19,8 +23,7 @@ pub port Hub<S: Key + Copy + Owned, K: Key + Copy + Owned, V: Owned, E: Owned> {
   record(event: Event)
   poll() -> Poll
   contents(request: RequestId) -> (S, List<K>)?
-  deliver(request: RequestId, answers: [SharedAnswer<V, E>])
-  abandon(request: RequestId, was_canceled: Bool)
+  end_request(request: RequestId, take ending: Ending<V, E>)
   close()
 }
 
@@ -29,9 +32,12 @@ pub type RequestId = Int
 // What the sender should do next. It waits until `changed` is woken, or the time is up.
 pub type Poll = send(RequestId) | wait(tasks.Notify, Duration)
 
-// A batch that a worker has to answer. One that runs out of memory is stopped wherever it is, so
-// the hub keeps the batch and watches for that. A cleanup would keep `fetch` from starting a run of
-// its own, since Stet couldn't tell the two runs' cleanups apart.
+// What became of a request. A reply has an answer for each of its keys.
+pub type Ending<V: Owned, E: Owned> = replied(List<SharedAnswer<V, E>>) | canceled | crashed
+
+// A batch that a worker has to answer. A worker that runs out of memory is stopped wherever it is,
+// so the hub keeps the batch, and `watch` wakes the sender if that happens. A cleanup would keep
+// `fetch` from starting a run of its own, since Stet couldn't tell the two runs' cleanups apart.
 type Request<S, K> { batch: Batch<S, K>, worker: tasks.UnitId, watch: tasks.EndWake }
 
 // Running out of memory in one of these methods would end the process. So V and E aren't `Copy`
@@ -41,9 +47,9 @@ pub shared type RunState<S: Key + Copy + Owned, K: Key + Copy + Owned, V: Owned,
   census: Census = Census.new(),
   resumed: Map<Ticket, tasks.Notify> = Map(),       // how to wake each waiting task
   changed: tasks.Notify,                            // woken whenever a batch may have become ready
-  requests: Map<RequestId, Request<S, K>> = Map(),  // those that are taken, and not yet answered
+  requests: Map<RequestId, Request<S, K>> = Map(),  // those that are taken, and haven't ended
   next_request: RequestId = 0,
-  end_wake_count: Int = 0,  // as of the last search for workers that were stopped
+  watches_seen: Int = 0,    // `tasks.end_wake_count()` at the last search for stopped workers
   is_closed: Bool = false,  // whether the sender has stopped
 }
 
@@ -72,8 +78,9 @@ pub RunState<S, K, V, E> is Hub<S, K, V, E> {
 
   fn has_due_key(self) -> Bool { @scheduler.has_due_key(Clock.monotonic()) }
 
-  // The task is running again after this, and a source that's been passed over doesn't wait for
-  // that.
+  // A task holds the sources downstream until it collects its answers. After that it's running,
+  // which holds every source but one that's lapped. Such a source may now go, so this wakes the
+  // sender.
   fn collect(edit self, ticket: Ticket) -> List<SharedAnswer<V, E>>? {
     claim wake(@changed) called
     claim not @resumed.has(ticket)
@@ -124,7 +131,7 @@ pub RunState<S, K, V, E> is Hub<S, K, V, E> {
       changed == @changed and last Clock.monotonic returned now and @scheduler.can_wait(now, time)
     }
 
-    @abandon_orphans()
+    @end_requests_of_stopped_workers()
     now = Clock.monotonic()
     if @scheduler.next_batch(now, @census.task_count) is some(batch) {
       request = @next_request
@@ -145,19 +152,11 @@ pub RunState<S, K, V, E> is Hub<S, K, V, E> {
     @requests.get(request).map(taken => (taken.batch.name, taken.batch.keys))
   }
 
-  fn deliver(edit self, request: RequestId, answers: [SharedAnswer<V, E>]) {
-    claim RunState.answer called and not @requests.has(request)
-    claim (old @requests).get(request) is some(ended)
-      and @scheduler.has_one_request_fewer(old @scheduler, ended.batch.name)
-
-    batch = @take_request(request) else panic("a request is answered once")
-    @scheduler.remember(batch, answers, Clock.monotonic())
-    @answer(batch, answers)
-  }
-
-  // Fails each of a request's keys, unless it has been answered.
-  fn abandon(edit self, request: RequestId, was_canceled: Bool) {
-    claim if (old @requests).has(request) { RunState.answer called }
+  // Answers each of a request's keys, and frees its room. A worker can be stopped just after it has
+  // called this, so a cancel or a crash is ignored if the request has already ended.
+  fn end_request(edit self, request: RequestId, take ending: Ending<V, E>) {
+    claim if (old @requests).has(request) { Scheduler.deliver called }
+    claim if old ending is :replied(_) { (old @requests).has(request) }
     claim not @requests.has(request)
 
     // It makes room just once.
@@ -166,8 +165,34 @@ pub RunState<S, K, V, E> is Hub<S, K, V, E> {
       none => identical(@scheduler, old @scheduler)
     }
 
-    batch = @take_request(request) else return
-    @answer(batch, batch.keys.map(_ => :failed(if was_canceled { :canceled } else { :crashed })))
+    // Each task whose last answer this was is woken.
+    claim every ticket: Ticket {
+      if @scheduler.has_all_answers(ticket) and not (old @scheduler).has_all_answers(ticket) {
+        @resumed.get(ticket) is some(resumed) and wake(resumed) called
+      }
+    }
+
+    // So is the sender, if this gave the source room. The answers alone can't make a batch ready,
+    // since a task holds the sources downstream until it collects them.
+    claim after Scheduler.end_request(_, _) returned true { wake(@changed) called }
+
+    Request { batch, watch, .. } = @requests.swap_remove(request) else {
+      if ending is :replied(_) { panic("a request is answered once") }
+      return
+    }
+
+    watch.cancel()
+    answers: List<SharedAnswer<V, E>> = match take ending {
+      :replied(reply) => {
+        @scheduler.remember(batch, reply, Clock.monotonic())
+        reply
+      }
+      :canceled => batch.keys.map(_ => :failed(:canceled))
+      :crashed => batch.keys.map(_ => :failed(:crashed))
+    }
+
+    @resume(@scheduler.deliver(batch, answers))
+    if @scheduler.end_request(batch) { wake(@changed) }
   }
 
   // No more answers will come. Most waits were canceled along with the sender, but one in a cleanup
@@ -178,41 +203,21 @@ pub RunState<S, K, V, E> is Hub<S, K, V, E> {
   }
 }
 
-// Fails the requests of workers that were stopped. `fetch` is isolated, so it wasn't in progress.
-fn RunState.abandon_orphans(edit self) {
+// A worker that was stopped can't end its own request, so this does. That can't free the room of a
+// `fetch` that's still going, since `fetch` is isolated, and a stop there doesn't reach the worker.
+fn RunState.end_requests_of_stopped_workers(edit self) {
+  // This count changes whenever a watch fires, in any run. While it stays the same, no worker has
+  // been stopped, so a poll needn't look through all the requests.
   count = tasks.end_wake_count()
-  if count == @end_wake_count { return }
-  @end_wake_count = count
+  if count == @watches_seen { return }
+  @watches_seen = count
 
   var orphans = List<RequestId>()
   for id, request in @requests {
     if request.worker.has_ended() { orphans.push(id) }
   }
 
-  for id in orphans { @abandon(id, was_canceled: false) }
-}
-
-fn RunState.take_request(edit self, id: RequestId) -> Batch<S, K>? {
-  Request { batch, watch, .. } = try @requests.swap_remove(id)
-  watch.cancel()
-  batch
-}
-
-// Ends a request, whatever became of it. A task holds the sources downstream until it resumes, so
-// this can only make a batch ready by making room for it.
-fn RunState.answer(edit self, batch: Batch<S, K>, answers: [SharedAnswer<V, E>]) {
-  // Each task whose last answer this was is woken.
-  claim every ticket: Ticket {
-    if @scheduler.has_all_answers(ticket) and not (old @scheduler).has_all_answers(ticket) {
-      @resumed.get(ticket) is some(resumed) and wake(resumed) called
-    }
-  }
-
-  // So is the sender, if the request's end gave its source room.
-  claim after Scheduler.end_request(_, _) returned true { wake(@changed) called }
-
-  @resume(@scheduler.deliver(batch, answers))
-  if @scheduler.end_request(batch) { wake(@changed) }
+  for id in orphans { @end_request(id, :crashed) }
 }
 
 fn RunState.resume(self, tickets: [Ticket]) {
@@ -237,7 +242,8 @@ pub fn send_batches<S: Key + Copy + Owned, K: Key + Copy + Owned, V: Copy + Owne
     max_tasks: tasks.unlimited,
     () => wait_for_request<S, K, V, E>(),
     request => tasks.isolated(() => send(request, fetch)) catch stop {
-      Hub<S, K, V, E>.abandon(request, was_canceled: stop.reason is :canceled)
+      was_canceled = stop.reason is :canceled
+      Hub<S, K, V, E>.end_request(request, if was_canceled { :canceled } else { :crashed })
     },
   )
 
@@ -253,9 +259,9 @@ fn send<S: Key + Copy + Owned, K: Key + Copy + Owned, V: Copy + Owned, E: Copy +
 
   // A fetch that was cut short may have left out keys that the source does have.
   if tasks.is_canceled() {
-    Hub<S, K, V, E>.abandon(request, was_canceled: true)
+    Hub<S, K, V, E>.end_request(request, :canceled)
   } else {
-    Hub<S, K, V, E>.deliver(request, reply.answers_for(keys))
+    Hub<S, K, V, E>.end_request(request, :replied(reply.answers_for(keys)))
   }
 }
 
