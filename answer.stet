@@ -76,33 +76,32 @@ internal fn Reply.answers_for<K: Key, V: Copy + Owned, E: Copy + Owned>(
   self,
   keys: [K],
 ) -> List<SharedAnswer<V, E>> {
-  claim result.size == keys.size and every at, key in keys { is_same(result[at], @answer_for(key)) }
-
-  if self is :failed(error) {
-    return List.filled(keys.size, :failed(:reported(Frozen.of(error))))
-  }
-
-  keys.map(key => @answer_for(key).share())
-}
-
-fn Reply.answer_for<K: Key, V: Copy, E: Copy>(self, key: K) -> Answer<V, E> {
   // A key only gets what the reply has for that key, and is only missing if it was left out.
-  claim if self is :found(values) {
-    match result {
-      :found(value) => values.get(key) is some(own) and identical(value, own)
-      :failed(failure) => failure is :missing and not values.has(key)
-    }
-  }
-
-  claim if self is :failed(error) { result is :failed(:reported(own)) and identical(own, error) }
-  claim if self is :mixed(answers) {
-    if answers.get(key) is some(own) { identical(result, own) } else { result is :failed(:missing) }
-  }
+  claim result.size == keys.size and every at, key in keys { @gives(key, result[at]) }
 
   match self {
-    :found(values) => if values.get(key) is some(value) { :found(value) } else { :failed(:missing) }
-    :failed(error) => :failed(:reported(error))
-    :mixed(answers) => answers.get(key) else :failed(:missing)
+    :found(values) => keys.map(key => {
+      if values.get(key) is some(value) { :found(Frozen.of(value)) } else { :failed(:missing) }
+    })
+    :failed(error) => List.filled(keys.size, :failed(:reported(Frozen.of(error))))
+    :mixed(answers) => keys.map(key => {
+      if answers.get(key) is some(answer) { answer.share() } else { :failed(:missing) }
+    })
+  }
+}
+
+// Whether this is the reply's answer for that key.
+spec fn Reply.gives<K: Key, V: Owned, E: Owned>(self, key: K, shared: SharedAnswer<V, E>) -> Bool {
+  match self {
+    :found(values) => match values.get(key) {
+      some(own) => shared is :found(kept) and identical(kept.value, own)
+      none => shared is :failed(:missing)
+    }
+    :failed(error) => shared is :failed(:reported(kept)) and identical(kept.value, error)
+    :mixed(answers) => match answers.get(key) {
+      some(own) => is_same(shared, own)
+      none => shared is :failed(:missing)
+    }
   }
 }
 
