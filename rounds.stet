@@ -12,7 +12,9 @@ import tasks
 import ./answer as answers { SharedAnswer }
 import ./backlog { Ticket }
 import ./census { Event, Group }
+import ./finishing { finishing }
 import ./hub { Hub, RunState }
+import ./permit
 import ./plan as plans
 import ./wave as waves
 
@@ -217,7 +219,7 @@ pub fn Task.step_aside<S: Key + Copy + Owned, K: Key + Copy + Owned, V: Copy + O
   work: fn() -> R fails F,
 ) -> R fails F uses tasks {
   @link.record(:stepped_aside)
-  @record_after(:returned, work)
+  finishing(work, () => @link.record(:returned))
 }
 
 // Like `semaphore.with_permit`, but `work` is given this task to look things up with. The task
@@ -228,36 +230,8 @@ pub fn Task.with_permit<S: Key + Copy + Owned, K: Key + Copy + Owned, V: Copy + 
   timeout: Duration = forever,
   work: fn(edit Task<S, K, V, E>) -> R fails F | tasks.CancelReason,
 ) -> R fails F | tasks.CancelReason uses tasks {
-  // The semaphore may let other tasks run before it's asked. A task that had stepped aside by then
-  // would miss its round, even if the permit were free.
-  link = copy @link
-  var has_asked = false, has_permit = false
-  result = semaphore.with_permit_from(
-    request => {
-      if not has_asked { link.record(:stepped_aside) }
-      has_asked = true
-      lock.handle(request)
-    },
-    timeout,
-    () => {
-      has_permit = true
-      link.record(:returned)
-      work(edit self)
-    },
-  ) catch failure {
-    if has_asked and not has_permit { link.record(:returned) }
-    if has_permit { let_next_holder_in(lock) }
-    fail failure
-  }
-
-  let_next_holder_in(lock)
-  result
-}
-
-// A task that has been handed a permit only counts again once it runs. So the task that handed it
-// on goes on counting until then.
-fn let_next_holder_in(lock: port semaphore.Semaphore) {
-  if not lock.is_idle() { _ = tasks.sleep(0s) }
+  record = copy @link.record
+  permit.with_permit(lock, timeout, record, () => work(edit self))
 }
 
 fn Task.split<S: Key + Copy + Owned, K: Key + Copy + Owned, V: Copy + Owned, E: Copy + Owned, R, F>(
@@ -266,7 +240,7 @@ fn Task.split<S: Key + Copy + Owned, K: Key + Copy + Owned, V: Copy + Owned, E: 
   run_children: fn() -> R fails F,
 ) -> R fails F {
   @link.record(:split(@resumed, group))
-  @record_after(:joined(@resumed), run_children)
+  finishing(run_children, () => @link.record(:joined(@resumed)))
 }
 
 fn Task.run_child<S: Key + Copy + Owned, K: Key + Copy + Owned, V: Copy + Owned, E: Copy + Owned, R, F>(
@@ -275,23 +249,11 @@ fn Task.run_child<S: Key + Copy + Owned, K: Key + Copy + Owned, V: Copy + Owned,
 ) -> R fails F {
   var child = Task.new(@link)
   @link.record(:child_started(@resumed))
-  @record_after(:child_ended(@resumed), () => work(edit child) catch failure {
-    @link.record(:child_failed(@resumed))
-    fail failure
-  })
-}
-
-// Records the event once `work` has returned or failed. A panic would end the whole run.
-fn Task.record_after<S: Key + Copy + Owned, K: Key + Copy + Owned, V: Copy + Owned, E: Copy + Owned, R, F>(
-  self,
-  event: Event,
-  work: fn() -> R fails F,
-) -> R fails F {
-  result = work() catch failure {
-    @link.record(event)
-    fail failure
-  }
-
-  @link.record(event)
-  result
+  finishing(
+    () => work(edit child) catch failure {
+      @link.record(:child_failed(@resumed))
+      fail failure
+    },
+    () => @link.record(:child_ended(@resumed)),
+  )
 }
