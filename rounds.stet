@@ -159,10 +159,8 @@ pub fn Task.map<S: Key + Copy + Owned, K: Key + Copy + Owned, V: Copy + Owned, E
   max_tasks: Int = tasks.unlimited,
   work: concurrent fn(edit Task<S, K, V, E>, X) -> R fails F,
 ) -> List<R> fails F uses tasks {
-  @split(
-    Group { unstarted: items.size, max_tasks },
-    () => tasks.map(items, max_tasks, item => @run_child(child => work(edit child, item))),
-  )
+  outcome = @map_children(items, max_tasks, is_watched: false, work)
+  take outcome.results
 }
 
 // Like `map`, but takes the items `wave_size` at a time, and starts each wave once all of the last
@@ -182,17 +180,11 @@ pub fn Task.map_in_waves<S: Key + Copy + Owned, K: Key + Copy + Owned, V: Copy +
   for wave in items.chunks(wave_size) {
     if not tasks.may_wait() { fail ListCanceled {} }
 
-    // A cancel in the last wave leaves nothing out.
-    if results.size + wave.size == items.size {
-      results.append(@map(wave, work))
-    } else {
-      whole = @split(
-        Group { unstarted: wave.size, max_tasks: wave.size },
-        () => waves.map_unless_canceled(wave, item => @run_child(child => work(edit child, item))),
-      )
-
-      results.append(whole else fail ListCanceled {})
-    }
+    // A cancel in the last wave leaves nothing out, so it needn't be noticed.
+    is_last = results.size + wave.size == items.size
+    outcome = @map_children(wave, tasks.unlimited, is_watched: not is_last, work)
+    if outcome.was_canceled { fail ListCanceled {} }
+    results.append(take outcome.results)
   }
 
   results
@@ -232,6 +224,18 @@ pub fn Task.with_permit<S: Key + Copy + Owned, K: Key + Copy + Owned, V: Copy + 
 ) -> R fails F | tasks.CancelReason uses tasks {
   record = copy @link.record
   permit.with_permit(lock, timeout, record, () => work(edit self))
+}
+
+fn Task.map_children<S: Key + Copy + Owned, K: Key + Copy + Owned, V: Copy + Owned, E: Copy + Owned, X, R: Owned, F>(
+  self,
+  items: [X],
+  max_tasks: Int,
+  is_watched: Bool,
+  work: concurrent fn(edit Task<S, K, V, E>, X) -> R fails F,
+) -> waves.Outcome<R> fails F {
+  @split(Group { unstarted: items.size, max_tasks }, () => {
+    waves.map(items, max_tasks, is_watched, item => @run_child(child => work(edit child, item)))
+  })
 }
 
 fn Task.split<S: Key + Copy + Owned, K: Key + Copy + Owned, V: Copy + Owned, E: Copy + Owned, R, F>(

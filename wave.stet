@@ -1,51 +1,58 @@
-// Runs a group of tasks, and finds out whether it was canceled.
+// Runs a task for each item of a list, and can find out whether that group was canceled.
 //
 // `tasks.cancel_siblings` doesn't reach the group's parent, and the canceler may have no siblings
-// left. So the group gets one more task, which only waits for the others to end.
+// left. So a group that's watched gets one more task, which only waits for the others to end.
 
 import tasks
 
-shared port Members = Countdown { end_one, have_ended }
+pub data Outcome<R> { results: List<R>, was_canceled: Bool = false }
 
-type Countdown { left: Int, ended: tasks.Notify }
+shared port Watch = Watcher { end_one, have_all_ended, note_cancel, saw_cancel }
 
-fn Countdown.end_one(edit self) {
+type Watcher { left: Int, all_ended: tasks.Notify, was_canceled: Bool = false }
+
+fn Watcher.end_one(edit self) {
   @left -= 1
-  if @left == 0 { @ended.wake_all() }
+  if @left == 0 { @all_ended.wake_all() }
 }
 
-fn Countdown.have_ended(self) -> Bool { @left == 0 }
+fn Watcher.have_all_ended(self) -> Bool { @left == 0 }
 
-// The watcher's is `whole` or `canceled`.
-type Outcome<R> = done(R) | whole | canceled
+fn Watcher.note_cancel(edit self) { @was_canceled = true }
 
-// Like `tasks.map`, but returns none if the group was canceled, from inside or outside.
-pub fn map_unless_canceled<X, R: Owned, F>(
+fn Watcher.saw_cancel(self) -> Bool { @was_canceled }
+
+// Like `tasks.map`. If it's watched, it also reports a cancel, whether from inside or outside.
+pub fn map<X, R: Owned, F>(
   items: [X],
+  max_tasks: Int,
+  is_watched: Bool,
   work: concurrent fn(X) -> R fails F,
-) -> List<R>? fails F {
-  ended = tasks.Notify.new()
-  outcomes: List<Outcome<R>> = with Members = Countdown { left: items.size, ended } {
-    tasks.map_index(items.size + 1, at => {
+) -> Outcome<R> fails F {
+  if not is_watched {
+    return Outcome { results: tasks.map(items, max_tasks, work) }
+  }
+
+  all_ended = tasks.Notify.new()
+  with Watch = Watcher { left: items.size, all_ended } {
+    // The watcher comes last, and has no result.
+    ends: List<R?> = tasks.map_index(items.size + 1, max_tasks, at => {
       if at == items.size {
-        _ = ended.wait_until(() => Members.have_ended())
-        return if tasks.is_canceled() { :canceled } else { :whole }
+        _ = all_ended.wait_until(() => Watch.have_all_ended())
+        if tasks.is_canceled() { Watch.note_cancel() }
+        return none
       }
 
       result = work(items[at])  // A failure cancels the watcher.
-      Members.end_one()
-      :done(result)
+      Watch.end_one()
+      some(result)
     })
-  }
 
-  var results = List<R>()
-  for outcome in take outcomes {
-    match take outcome {
-      :done(result) => results.push(result)
-      :whole => {}
-      :canceled => return none
+    var results = List<R>()
+    for end in take ends {
+      if take end is some(result) { results.push(result) }
     }
-  }
 
-  results
+    Outcome { results, was_canceled: Watch.saw_cancel() }
+  }
 }
