@@ -8,7 +8,7 @@ import ./finishing { finishing }
 type Stage = not_asked | waiting | granted
 
 // Two closures move the stage on, and they can't both edit a variable, so it's behind a port.
-shared port Progress = Tracker { stage, reach }
+port Progress = Tracker { stage, reach }
 
 type Tracker { current: Stage = :not_asked }
 
