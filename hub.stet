@@ -23,7 +23,7 @@ pub port Hub<S: Key + Copy + Owned, K: Key + Copy + Owned, V: Owned, E: Owned> {
   record(event: Event)
   poll() -> Poll
   contents(request: RequestId) -> (S, List<K>)?
-  end_request(request: RequestId, take ending: Ending<V, E>)
+  end_request(request: RequestId, ending: Ending<V, E>)
   close()
 }
 
@@ -154,9 +154,9 @@ pub RunState<S, K, V, E> is Hub<S, K, V, E> {
 
   // Answers each of a request's keys, and frees its room. A worker can be stopped just after it has
   // called this, so a cancel or a crash is ignored if the request has already ended.
-  fn end_request(edit self, request: RequestId, take ending: Ending<V, E>) {
+  fn end_request(edit self, request: RequestId, ending: Ending<V, E>) {
     claim if (old @requests).has(request) { Scheduler.deliver called }
-    claim if old ending is :replied(_) { (old @requests).has(request) }
+    claim if ending is :replied(_) { (old @requests).has(request) }
     claim not @requests.has(request)
 
     // It makes room just once.
@@ -182,16 +182,16 @@ pub RunState<S, K, V, E> is Hub<S, K, V, E> {
     }
 
     watch.cancel()
-    answers: List<SharedAnswer<V, E>> = match take ending {
-      :replied(reply) => {
-        @scheduler.remember(batch, reply, Clock.monotonic())
-        reply
+    completed = match ending {
+      :replied(answers) => {
+        @scheduler.remember(batch, answers, Clock.monotonic())
+        @scheduler.deliver(batch, answers)
       }
-      :canceled => batch.keys.map(_ => :failed(:canceled))
-      :crashed => batch.keys.map(_ => :failed(:crashed))
+      :canceled => @scheduler.deliver(batch, batch.keys.map(_ => :failed(:canceled)))
+      :crashed => @scheduler.deliver(batch, batch.keys.map(_ => :failed(:crashed)))
     }
 
-    @resume(@scheduler.deliver(batch, answers))
+    @resume(completed)
     if @scheduler.end_request(batch) { wake(@changed) }
   }
 
