@@ -35,24 +35,34 @@ pub fn map<X, R: Owned, F>(
 
   all_ended = tasks.Notify.new()
   with Watch = Watcher { left: items.size, all_ended } {
-    // The watcher comes last, and has no result.
-    ends: List<R?> = tasks.map_index(items.size + 1, max_tasks, at => {
-      if at == items.size {
-        _ = all_ended.wait_until(() => Watch.have_all_ended())
-        if tasks.is_canceled() { Watch.note_cancel() }
-        return none
-      }
+    map_watched(items, max_tasks, all_ended, work)
+  }
+}
 
-      result = work(items[at])  // A failure cancels the watcher.
-      Watch.end_one()
-      some(result)
-    })
-
-    var results = List<R>()
-    for end in take ends {
-      if take end is some(result) { results.push(result) }
+// This is apart from the `with`, since a call to the port from that function is much slower.
+fn map_watched<X, R: Owned, F>(
+  items: [X],
+  max_tasks: Int,
+  all_ended: tasks.Notify,
+  work: concurrent fn(X) -> R fails F,
+) -> Outcome<R> fails F {
+  // The watcher comes last, and has no result.
+  ends: List<R?> = tasks.map_index(items.size + 1, max_tasks, at => {
+    if at == items.size {
+      _ = all_ended.wait_until(() => Watch.have_all_ended())
+      if tasks.is_canceled() { Watch.note_cancel() }
+      return none
     }
 
-    Outcome { results, was_canceled: Watch.saw_cancel() }
+    result = work(items[at])  // A failure cancels the watcher.
+    Watch.end_one()
+    some(result)
+  })
+
+  var results = List<R>()
+  for end in take ends {
+    if take end is some(result) { results.push(result) }
   }
+
+  Outcome { results, was_canceled: Watch.saw_cancel() }
 }
