@@ -5,8 +5,13 @@ import graph
 
 pub type BatchLimit = Int where it >= 1
 pub type Delay = Duration where it >= 0s
-pub type MemoryLimit = Int where it >= 0
 pub type RequestLimit = Int where it >= 1
+
+// Any of a source's limits on a count. Only the one on its memory may be 0.
+pub type Limit = Int where it >= 0
+pub type MemoryLimit = Limit
+
+pub const unlimited: Limit = Int.max_value()
 
 // Something that answers many keys in one request, such as a table or a service.
 //
@@ -24,11 +29,11 @@ pub type RequestLimit = Int where it >= 1
 pub data Source<S> {
   name: S,
   max_delay: Delay,
-  max_batch: BatchLimit = Int.max_value(),
+  max_batch: BatchLimit = unlimited,
   leads_to: List<S> = [],
   max_remembered: MemoryLimit = 0,
   max_age: Delay = forever,
-  max_in_progress: RequestLimit = Int.max_value(),
+  max_in_progress: RequestLimit = unlimited,
 }
 
 // Why a list of sources was refused. An `undeclared` name is in a `leads_to`, but isn't a source.
@@ -58,7 +63,7 @@ internal data Rules {
   is_feeder: Bool,
   max_remembered: MemoryLimit = 0,
   max_age: Delay = forever,
-  max_in_progress: RequestLimit = Int.max_value(),
+  max_in_progress: RequestLimit = unlimited,
 }
 
 // A checked list of sources. One plan can serve any number of runs.

@@ -21,6 +21,7 @@ import ./wave as waves
 pub type Source<S> = plans.Source<S>
 pub type BatchLimit = plans.BatchLimit
 pub type Delay = plans.Delay
+pub type Limit = plans.Limit
 pub type MemoryLimit = plans.MemoryLimit
 pub type RequestLimit = plans.RequestLimit
 pub type Plan<S: Key + Copy + Owned> = plans.Plan<S>
@@ -38,8 +39,8 @@ pub ListCanceled is Shown {
   fn text(self) -> Text { "the list was canceled before its last wave" }
 }
 
-// The `max_remembered` or `max_in_progress` of a source that has no limit.
-pub const unlimited: MemoryLimit = Int.max_value()
+// The `max_batch`, `max_remembered` or `max_in_progress` of a source that has no limit.
+pub const unlimited: Limit = plans.unlimited
 
 // One task's way to look things up. Its methods edit it, so two tasks can't share one. To
 // start more, call `map` or `all`, which give each new task its own.

@@ -2,7 +2,7 @@
 
 import rounds { Plan, Reply, Source }
 import sim
-import ./backend { Backend, Name, Problem, Recorder, blog, fetch, timeline }
+import ./backend { Backend, Name, Problem, Recorder, blog, fetch, timeline, users }
 
 with Backend = Recorder.new()
 
@@ -32,6 +32,13 @@ test "by default a source has no limit on its batches" {
   keys = List.filled_by(5000, key => key)
   _ = rounds.run(Plan.new([source]), fetch, task => task.load_many(:users, keys))
   expect Backend.requests().map(request => request.keys) == [keys]
+}
+
+test "unlimited serves for each of a source's limits" {
+  limits = [rounds.unlimited]
+  remembered: [rounds.MemoryLimit] = limits
+  plan = users(max_batch: limits[0], max_remembered: remembered[0], max_in_progress: limits[0])
+  expect rounds.run(plan, fetch, task => task.load(:users, 1)) == "users 1"
 }
 
 test "asking for nothing sends nothing" {
