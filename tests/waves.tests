@@ -114,6 +114,15 @@ test "a list can be empty, or shorter than a wave" {
   expect results == posts[..count]
 }
 
+test "a wave's task may return none, which isn't mistaken for the watcher" {
+  expected: List<Int?> = [none, 2, none, none, 5]
+  results = rounds.run(remembering, fetch, (edit task: Task) => {
+    task.map_in_waves(posts[..5], 2, (_, post) => expected[post - 1])
+  })
+
+  expect results == expected
+}
+
 test "other tasks' keys stay held from one wave to the next" {
   sim.set_max_delay(0ms)
   _ = simulate(
