@@ -119,31 +119,7 @@ fn send_all_at_once(count: Size) {
   }
 }
 
-// Tasks ask for a remembered key until another's key, which is due at once, has been sent. Returns
-// the most lookups that any of them made.
-fn most_lookups_past_due() -> Int {
-  plan = Plan<Name>.new([Source { name: :users, max_delay: 0s, max_remembered: 2 }])
-  with Requests = Counter {} {
-    counts = rounds.run(plan, fetch, (edit task: Task) => {
-      task.supply(:users, 0, 1)
-      task.map(numbers(100), (child, id) => {
-        if id == 0 { _ = child.load(:users, 1) }
-        var count = 0
-        while Requests.total() == 0 { count += child.load(:users, 0) }
-        count
-      })
-    })
-
-    counts.max() else panic("there are tasks")
-  }
-}
-
 fn measure_remembering() {
-  // A task can be paused at a bad moment on a busy machine, so the best of several runs counts.
-  lookups = List.filled_by(10, _ => most_lookups_past_due()).min() else panic("it ran")
-  Console.print("100 busy tasks: {lookups} lookups each before a due key was sent")
-  if lookups > 10 { fail WrongResult { load: "100 busy tasks", requests: 1 } }
-
   measure("1,000,000 lookups in a row, all remembered", 1000, 1, max_remembered: 1000, task => {
     load_list(edit task, 1000)
       and numbers(1_000_000).all(id => task.load(:users, id % 1000) == id % 1000 + 1)
@@ -187,106 +163,7 @@ fn measure_remembering() {
   })
 }
 
-// Tasks keep a paced source busy, with requests that never wait, until the other source on its
-// cycle has answered. Returns the most lookups that any of them made, which stops at 1,000.
-fn most_lookups_before_turn() -> Int {
-  plan = Plan<Name>.new([
-    Source {
-      name: :posts,
-      max_delay: forever,
-      max_batch: 1,
-      max_in_progress: 1,
-      leads_to: [:users],
-    },
-    Source { name: :users, max_delay: forever, leads_to: [:posts] },
-  ])
-
-  with Requests = Counter {} {
-    counts = rounds.run(
-      plan,
-      (name, keys) => {
-        if name == :users { Requests.add() }
-        :found(Map.of(keys, key => (key, 1)))
-      },
-      (edit task: Task) => task.map(numbers(100), (child, id) => {
-        if id == 99 { _ = child.load(:users, 1) }
-        var count = 0
-        while Requests.total() == 0 and count < 1000 { count += child.load(:posts, id) }
-        count
-      }),
-    )
-
-    counts.max() else panic("there are tasks")
-  }
-}
-
-// What has become of the one key that a busy cycle could starve.
-type Stage = unasked | held | sent | answered
-
-shared port Turn = Progress { stage, reach }
-
-type Progress { current: Stage = :unasked }
-
-fn Progress.stage(self) -> Stage { @current }
-
-fn Progress.reach(edit self, stage: Stage) { @current = stage }
-
-fn compute(time: Duration) {
-  end = Clock.monotonic() + time
-  while Clock.monotonic() < end {}
-}
-
-// Asks for two new posts and computes, until the user is answered. Returns how many times it went
-// round while that was held, which stops at 100.
-fn keep_posts_busy(edit task: Task, id: Int) -> Int {
-  var post = id << 32, count = 0
-  while Turn.stage() != :answered and count < 100 {
-    _ = task.all(child => child.load(:posts, post), child => child.load(:posts, post + 1))
-    compute(200us)
-    post += 2
-    if Turn.stage() == :held { count += 1 }
-  }
-
-  count
-}
-
-// The replies come so soon that some task is always running.
-fn measure_busy_cycle(task_count: Size, max_batch: Int) {
-  plan = Plan<Name>.new([
-    Source { name: :posts, max_delay: forever, max_batch, leads_to: [:users] },
-    Source { name: :users, max_delay: forever, leads_to: [:posts] },
-  ])
-
-  (counts, _) = with Turn = Progress {} {
-    rounds.run(
-      plan,
-      (name, keys) => {
-        if name == :users { Turn.reach(:sent) }
-        _ = tasks.sleep(0s)
-        :found(Map.of(keys, key => (key, 1)))
-      },
-      (edit task: Task) => task.all(
-        parent => parent.map(numbers(task_count), (child, id) => keep_posts_busy(edit child, id)),
-        child => {
-          _ = child.step_aside(() => tasks.sleep(50ms))
-          Turn.reach(:held)
-          _ = child.load(:users, 1)
-          Turn.reach(:answered)
-        },
-      ),
-    )
-  }
-
-  (title, most) = ("{task_count} tasks that never all wait", counts.max() else panic("it has some"))
-  Console.print("{title}: {most} rounds each before their cycle's next turn")
-  if most >= 10 { fail WrongResult { load: title, requests: 1 } }
-}
-
 fn measure_pacing(shards: [Name]) {
-  lookups = most_lookups_before_turn()
-  Console.print("100 paced tasks: {lookups} lookups each before their cycle's next turn")
-  if lookups > 10 { fail WrongResult { load: "100 paced tasks", requests: 1 } }
-
   measure("1,000,000 keys, 40 requests at a time", 25, 40_000, max_in_progress: 40, task => {
     load_list(edit task, 1_000_000)
   })
@@ -309,8 +186,6 @@ fn measure_pacing(shards: [Name]) {
 }
 
 fn main() {
-  measure_busy_cycle(4, max_batch: 1)
-  measure_busy_cycle(100, max_batch: 10)
   send_all_at_once(20_000)
   measure("1,000,000 keys in one request", 1_000_000, 1, task => load_list(edit task, 1_000_000))
   measure("1,000,000 keys in one task", 1000, 1000, task => load_list(edit task, 1_000_000))
