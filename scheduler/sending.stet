@@ -58,6 +58,10 @@ fn Scheduler.take_batch(edit self, source: Size, now: MonotonicTime) -> Batch<S,
     @load(other) == (old self).load(other) or (old @lines)[source].ready.is_empty()
   }
 
+  claim result.name == @plan.names[source] and every other, line in old @lines {
+    @lines[other].in_progress == line.in_progress + if other == source { 1 } else { 0 }
+  }
+
   @lines[source].take_batch(@plan.names[source], @plan.rules[source].max_batch, now)
 }
 
