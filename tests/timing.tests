@@ -4,6 +4,9 @@
 //
 // The journal is only what a user could see. Everything happens on a whole millisecond, and it
 // doesn't say in what order things happened within one.
+//
+// A long run (`--for`) can fail in `expect_not_early`, on the early request that README.md gives as
+// a limit. `play_and_judge(2167156429, is_paced: false)` shows it under `--thorough`.
 
 import random
 import rounds { Plan, Reply, Source, unlimited }
