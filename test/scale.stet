@@ -3,10 +3,8 @@
 
 import rounds { Plan, Reply, Source }
 import tasks
+import ./support/blog { Down, Name, Task, numbers }
 
-type Name = posts | users | shard(Int)
-data Down {}
-type Task = rounds.Task<Name, Int, Int, Down>
 data WrongResult { load: Text, requests: Int }
 
 shared port Requests = Counter { add, total, change_in_progress, most_in_progress }
@@ -75,8 +73,6 @@ fn measure(
   Console.print("{title}: {requests} requests in {(Clock.monotonic() - start).ms()} ms")
   if not is_right or requests != expected_requests { fail WrongResult { load: title, requests } }
 }
-
-fn numbers(count: Size) -> List<Int> { List.filled_by(count, n => n) }
 
 fn load_list(edit task: Task, count: Size) -> Bool {
   task.load_many(:users, numbers(count)).map(answer => answer.value())

@@ -4,10 +4,8 @@
 
 import rounds { Plan, Reply, Source, unlimited }
 import tasks
+import ./support/blog { Down, Name, Task, numbers }
 
-type Name = posts | users
-data Down {}
-type Task = rounds.Task<Name, Int, Int, Down>
 data SentTooLate { check: Text, count: Int, limit: Int }
 
 // What has become of user 1.
@@ -53,8 +51,6 @@ fn check(title: Str, count: Int, limit: Int) {
   Console.print("{title}: {count} each, of at most {limit}")
   if count > limit { fail SentTooLate { check: title, count, limit } }
 }
-
-fn numbers(count: Size) -> List<Int> { List.filled_by(count, n => n) }
 
 // The tasks ask for a remembered key, while user 1 is due at once.
 fn lookups_past_due() -> Int {
