@@ -64,10 +64,10 @@ A run has one type of key, one of value and one of error. If your sources differ
 - It's `:canceled` if a cancel or a deadline came before its answer.
 - It's `:undeclared_source` if its source isn't in the plan.
 
-Tasks that ask for the same key share its request, even one that's already sent. A task *gives up* on a key if it's canceled while it waits. The next lookup of that key then gets a new request, so a retry doesn't wait for one that's stuck.
+Tasks that ask for the same key share its request, even one that's already sent. A task *gives up* on a key if it's canceled while it waits. If that key had been sent, its next lookup gets a new request, so a retry doesn't wait for one that's stuck.
 
 ## When a request is sent
-A source is *upstream* of those that it leads to, directly or through others, and they're *downstream* of it. A waiting task is upstream of a source if its wait has asked one that is. A task is *running* if it's neither waiting for answers nor stepping aside.
+A source is *upstream* of those that it leads to, directly or through others, and they're *downstream* of it. A waiting task is upstream of a source if its wait has asked one that is. A task is *running* unless it's waiting for answers or for its children, or has [stepped aside](#waiting-for-something-else).
 
 A source *releases* its oldest keys, to be sent, as soon as one of these is true:
 - **It's full,** with `max_batch` different keys.
@@ -195,11 +195,11 @@ Each rule here is proved of the function that decides it, for the calls that ret
 | Resuming | A wait is complete just when each key has an answer, and the last answer signals its task. The answers can be collected once, in the order asked, and any that haven't come are `:canceled`. | The task then resumes at once. |
 | Delays | A queued key is due after its source's delay. The package never finds nothing to send while a key is due, and never asks to sleep past that time. | Each key is queued, and is sent on time. |
 | Running tasks | While any task is counted as running, a source releases keys only if it's full, due, or marked as lapped on a cycle. That doesn't cover the requests that they're then sent in. | Running tasks are counted rightly. |
-| Work upstream | A source that's neither full nor due isn't chosen while a task upstream is only waiting for replies. On a cycle, that covers just the tasks that came before its oldest key. | It waits for the other tasks upstream. The right source of a ring or a cycle goes. |
+| Work upstream | A source that's neither full nor due isn't chosen for release while a task upstream is only waiting for replies. On a cycle, that covers just the tasks that came before its oldest key. | It waits for the other tasks upstream. The right source of a ring or a cycle goes. |
 | Deadlock | If every task is waiting, each has a held key, and each source with keys has room, then some source is chosen, whatever the links. | No source starves, and pacing leaves no lookup unanswered. |
 | Laps | While tasks are running, a source on a cycle that's marked as lapped is chosen if it has room, and no task upstream is only waiting for replies or room. | The laps are counted rightly. |
 | Pacing | A source never goes past its `max_in_progress` unless a key is due. The package never finds nothing to send while a full source has room. Ending a request frees one place at its own source. | Every request is ended once its `fetch` has, and no sooner. |
-| Remembering | A source keeps to its limit, and remembers only values and `:missing`. A lookup gets the latest answer stored for its key, unless that has expired. A reply's answer is only stored if a new lookup could still have joined its request, and it expires within `max_age` of that being sent. | Every such answer is stored, and the right ones are dropped. |
+| Remembering | A source keeps to its limit, and remembers only values and `:missing`. An answer from memory is the latest one stored for that key, and hasn't expired. A reply's answer is only stored if a new lookup could still have joined its request, and it expires within `max_age` of that being sent. | Every such answer is stored, and the right ones are dropped. |
 | Writes | Just after a key is forgotten, nothing is remembered for it, and there's no sent request that a lookup would join. Just after it's supplied, no other value is remembered for it. | The old request stays unshared, and a supplied value is stored and answers a held key. |
 
 Waves, locks, nested runs, cancels and crashes are only tested too. The package checks its own bookkeeping as it runs, such as that each request still has its keys and that indexes are in range. A bug there would end the process, or at least fail a request as `:crashed`.
